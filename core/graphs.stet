@@ -33,3 +33,6 @@ pub fn Graph.new(take labels: List<Text>, take edges: List<Edge>) -> Graph fails
 
   Graph { labels, edges }
 }
+
+// How an edge looks from one of its ends.
+pub type Direction = outgoing | incoming | undirected

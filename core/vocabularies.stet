@@ -1,0 +1,43 @@
+// Gives each pattern a number as its name. Patterns are stored and compared whole, and a name is
+// never a hash, so two patterns can't collide.
+
+import ./graphs { Direction }
+
+pub type Name = Size
+
+// One end of an edge, as the node at that end sees it.
+pub data Link { direction: Direction, label: Name, neighbor: Name }
+
+// At depth 0, a node's pattern is its label. After that, it's the node's name at the depth before,
+// with its links in sorted order. So patterns of different depths are never equal.
+pub type Pattern = label(Text) | neighborhood(Name, List<Link>)
+
+// Sorting the links is what makes a pattern independent of the order of nodes and edges.
+pub fn neighborhood(center: Name, take links: List<Link>) -> Pattern {
+  links.sort_by(link => (Int(link.direction), link.label, link.neighbor))
+  :neighborhood(center, links)
+}
+
+// A pattern's name is its position in the set, from which nothing is ever removed.
+pub type Vocabulary { patterns: Set<Pattern> = Set() }
+
+pub fn Vocabulary.new() -> Vocabulary { Vocabulary {} }
+
+pub fn Vocabulary.size(self) -> Size { @patterns.size }
+
+pub fn Vocabulary.pattern(self, name: Name) -> read Pattern {
+  require name < @size()
+
+  @patterns.key_at(name)
+}
+
+// Returns the pattern's name in `known` if it has one. Otherwise the pattern is named in `added`,
+// whose names follow on from those of `known`. That's how a query names its own new patterns
+// without changing the index.
+pub fn name_of(take pattern: Pattern, known: Vocabulary, edit added: Vocabulary) -> Name {
+  if known.patterns.position(pattern) is some(name) { return name }
+  if added.patterns.position(pattern) is some(position) { return known.size() + position }
+  name = known.size() + added.size()
+  added.patterns.put(pattern)
+  name
+}

@@ -1,0 +1,34 @@
+// A slow version of the spec, which has no internal names: it spells out each neighborhood in full.
+import lookalike { Graph }
+
+// Each label is preceded by its size, so that no label can pass for punctuation.
+fn spelled(label: Str) -> Text { "{label.size}:{label}" }
+
+pub fn neighborhood(graph: Graph, node: Int, depth: Int) -> Text {
+  if depth == 0 { return spelled(graph.labels[node]) }
+
+  var links = List<Text>()
+  for edge in graph.edges {
+    if edge.from == node {
+      mark = if edge.is_directed { ">" } else { "-" }
+      links.push("{mark}{spelled(edge.label)}{neighborhood(graph, edge.to, depth - 1)}")
+    }
+
+    if edge.to == node {
+      mark = if edge.is_directed { "<" } else { "-" }
+      links.push("{mark}{spelled(edge.label)}{neighborhood(graph, edge.from, depth - 1)}")
+    }
+  }
+
+  "({neighborhood(graph, node, depth - 1)}|{links.sorted().join(",")})"
+}
+
+// Every node's neighborhood at depth 0, then at depth 1, and so on.
+pub fn neighborhoods(graph: Graph, depth: Int) -> List<Text> {
+  var all = List<Text>()
+  for level in 0..=depth {
+    for node in 0..graph.labels.size { all.push(neighborhood(graph, node, level)) }
+  }
+
+  all
+}
