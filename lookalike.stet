@@ -4,6 +4,10 @@
 pub module
 
 import ./core/graphs
+import ./core/postings { Postings }
+import ./core/relabeling { relabel }
+import ./core/scores { cosine, self_score, tally }
+import ./core/vocabularies { Name, Vocabulary }
 
 pub type Graph = graphs.Graph
 pub type Edge = graphs.Edge
@@ -15,4 +19,86 @@ pub fn edge(one: Int, other: Int, label: Str = "") -> Edge { Edge { from: one, t
 // An edge with a direction, such as the step from one task to the next.
 pub fn arrow(from: Int, to: Int, label: Str = "") -> Edge {
   Edge { from, to, label, is_directed: true }
+}
+
+// A library of graphs, each under a key that the caller chooses.
+pub type Index {
+  pub readonly depth: Size,
+  vocabulary: Vocabulary,
+  entries: Map<Text, Entry>,  // An entry's position is its number in `postings`.
+  postings: Postings,
+}
+
+data Entry { names: List<Name>, self_score: Int }
+
+// `raw_score` is the sum, over all patterns, of the query's count times the graph's count. `score`
+// is its cosine, from 0 for nothing shared to 1 for the same patterns in the same proportions.
+pub data Match { key: Text, score: F64, raw_score: Int }
+
+pub data DuplicateKey { key: Text }
+
+pub DuplicateKey is Shown {
+  fn text(self) -> Text { "the index already has a graph under the key \"{@key}\"" }
+}
+
+// Makes an empty index whose patterns reach up to `depth` edges from a node. At depth 0, only the
+// nodes' labels are compared.
+pub fn Index.new(depth: Size = 2) -> Index {
+  Index { depth, vocabulary: Vocabulary(), entries: Map(), postings: Postings() }
+}
+
+// The number of graphs.
+pub fn Index.size(self) -> Size { @entries.size }
+
+pub fn Index.has(self, key: Str) -> Bool { @entries.has(key) }
+
+pub fn Index.add(edit self, key: Str, graph: Graph) fails DuplicateKey {
+  if @has(key) { fail DuplicateKey { key } }
+
+  names = relabel(graph, @depth, Vocabulary(), edit @vocabulary)
+  counts = tally(names)
+  @postings.add(counts)
+  @entries[key] = Entry { names, self_score: self_score(counts) }
+}
+
+// Returns up to `limit` graphs, the highest score first, and equal scores in the order of their
+// keys. Graphs that share nothing with the query are left out.
+pub fn Index.search(self, query: Graph, limit: Size = 10) -> List<Match> {
+  counts = tally(@names_of(query))
+  query_self_score = self_score(counts)
+  var best = Heap<Candidate>()
+  for position, raw_score in @postings.raw_scores(counts) {
+    if raw_score == 0 { continue }
+
+    score = cosine(raw_score, query_self_score, @entries.value_at(position).self_score)
+    candidate = Candidate { position, score, raw_score }
+    if best.size < limit {
+      best.push(candidate, (a, b) => @outranks(b, a))
+    } else if best.peek() is some(worst) and @outranks(candidate, worst) {
+      _ = best.replace_first(candidate, (a, b) => @outranks(b, a))
+    }
+  }
+
+  var ranked = copy best.unordered()
+  ranked.sort_with((a, b) => @outranks(a, b))
+  ranked.map(found => Match {
+    key: @entries.key_at(found.position),
+    score: found.score,
+    raw_score: found.raw_score,
+  })
+}
+
+// A Match whose key hasn't been copied yet.
+data Candidate { position: Size, score: F64, raw_score: Int }
+
+fn Index.outranks(self, one: Candidate, other: Candidate) -> Bool {
+  if one.score != other.score { return one.score > other.score }
+  @entries.key_at(one.position) < @entries.key_at(other.position)
+}
+
+// The patterns that only the query has still need names, since they count toward its self score.
+// Those names are forgotten afterward.
+fn Index.names_of(self, query: Graph) -> List<Name> {
+  var unseen = Vocabulary()
+  relabel(query, @depth, @vocabulary, edit unseen)
 }

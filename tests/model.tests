@@ -32,3 +32,9 @@ pub fn neighborhoods(graph: Graph, depth: Int) -> List<Text> {
 
   all
 }
+
+// The number of ways to pick equal neighborhoods, one from each graph.
+pub fn raw_score(one: Graph, other: Graph, depth: Int) -> Int {
+  others = neighborhoods(other, depth)
+  neighborhoods(one, depth).sum(mine => others.count(theirs => theirs == mine))
+}

@@ -1,5 +1,6 @@
 // Small generated graphs. They have few labels, so that two of them often share deep patterns.
-import lookalike { Edge, Graph }
+import lookalike { Edge, Graph, Index }
+import random
 
 pub type Pick = Int where 0 <= it < 60
 pub type Depth = Int where 0 <= it <= 3
@@ -20,4 +21,32 @@ pub fn Sample.graph(self) -> Graph {
   })
 
   Graph(@nodes.map(is_marked => if is_marked { "b" } else { "a" }), edges)
+}
+
+pub type Library = List<Sample> where it.size <= 5
+
+// The keys are "0", "1" and so on.
+pub fn index_of(graphs: [Graph], depth: Size) -> Index {
+  var index = Index(depth)
+  for at, graph in graphs { index.add("{at}", graph) }
+  index
+}
+
+// Returns the same graph with its nodes renumbered, its edges reordered, and some undirected edges
+// written from their other end. It also returns each node's new number.
+pub fn shuffled(graph: Graph, seed: Int) -> (Graph, List<Int>) {
+  var rng = random.new(seed), numbers = List.filled_by(graph.labels.size, node => Int(node))
+  rng.shuffle(edit numbers)
+
+  var labels = copy graph.labels
+  for node, label in graph.labels { labels[numbers[node]] = label }
+
+  var edges = graph.edges.map(edge => {
+    is_flipped = not edge.is_directed and rng.below(2) == 0
+    (from, to) = if is_flipped { (edge.to, edge.from) } else { (edge.from, edge.to) }
+    Edge { ..edge, from: numbers[from], to: numbers[to] }
+  })
+
+  rng.shuffle(edit edges)
+  (Graph(labels, edges), numbers)
 }

@@ -1,0 +1,86 @@
+import lookalike { DuplicateKey, Graph, Index, Match, arrow, edge }
+import ./model
+import ./samples { Depth, Library, Sample, index_of, shuffled }
+
+fn ring(size: Size) -> Graph {
+  Graph(List.filled(size, "C"), List.filled_by(size, at => edge(at, (at + 1) % size)))
+}
+
+test "a score worked out by hand" {
+  ethanol = Graph(["C", "C", "O"], [edge(0, 1), edge(1, 2)])
+  methanol = Graph(["C", "O"], [edge(0, 1)])
+
+  // They share C (2 × 1), O (1 × 1) and an O beside a C (1 × 1). Their self scores are 8 and 4.
+  expect index_of([methanol, ethanol], 1).search(ethanol) == [
+    Match { key: "1", score: 1.0, raw_score: 8 },
+    Match { key: "0", score: (0.5).sqrt(), raw_score: 4 },
+  ]
+}
+
+test "an edge's label, direction and repeats all matter" {
+  single_edges = [edge(0, 1), edge(0, 1, "x"), arrow(0, 1), arrow(1, 0)]
+  var graphs = single_edges.map(only => Graph(["a", "b"], [only]))
+  graphs.push(Graph(["a", "b"], [edge(0, 1), edge(0, 1)]))
+  expect index_of(graphs, 1).search(graphs[each(0..5)]).map(it => it.raw_score) == [4, 2, 2, 2, 2]
+}
+
+test "what only the query has lowers the score" {
+  found = index_of([Graph(["a"], [])], 1).search(Graph(["a", "x", "y", "z"], []))
+  expect found == [Match { key: "0", score: 0.5, raw_score: 2 }]
+}
+
+test "equal scores are in the order of their keys, even at the limit" {
+  var index = Index()
+  for size in [7, 3, 9, 5, 6] { index.add("ring {size}", ring(size)) }
+  expect index.search(ring(4), limit: 3).map(it => (it.key, it.score))
+    == [("ring 3", 1.0), ("ring 5", 1.0), ("ring 6", 1.0)]
+}
+
+test "nothing is found where nothing is shared or asked for" {
+  index = index_of([Graph([], []), ring(3)], 2)
+  expect Index().search(ring(3)) == []
+  expect index.search(Graph([], [])) == []
+  expect index.search(Graph(["N"], [])) == []
+  expect index.search(ring(3), limit: 0) == []
+}
+
+test "a key that's in use is refused, and its graph stays" {
+  var index = index_of([ring(3)], 2)
+  expect index.add("0", Graph(["N"], [])) fails DuplicateKey { key: "0" }
+  expect index.size() == 1 and index.has("0") and not index.has("1")
+  expect index.search(ring(3)) == [Match { key: "0", score: 1.0, raw_score: 27 }]
+}
+
+test "a search agrees with the model" (library: Library, sample: Sample, depth: Depth) {
+  graphs = library.map(it => it.graph())
+  query = sample.graph()
+  var expected = List<Match>()
+  for at, graph in graphs {
+    raw_score = model.raw_score(query, graph, depth)
+    selves = model.raw_score(query, query, depth) * model.raw_score(graph, graph, depth)
+    score = (F64(raw_score * raw_score) / F64(selves)).sqrt()
+    if raw_score > 0 { expected.push(Match { key: "{at}", score, raw_score }) }
+  }
+
+  expected.sort_by(it => (-it.score, it.key[..]))
+  expect expected.all(it => 0.0 < it.score <= 1.0)
+
+  index = index_of(graphs, depth)
+  for limit in 0..=graphs.size + 1 {
+    expect index.search(query, limit) == expected.first_items(limit)
+  }
+}
+
+test "no order of nodes, edges or graphs changes a score" (
+  library: Library,
+  sample: Sample,
+  depth: Depth,
+  seed: u16,
+) {
+  graphs = library.map(it => it.graph()) + [sample.graph()]
+  var reordered = Index(depth)
+  for at, graph in reverse graphs { reordered.add("{at}", shuffled(graph, seed + at + 1).0) }
+
+  expect reordered.search(shuffled(sample.graph(), seed).0)
+    == index_of(graphs, depth).search(sample.graph())
+}
