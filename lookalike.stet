@@ -3,6 +3,7 @@
 
 pub module
 
+import ./core/explanations
 import ./core/graphs
 import ./core/postings { Postings }
 import ./core/relabeling { relabel }
@@ -12,6 +13,8 @@ import ./core/vocabularies { Name, Vocabulary }
 pub type Graph = graphs.Graph
 pub type Edge = graphs.Edge
 pub type UnknownNode = graphs.UnknownNode
+pub type Explanation = explanations.Explanation
+pub type NodeShare = explanations.NodeShare
 
 // An edge with no direction, such as a chemical bond.
 pub fn edge(one: Int, other: Int, label: Str = "") -> Edge { Edge { from: one, to: other, label } }
@@ -39,6 +42,12 @@ pub data DuplicateKey { key: Text }
 
 pub DuplicateKey is Shown {
   fn text(self) -> Text { "the index already has a graph under the key \"{@key}\"" }
+}
+
+pub data UnknownKey { key: Text }
+
+pub UnknownKey is Shown {
+  fn text(self) -> Text { "the index has no graph under the key \"{@key}\"" }
 }
 
 // Makes an empty index whose patterns reach up to `depth` edges from a node. At depth 0, only the
@@ -94,6 +103,12 @@ data Candidate { position: Size, score: F64, raw_score: Int }
 fn Index.outranks(self, one: Candidate, other: Candidate) -> Bool {
   if one.score != other.score { return one.score > other.score }
   @entries.key_at(one.position) < @entries.key_at(other.position)
+}
+
+// Shows what the query shares with the graph under `key`. Its scores are those that a search gives.
+pub fn Index.explain(self, query: Graph, key: Str) -> Explanation fails UnknownKey {
+  entry = @entries.get(key) else fail UnknownKey { key }
+  explanations.explain(@names_of(query), entry.names, @depth)
 }
 
 // The patterns that only the query has still need names, since they count toward its self score.

@@ -1,0 +1,48 @@
+// Divides the raw score of two graphs among their nodes.
+
+import ./scores { cosine, self_score, tally }
+import ./vocabularies { Name }
+
+// Why a query and an indexed graph have the score that they do.
+pub data Explanation {
+  score: F64,
+  raw_score: Int,
+  // These are indexed by node, and the contributions in each add up to the raw score.
+  query_nodes: List<NodeShare>,
+  graph_nodes: List<NodeShare>,
+}
+
+// What one node has in common with the other graph.
+pub data NodeShare {
+  // The greatest depth at which the other graph has this node's pattern, or none if it doesn't even
+  // have its label.
+  shared_depth: Size? = none,
+  // How many of the other graph's nodes have this node's pattern, added up over all depths.
+  contribution: Int = 0,
+}
+
+// Takes each graph's names as `relabel` returns them.
+pub fn explain(query: [Name], graph: [Name], depth: Size) -> Explanation {
+  query_counts = tally(query)
+  graph_counts = tally(graph)
+  raw_score = query.sum(name => graph_counts.get(name) else 0)
+  Explanation {
+    score: cosine(raw_score, self_score(query_counts), self_score(graph_counts)),
+    raw_score,
+    query_nodes: node_shares(query, graph_counts, depth),
+    graph_nodes: node_shares(graph, query_counts, depth),
+  }
+}
+
+fn node_shares(names: [Name], other_counts: Map<Name, Int>, depth: Size) -> List<NodeShare> {
+  node_count = names.size / (depth + 1)
+  var shares = List.filled(node_count, NodeShare {})
+  for at, name in names {
+    count = other_counts.get(name) else continue
+    edit share = shares[at % node_count]
+    share.shared_depth = at / node_count
+    share.contribution += count
+  }
+
+  shares
+}
