@@ -5,6 +5,7 @@ pub module
 
 import ./core/explanations
 import ./core/graphs
+import ./core/patterns
 import ./core/postings { Postings }
 import ./core/relabeling { relabel }
 import ./core/scores { cosine, self_score, tally }
@@ -15,6 +16,7 @@ pub type Edge = graphs.Edge
 pub type UnknownNode = graphs.UnknownNode
 pub type Explanation = explanations.Explanation
 pub type NodeShare = explanations.NodeShare
+pub type SharedPattern = patterns.SharedPattern
 
 // An edge with no direction, such as a chemical bond.
 pub fn edge(one: Int, other: Int, label: Str = "") -> Edge { Edge { from: one, to: other, label } }
@@ -108,7 +110,7 @@ fn Index.outranks(self, one: Candidate, other: Candidate) -> Bool {
 // Shows what the query shares with the graph under `key`. Its scores are those that a search gives.
 pub fn Index.explain(self, query: Graph, key: Str) -> Explanation fails UnknownKey {
   entry = @entries.get(key) else fail UnknownKey { key }
-  explanations.explain(@names_of(query), entry.names, @depth)
+  explanations.explain(@names_of(query), entry.names, @depth, @vocabulary, @postings)
 }
 
 // The patterns that only the query has still need names, since they count toward its self score.

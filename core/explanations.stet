@@ -1,7 +1,9 @@
-// Divides the raw score of two graphs among their nodes.
+// Divides the raw score of two graphs among their nodes, and among their patterns.
 
+import ./patterns { SharedPattern, shared_patterns }
+import ./postings { Postings }
 import ./scores { cosine, self_score, tally }
-import ./vocabularies { Name }
+import ./vocabularies { Name, Vocabulary }
 
 // Why a query and an indexed graph have the score that they do.
 pub data Explanation {
@@ -10,6 +12,9 @@ pub data Explanation {
   // These are indexed by node, and the contributions in each add up to the raw score.
   query_nodes: List<NodeShare>,
   graph_nodes: List<NodeShare>,
+  // Every shared pattern, so their contributions add up to the raw score too. The most telling come
+  // first: the rarest in the index, then the deepest, then those that contribute most.
+  patterns: List<SharedPattern>,
 }
 
 // What one node has in common with the other graph.
@@ -22,7 +27,13 @@ pub data NodeShare {
 }
 
 // Takes each graph's names as `relabel` returns them.
-pub fn explain(query: [Name], graph: [Name], depth: Size) -> Explanation {
+pub fn explain(
+  query: [Name],
+  graph: [Name],
+  depth: Size,
+  vocabulary: Vocabulary,
+  postings: Postings,
+) -> Explanation {
   query_counts = tally(query)
   graph_counts = tally(graph)
   raw_score = query.sum(name => graph_counts.get(name) else 0)
@@ -31,6 +42,7 @@ pub fn explain(query: [Name], graph: [Name], depth: Size) -> Explanation {
     raw_score,
     query_nodes: node_shares(query, graph_counts, depth),
     graph_nodes: node_shares(graph, query_counts, depth),
+    patterns: shared_patterns(query, graph, depth, vocabulary, postings),
   }
 }
 

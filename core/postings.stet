@@ -20,6 +20,9 @@ pub fn Postings.add(edit self, counts: Map<Name, Int>) {
   @graph_count += 1
 }
 
+// How many graphs have a pattern that at least one of them has.
+pub fn Postings.graphs_with(self, name: Name) -> Size { @lists[name].size }
+
 // Returns each graph's raw score against a query that has these counts.
 pub fn Postings.raw_scores(self, counts: Map<Name, Int>) -> List<Int> {
   var totals = List.filled(@graph_count, 0)

@@ -38,3 +38,8 @@ pub fn raw_score(one: Graph, other: Graph, depth: Int) -> Int {
   others = neighborhoods(other, depth)
   neighborhoods(one, depth).sum(mine => others.count(theirs => theirs == mine))
 }
+
+pub fn nodes_with(graph: Graph, pattern: Str, depth: Int) -> List<Int> {
+  nodes = List.filled_by(graph.labels.size, node => Int(node))
+  nodes.filter(node => neighborhood(graph, node, depth) == pattern)
+}

@@ -1,0 +1,70 @@
+// Divides the raw score of two graphs among the patterns that they share.
+
+import ./postings { Postings }
+import ./shapes { shapes_of }
+import ./vocabularies { Name, Vocabulary }
+
+// A neighborhood that both graphs have.
+pub type SharedPattern {
+  // How many edges it reaches from its center.
+  pub readonly depth: Size,
+  // The label at its center.
+  pub readonly label: Text,
+  // The nodes that it's centered on in each graph, in ascending order.
+  pub readonly query_nodes: List<Int>,
+  pub readonly graph_nodes: List<Int>,
+  // Its part of the raw score, which is the product of those two lists' sizes.
+  pub readonly contribution: Int,
+  // How many of the indexed graphs have it.
+  pub readonly graph_count: Size,
+  shape: Size,
+}
+
+pub SharedPattern is Equal
+
+// Takes each graph's names as `relabel` returns them, and returns every pattern that they share,
+// the most telling first.
+pub fn shared_patterns(
+  query: [Name],
+  graph: [Name],
+  depth: Size,
+  vocabulary: Vocabulary,
+  postings: Postings,
+) -> List<SharedPattern> {
+  in_query = nodes_by_name(query, depth)
+  in_graph = nodes_by_name(graph, depth)
+  shapes = shapes_of(shared_levels(query, in_graph, depth), vocabulary)
+  var patterns = List<SharedPattern>()
+  for name, query_nodes in in_query {
+    graph_nodes = in_graph.get(name) else continue
+    shape = shapes.position(name) else panic("every shared pattern has a shape")
+    patterns.push(SharedPattern {
+      depth: shapes.value_at(shape).depth,
+      label: shapes.value_at(shape).label,
+      query_nodes,
+      graph_nodes,
+      contribution: query_nodes.size * graph_nodes.size,
+      graph_count: postings.graphs_with(name),
+      shape,
+    })
+  }
+
+  // A bare label contributes the most, but what few graphs have says more about these two.
+  patterns.sort_by(it => (it.graph_count, -it.depth, -it.contribution, it.shape))
+  patterns
+}
+
+fn nodes_by_name(names: [Name], depth: Size) -> Map<Name, List<Int>> {
+  node_count = names.size / (depth + 1)
+  var nodes = Map<Name, List<Int>>()
+  for at, name in names { nodes.get_or_insert(name, []).push(at % node_count) }
+  nodes
+}
+
+// Returns the names at each depth that the graph has too.
+fn shared_levels(query: [Name], in_graph: Map<Name, List<Int>>, depth: Size) -> List<Set<Name>> {
+  if query.is_empty() { return [] }
+
+  levels = query.chunks(query.size / (depth + 1))
+  levels.map(level => Set.of(level.filter(name => in_graph.has(name))))
+}

@@ -1,0 +1,40 @@
+import lookalike { Graph, edge }
+import ./model
+import ./samples { Depth, Library, Sample, index_of }
+
+test "rare patterns come first, and then deep ones" {
+  ethanol = Graph(["C", "C", "O"], [edge(0, 1), edge(1, 2)])
+  ethane = Graph(["C", "C"], [edge(0, 1)])
+  propanol = Graph(["C", "C", "C", "O"], [edge(0, 1), edge(1, 2), edge(2, 3)])
+  patterns = index_of([ethanol, ethane], 1).explain(propanol, "0").patterns
+  expect patterns.map(it => "{it.label} at {it.depth} in {it.graph_count}: {it.contribution}")
+    == ["C at 1 in 1: 1", "O at 1 in 1: 1", "O at 0 in 1: 1", "C at 1 in 2: 1", "C at 0 in 2: 6"]
+}
+
+test "the listed patterns are just those that are shared, and add up to the raw score" (
+  stored: Sample,
+  library: Library,
+  sample: Sample,
+  depth: Depth,
+) {
+  graphs = [stored.graph()] + library.map(it => it.graph())
+  query = sample.graph()
+  why = index_of(graphs, depth).explain(query, "0")
+  expect why.patterns.sum(it => it.contribution) == model.raw_score(query, graphs[0], depth)
+  expect why.patterns.map(it => (it.graph_count, -it.depth, -it.contribution)).is_sorted()
+
+  var listed = Set<Text>()
+  for pattern in why.patterns {
+    spelled = model.neighborhood(query, pattern.query_nodes[0], pattern.depth)
+    is_new = listed.add(spelled)
+    expect is_new
+    expect pattern.label == query.labels[pattern.query_nodes[0]]
+    expect pattern.query_nodes == model.nodes_with(query, spelled, pattern.depth)
+    expect pattern.graph_nodes == model.nodes_with(graphs[0], spelled, pattern.depth)
+    expect pattern.contribution == pattern.query_nodes.size * pattern.graph_nodes.size
+    expect pattern.graph_count == graphs.count(it => model.neighborhoods(it, depth).has(spelled))
+  }
+
+  in_query = Set.of(model.neighborhoods(query, depth))
+  expect listed == in_query.intersection(Set.of(model.neighborhoods(graphs[0], depth)))
+}
