@@ -10,6 +10,9 @@ import ./core/postings { Postings }
 import ./core/relabeling { relabel }
 import ./core/scores { cosine, self_score, tally }
 import ./core/vocabularies { Name, Vocabulary }
+import ./core/expansions
+
+pub type LineLimit = expansions.LineLimit
 
 pub type Graph = graphs.Graph
 pub type Edge = graphs.Edge

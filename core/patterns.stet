@@ -1,7 +1,8 @@
 // Divides the raw score of two graphs among the patterns that they share.
 
+import ./expansions { LineLimit }
 import ./postings { Postings }
-import ./shapes { shapes_of }
+import ./shapes { Shape, shapes_of }
 import ./vocabularies { Name, Vocabulary }
 
 // A neighborhood that both graphs have.
@@ -17,10 +18,19 @@ pub type SharedPattern {
   pub readonly contribution: Int,
   // How many of the indexed graphs have it.
   pub readonly graph_count: Size,
+  // All the patterns of one explanation share this list, and `shape` is this one's position in it.
+  shapes: Frozen<List<Shape>>,
   shape: Size,
 }
 
 pub SharedPattern is Equal
+
+// Writes the neighborhood as an indented tree, with its center first and each neighbor under the
+// node that it's joined to. If that takes over `max_lines`, the farthest are left out, and each
+// line that has lost a neighbor ends in "...".
+pub fn SharedPattern.expand(self, max_lines: LineLimit = 40) -> Text {
+  expansions.expand(@shapes.value, @shape, max_lines)
+}
 
 // Takes each graph's names as `relabel` returns them, and returns every pattern that they share,
 // the most telling first.
@@ -34,6 +44,7 @@ pub fn shared_patterns(
   in_query = nodes_by_name(query, depth)
   in_graph = nodes_by_name(graph, depth)
   shapes = shapes_of(shared_levels(query, in_graph, depth), vocabulary)
+  shape_list = Frozen.of(shapes.values())
   var patterns = List<SharedPattern>()
   for name, query_nodes in in_query {
     graph_nodes = in_graph.get(name) else continue
@@ -45,6 +56,7 @@ pub fn shared_patterns(
       graph_nodes,
       contribution: query_nodes.size * graph_nodes.size,
       graph_count: postings.graphs_with(name),
+      shapes: shape_list,
       shape,
     })
   }

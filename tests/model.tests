@@ -43,3 +43,27 @@ pub fn nodes_with(graph: Graph, pattern: Str, depth: Int) -> List<Int> {
   nodes = List.filled_by(graph.labels.size, node => Int(node))
   nodes.filter(node => neighborhood(graph, node, depth) == pattern)
 }
+
+// The lines that an expansion has under a node, for labels that are plain words. They are sorted as
+// text, and each is followed by its own lines in parentheses.
+pub fn branches(graph: Graph, node: Int, depth: Int) -> List<Text> {
+  if depth == 0 { return [] }
+
+  var counts = Map<(Text, Text), Int>()
+  for edge in graph.edges {
+    for (end, far_end, head, tail) in [
+      (edge.from, edge.to, "", ">"),
+      (edge.to, edge.from, "<", ""),
+    ] {
+      if end != node { continue }
+
+      mark = if edge.is_directed { "{head}-{edge.label}-{tail}" } else { "-{edge.label}-" }
+      below = branches(graph, far_end, depth - 1).join(",")
+      counts.increment(("{mark} {graph.labels[far_end]}", below))
+    }
+  }
+
+  counts
+    .map(((line, below), count) => { "{if count > 1 { "{count} x " } else { "" }}{line}({below})" })
+    .sorted()
+}
