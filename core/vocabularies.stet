@@ -14,6 +14,10 @@ pub type Pattern = label(Text) | neighborhood(Name, List<Link>)
 
 // Sorting the links is what makes a pattern independent of the order of nodes and edges.
 pub fn neighborhood(center: Name, take links: List<Link>) -> Pattern {
+  claim result is :neighborhood(kept_center, kept_links)
+    and kept_center == center
+    and is_permutation(kept_links, old links)
+
   links.sort_by(link => (Int(link.direction), link.label, link.neighbor))
   :neighborhood(center, links)
 }
@@ -35,9 +39,38 @@ pub fn Vocabulary.pattern(self, name: Name) -> read Pattern {
 // whose names follow on from those of `known`. That's how a query names its own new patterns
 // without changing the index.
 pub fn name_of(take pattern: Pattern, known: Vocabulary, edit added: Vocabulary) -> Name {
+  claim lookup(old pattern, known, added) == result
+
+  // A name is for good, and no other pattern is given one.
+  claim if lookup(old pattern, known, old added) is some(before) { result == before }
+  claim every other: Pattern {
+    other == old pattern or lookup(other, known, added) == lookup(other, known, old added)
+  }
+
   if known.patterns.position(pattern) is some(name) { return name }
   if added.patterns.position(pattern) is some(position) { return known.size() + position }
   name = known.size() + added.size()
   added.patterns.put(pattern)
   name
+}
+
+// The name that a pattern has been given, if any.
+pub spec fn lookup(pattern: Pattern, known: Vocabulary, added: Vocabulary) -> Int? {
+  if known.patterns.position(pattern) is some(name) { return name }
+  known.patterns.size + (try added.patterns.position(pattern))
+}
+
+pub proof fn names_are_never_shared(
+  one: Pattern,
+  other: Pattern,
+  known: Vocabulary,
+  added: Vocabulary,
+) {
+  require one != other
+
+  claim if lookup(one, known, added) is some(name) { lookup(other, known, added) != name }
+}
+
+pub proof fn only_the_order_of_links_is_ignored(center: Name, one: List<Link>, other: List<Link>) {
+  claim (neighborhood(center, one) == neighborhood(center, other)) == is_permutation(one, other)
 }
