@@ -2,7 +2,7 @@
 
 import ./patterns { SharedPattern, shared_patterns }
 import ./postings { Postings }
-import ./scores { cosine, self_score, tally }
+import ./scores { cosine, is_tally, matching_pairs, raw_score_is_symmetric, self_score, tally }
 import ./vocabularies { Name, Vocabulary }
 
 // Why a query and an indexed graph have the score that they do.
@@ -15,6 +15,12 @@ pub data Explanation {
   // Every shared pattern, so their contributions add up to the raw score too. The most telling come
   // first: the rarest in the index, then the deepest, then those that contribute most.
   patterns: List<SharedPattern>,
+}
+
+pub spec fn Explanation.adds_up(self) -> Bool {
+  @patterns.sum(it => it.contribution) == @raw_score
+    and @query_nodes.sum(it => it.contribution) == @raw_score
+    and @graph_nodes.sum(it => it.contribution) == @raw_score
 }
 
 // What one node has in common with the other graph.
@@ -34,6 +40,10 @@ pub fn explain(
   vocabulary: Vocabulary,
   postings: Postings,
 ) -> Explanation {
+  claim result.raw_score == matching_pairs(query, graph)
+  claim result.adds_up()
+
+  proof raw_score_is_symmetric(query, graph)
   query_counts = tally(query)
   graph_counts = tally(graph)
   raw_score = query.sum(name => graph_counts.get(name) else 0)
@@ -47,9 +57,14 @@ pub fn explain(
 }
 
 fn node_shares(names: [Name], other_counts: Map<Name, Int>, depth: Size) -> List<NodeShare> {
+  claim result.sum(it => it.contribution) == names.sum(name => other_counts.get(name) else 0)
+
   node_count = names.size / (depth + 1)
   var shares = List.filled(node_count, NodeShare {})
   for at, name in names {
+    invariant shares.sum(it => it.contribution)
+      == names[..at].sum(it => other_counts.get(it) else 0)
+
     count = other_counts.get(name) else continue
     edit share = shares[at % node_count]
     share.shared_depth = at / node_count

@@ -2,6 +2,7 @@
 
 import ./expansions { LineLimit }
 import ./postings { Postings }
+import ./scores { matching_pairs, pairs_by_pattern }
 import ./shapes { Shape, shapes_of }
 import ./vocabularies { Name, Vocabulary }
 
@@ -41,6 +42,8 @@ pub fn shared_patterns(
   vocabulary: Vocabulary,
   postings: Postings,
 ) -> List<SharedPattern> {
+  claim result.sum(it => it.contribution) == matching_pairs(query, graph)
+
   in_query = nodes_by_name(query, depth)
   in_graph = nodes_by_name(graph, depth)
   shapes = shapes_of(shared_levels(query, in_graph, depth), vocabulary)
@@ -61,15 +64,28 @@ pub fn shared_patterns(
     })
   }
 
+  prove patterns.sum(it => it.contribution)
+    == in_query.keys().sum(name => query.count_of(name) * graph.count_of(name))
+  proof pairs_by_pattern(query, graph, in_query.keys())
+
   // A bare label contributes the most, but what few graphs have says more about these two.
   patterns.sort_by(it => (it.graph_count, -it.depth, -it.contribution, it.shape))
   patterns
 }
 
 fn nodes_by_name(names: [Name], depth: Size) -> Map<Name, List<Int>> {
+  claim every name: Name { (result.get(name)?.size else 0) == names.count_of(name) }
+
   node_count = names.size / (depth + 1)
   var nodes = Map<Name, List<Int>>()
-  for at, name in names { nodes.get_or_insert(name, []).push(at % node_count) }
+  for at, name in names {
+    invariant every other: Name {
+      (nodes.get(other)?.size else 0) == names[..at].count_of(other)
+    }
+
+    nodes.get_or_insert(name, []).push(at % node_count)
+  }
+
   nodes
 }
 
