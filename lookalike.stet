@@ -8,7 +8,7 @@ import ./core/graphs
 import ./core/patterns
 import ./core/postings { Postings }
 import ./core/relabeling { relabel }
-import ./core/scores { cosine, self_score, tally }
+import ./core/scores { cosine, matching_pairs, pairs_by_tally, self_score, tally }
 import ./core/vocabularies { Name, Vocabulary }
 import ./core/expansions
 
@@ -36,6 +36,13 @@ pub type Index {
   entries: Map<Text, Entry>,  // An entry's position is its number in `postings`.
   postings: Postings,
 }
+  // The inverted index never disagrees with the entries.
+  claim @postings.graph_count == @entries.size
+  claim every graph in 0..@entries.size {
+    every name: Name {
+      @postings.count(name, graph) == @entries.value_at(graph).names.count_of(name)
+    }
+  }
 
 data Entry { names: List<Name>, self_score: Int }
 
@@ -67,6 +74,13 @@ pub fn Index.size(self) -> Size { @entries.size }
 pub fn Index.has(self, key: Str) -> Bool { @entries.has(key) }
 
 pub fn Index.add(edit self, key: Str, graph: Graph) fails DuplicateKey {
+  claim fails == (old self).has(key)
+  claim if fails {
+    identical(self, old self)
+  } else {
+    @has(key) and @size() == (old self).size() + 1
+  }
+
   if @has(key) { fail DuplicateKey { key } }
 
   names = relabel(graph, @depth, Vocabulary(), edit @vocabulary)
@@ -78,10 +92,38 @@ pub fn Index.add(edit self, key: Str, graph: Graph) fails DuplicateKey {
 // Returns up to `limit` graphs, the highest score first, and equal scores in the order of their
 // keys. Graphs that share nothing with the query are left out.
 pub fn Index.search(self, query: Graph, limit: Size = 10) -> List<Match> {
-  counts = tally(@names_of(query))
+  claim result.size == min(limit, range_list(0, @size()).count(graph => {
+    matching_pairs(@names_of(query), @entries.value_at(graph).names) != 0
+  }))
+
+  claim every found in result {
+    @has(found.key)
+      and found.raw_score == matching_pairs(@names_of(query), @entries[found.key].names)
+  }
+
+  names = @names_of(query)
+  counts = tally(names)
+  raw_scores = @postings.raw_scores(counts)
+  prove every graph, total in raw_scores {
+    total == matching_pairs(names, @entries.value_at(graph).names)
+  } by {
+    pairs_by_tally(
+      counts,
+      names,
+      @entries.value_at(graph).names,
+      name => @postings.count(name, graph),
+    )
+  }
+
   query_self_score = self_score(counts)
   var best = Heap<Candidate>()
-  for position, raw_score in @postings.raw_scores(counts) {
+  for position, raw_score in raw_scores {
+    invariant best.size
+      == min(limit, range_list(0, position).count(graph => raw_scores[graph] != 0))
+    invariant every it in best.items() {
+      it.position < raw_scores.size and it.raw_score == raw_scores[it.position]
+    }
+
     if raw_score == 0 { continue }
 
     score = cosine(raw_score, query_self_score, @entries.value_at(position).self_score)
@@ -112,6 +154,11 @@ fn Index.outranks(self, one: Candidate, other: Candidate) -> Bool {
 
 // Shows what the query shares with the graph under `key`. Its scores are those that a search gives.
 pub fn Index.explain(self, query: Graph, key: Str) -> Explanation fails UnknownKey {
+  claim succeeds == @has(key)
+  claim if succeeds {
+    result.adds_up() and result.raw_score == matching_pairs(@names_of(query), @entries[key].names)
+  }
+
   entry = @entries.get(key) else fail UnknownKey { key }
   explanations.explain(@names_of(query), entry.names, @depth, @vocabulary, @postings)
 }

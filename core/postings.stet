@@ -7,12 +7,46 @@ data Posting { graph: Size, count: Int }
 
 // `lists` is indexed by name. Graphs are numbered in the order that they were added.
 pub type Postings { lists: List<List<Posting>> = [], pub readonly graph_count: Size = 0 }
+  claim every list in @lists {
+    every posting in list { posting.graph < @graph_count }
+  }
 
-pub fn Postings.new() -> Postings { Postings {} }
+// How many times a graph has a name.
+pub spec fn Postings.count(self, name: Int, graph: Int) -> Int {
+  if 0 <= name < @lists.size { count_in(@lists[name], graph) } else { 0 }
+}
+
+spec fn count_in(postings: [Posting], graph: Int) -> Int {
+  postings.sum(it => if it.graph == graph { it.count } else { 0 })
+}
+
+pub fn Postings.new() -> Postings {
+  claim result.graph_count == 0
+
+  Postings {}
+}
 
 // Adds a graph, given how many times it has each name.
 pub fn Postings.add(edit self, counts: Map<Name, Int>) {
+  claim @graph_count == old @graph_count + 1
+  claim every name: Name { @count(name, old @graph_count) == (counts.get(name) else 0) }
+  claim every graph in 0..old @graph_count {
+    every name: Name { @count(name, graph) == (old self).count(name, graph) }
+  }
+
   for name, count in counts {
+    invariant every list in @lists {
+      every posting in list { posting.graph <= @graph_count }
+    }
+
+    invariant every other: Name {
+      @count(other, @graph_count) == if _rest.has(other) { 0 } else { counts.get(other) else 0 }
+    }
+
+    invariant every graph in 0..@graph_count {
+      every other: Name { @count(other, graph) == (old self).count(other, graph) }
+    }
+
     if name >= @lists.size { @lists.grow_to(name + 1, []) }
     @lists[name].push(Posting { graph: @graph_count, count })
   }
@@ -25,11 +59,36 @@ pub fn Postings.graphs_with(self, name: Name) -> Size { @lists[name].size }
 
 // Returns each graph's raw score against a query that has these counts.
 pub fn Postings.raw_scores(self, counts: Map<Name, Int>) -> List<Int> {
+  claim result.size == @graph_count
+  claim every graph, total in result {
+    total == counts.entry_list().sum(it => it.value * @count(it.key, graph))
+  }
+
   var totals = List.filled(@graph_count, 0)
-  for name, count in counts {
-    postings = @lists.get(name) else continue  // Only the query has this pattern.
-    for posting in postings { totals[posting.graph] += count * posting.count }
+  for at in 0..counts.size {
+    invariant totals.size == @graph_count
+    invariant every graph, total in totals {
+      total == counts.entry_list()[..at].sum(it => it.value * @count(it.key, graph))
+    }
+
+    postings = @lists.get(counts.key_at(at)) else continue  // Only the query has this pattern.
+    add_products(edit totals, counts.value_at(at), postings)
   }
 
   totals
+}
+
+fn add_products(edit totals: [Int], count: Int, postings: [Posting]) {
+  claim totals.size == old totals.size
+  claim every graph, total in totals {
+    total == (old totals)[graph] + count * count_in(postings, graph)
+  }
+
+  for at, posting in postings {
+    invariant every graph, total in totals {
+      total == (old totals)[graph] + count * count_in(postings[..at], graph)
+    }
+
+    totals[posting.graph] += count * posting.count
+  }
 }

@@ -71,6 +71,26 @@ pub proof fn pairs_by_pattern(one: [Name], other: [Name], distinct: [Name]) {
   )
 }
 
+pub proof fn pairs_by_tally(
+  counts: Map<Name, Int>,
+  one: [Name],
+  other: [Name],
+  other_count: fn(Name) -> Int,
+) {
+  require is_tally(counts, one), every name: Name { other_count(name) == other.count_of(name) }
+
+  claim counts.entry_list().sum(it => it.value * other_count(it.key)) == matching_pairs(one, other)
+
+  pairs_by_pattern(one, other, counts.keys())
+  prove every it in counts.entry_list() { it.value == one.count_of(it.key) }
+  prove every it in counts.entry_list() { other_count(it.key) == other.count_of(it.key) }
+  sum_same(
+    counts.entry_list(),
+    it => it.value * other_count(it.key),
+    it => one.count_of(it.key) * other.count_of(it.key),
+  )
+}
+
 proof fn sum_of_matches(names: [Name], wanted: Name, weight: Int) {
   claim names.sum(name => if name == wanted { weight } else { 0 })
     == names.count_of(wanted) * weight
