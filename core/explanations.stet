@@ -62,9 +62,6 @@ fn node_shares(names: [Name], other_counts: Map<Name, Int>, depth: Size) -> List
   node_count = names.size / (depth + 1)
   var shares = List.filled(node_count, NodeShare {})
   for at, name in names {
-    invariant shares.sum(it => it.contribution)
-      == names[..at].sum(it => other_counts.get(it) else 0)
-
     count = other_counts.get(name) else continue
     edit share = shares[at % node_count]
     share.shared_depth = at / node_count

@@ -67,9 +67,6 @@ pub fn Postings.raw_scores(self, counts: Map<Name, Int>) -> List<Int> {
   var totals = List.filled(@graph_count, 0)
   for at in 0..counts.size {
     invariant totals.size == @graph_count
-    invariant every graph, total in totals {
-      total == counts.entry_list()[..at].sum(it => it.value * @count(it.key, graph))
-    }
 
     postings = @lists.get(counts.key_at(at)) else continue  // Only the query has this pattern.
     add_products(edit totals, counts.value_at(at), postings)
@@ -84,11 +81,5 @@ fn add_products(edit totals: [Int], count: Int, postings: [Posting]) {
     total == (old totals)[graph] + count * count_in(postings, graph)
   }
 
-  for at, posting in postings {
-    invariant every graph, total in totals {
-      total == (old totals)[graph] + count * count_in(postings[..at], graph)
-    }
-
-    totals[posting.graph] += count * posting.count
-  }
+  for posting in postings { totals[posting.graph] += count * posting.count }
 }

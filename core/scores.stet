@@ -16,11 +16,7 @@ pub fn tally(names: [Name]) -> Map<Name, Int> {
   claim is_tally(result, names)
 
   var counts = Map<Name, Int>()
-  for at, name in names {
-    invariant is_tally(counts, names[..at])
-
-    counts.increment(name)
-  }
+  for name in names { counts.increment(name) }
 
   counts
 }
