@@ -3,6 +3,7 @@
 
 pub module
 
+import ./core/expansions
 import ./core/explanations
 import ./core/graphs
 import ./core/patterns
@@ -10,9 +11,6 @@ import ./core/postings { Postings }
 import ./core/relabeling { relabel }
 import ./core/scores { cosine, matching_pairs, pairs_by_tally, self_score, tally }
 import ./core/vocabularies { Name, Vocabulary }
-import ./core/expansions
-
-pub type LineLimit = expansions.LineLimit
 
 pub type Graph = graphs.Graph
 pub type Edge = graphs.Edge
@@ -20,6 +18,7 @@ pub type UnknownNode = graphs.UnknownNode
 pub type Explanation = explanations.Explanation
 pub type NodeShare = explanations.NodeShare
 pub type SharedPattern = patterns.SharedPattern
+pub type LineLimit = expansions.LineLimit
 
 // An edge with no direction, such as a chemical bond.
 pub fn edge(one: Int, other: Int, label: Str = "") -> Edge { Edge { from: one, to: other, label } }
@@ -115,7 +114,23 @@ pub fn Index.search(self, query: Graph, limit: Size = 10) -> List<Match> {
     )
   }
 
-  query_self_score = self_score(counts)
+  @best_candidates(raw_scores, self_score(counts), limit).map(found => Match {
+    key: @entries.key_at(found.position),
+    score: found.score,
+    raw_score: found.raw_score,
+  })
+}
+
+// A Match whose key hasn't been copied yet.
+data Candidate { position: Size, score: F64, raw_score: Int }
+
+fn Index.best_candidates(
+  self,
+  raw_scores: [Int],
+  query_self_score: Int,
+  limit: Size,
+) -> List<Candidate> {
+  // The worst of the best so far is on top, ready to be replaced.
   var best = Heap<Candidate>()
   for position, raw_score in raw_scores {
     invariant best.size
@@ -135,17 +150,10 @@ pub fn Index.search(self, query: Graph, limit: Size = 10) -> List<Match> {
     }
   }
 
-  var ranked = copy best.unordered()
+  var ranked = best.into_list()
   ranked.sort_with((a, b) => @outranks(a, b))
-  ranked.map(found => Match {
-    key: @entries.key_at(found.position),
-    score: found.score,
-    raw_score: found.raw_score,
-  })
+  ranked
 }
-
-// A Match whose key hasn't been copied yet.
-data Candidate { position: Size, score: F64, raw_score: Int }
 
 fn Index.outranks(self, one: Candidate, other: Candidate) -> Bool {
   if one.score != other.score { return one.score > other.score }

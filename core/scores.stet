@@ -17,7 +17,6 @@ pub fn tally(names: [Name]) -> Map<Name, Int> {
 
   var counts = Map<Name, Int>()
   for name in names { counts.increment(name) }
-
   counts
 }
 
@@ -67,6 +66,7 @@ pub proof fn pairs_by_pattern(one: [Name], other: [Name], distinct: [Name]) {
   )
 }
 
+// The same, going through a tally of one graph and looking up each count in the other.
 pub proof fn pairs_by_tally(
   counts: Map<Name, Int>,
   one: [Name],
