@@ -1,4 +1,5 @@
-import lookalike { DuplicateKey, Graph, Index, Match, arrow, edge }
+import lookalike { DuplicateKey, Edge, Graph, Index, Match, arrow, edge }
+import random
 import ./model
 import ./samples { Depth, Library, Sample, index_of, shuffled }
 
@@ -83,4 +84,34 @@ test "no order of nodes, edges or graphs changes a score" (
 
   expect reordered.search(shuffled(sample.graph(), seed).0)
     == index_of(graphs, depth).search(sample.graph())
+}
+
+// Generated samples are small, but a long list of links is sorted by a different method.
+test "no order changes the score of graphs that have hundreds of edges at a node" {
+  seed = each(0..5)
+  graphs = [dense(seed, 0), dense(seed, 1)]
+  found = index_of(graphs, 3).search(graphs[0])
+  expect found.map(it => it.key) == ["0", "1"] and found[0].score == 1.0 and found[1].score < 1.0
+
+  reordered = index_of(graphs.map(graph => shuffled(graph, seed).0), 3)
+  expect reordered.search(shuffled(graphs[0], seed + 100).0) == found
+}
+
+fn dense(seed: Int, extra_edges: Size) -> Graph {
+  var rng = random.new(seed)
+  Graph(
+    List.filled_by(20, node => "{node % 3}"),
+    List.filled_by(2000 + extra_edges, _ => Edge {
+      from: rng.below(20),
+      to: rng.below(20),
+      label: "{rng.below(3)}",
+      is_directed: rng.below(2) == 0,
+    }),
+  )
+}
+
+test "a score is exact even where the square of a raw score is too large for an Int" {
+  graph = Graph(List.filled(100_000, "a"), [])
+  expect index_of([graph], 0).search(graph)
+    == [Match { key: "0", score: 1.0, raw_score: 10_000_000_000 }]
 }
