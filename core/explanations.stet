@@ -2,6 +2,7 @@
 
 import ./patterns { SharedPattern, shared_patterns }
 import ./postings { Postings }
+import ./relabeling { count_nodes }
 import ./scores { cosine, is_tally, matching_pairs, raw_score_is_symmetric, self_score, tally }
 import ./vocabularies { Name, Vocabulary }
 
@@ -59,7 +60,7 @@ pub fn explain(
 fn node_shares(names: [Name], other_counts: Map<Name, Int>, depth: Size) -> List<NodeShare> {
   claim result.sum(it => it.contribution) == names.sum(name => other_counts.get(name) else 0)
 
-  node_count = names.size / (depth + 1)
+  node_count = count_nodes(names, depth)
   var shares = List.filled(node_count, NodeShare {})
   for at, name in names {
     count = other_counts.get(name) else continue

@@ -2,6 +2,7 @@
 
 import ./expansions { LineLimit }
 import ./postings { Postings }
+import ./relabeling { count_nodes }
 import ./scores { matching_pairs, pairs_by_pattern }
 import ./shapes { Shape, shapes_of }
 import ./vocabularies { Name, Vocabulary }
@@ -76,7 +77,7 @@ pub fn shared_patterns(
 fn nodes_by_name(names: [Name], depth: Size) -> Map<Name, List<Int>> {
   claim every name: Name { (result.get(name)?.size else 0) == names.count_of(name) }
 
-  node_count = names.size / (depth + 1)
+  node_count = count_nodes(names, depth)
   var nodes = Map<Name, List<Int>>()
   for at, name in names {
     invariant every other: Name {
@@ -93,6 +94,6 @@ fn nodes_by_name(names: [Name], depth: Size) -> Map<Name, List<Int>> {
 fn shared_levels(query: [Name], in_graph: Map<Name, List<Int>>, depth: Size) -> List<Set<Name>> {
   if query.is_empty() { return [] }
 
-  levels = query.chunks(query.size / (depth + 1))
+  levels = query.chunks(count_nodes(query, depth))
   levels.map(level => Set.of(level.filter(name => in_graph.has(name))))
 }

@@ -18,6 +18,13 @@ pub fn relabel(graph: Graph, depth: Size, known: Vocabulary, edit added: Vocabul
   names
 }
 
+// How many nodes there were in the graph for which `relabel` returned these names.
+pub fn count_nodes(names: [Name], depth: Size) -> Size {
+  require names.size % (depth + 1) == 0
+
+  names.size / (depth + 1)
+}
+
 // Returns each node's links. An edge has two ends, so a loop gives its node two links.
 fn links_of_nodes(graph: Graph, edge_labels: [Name], names: [Name]) -> List<List<Link>> {
   require edge_labels.size == graph.edges.size, names.size == graph.labels.size
