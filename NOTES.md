@@ -18,3 +18,13 @@
 4. The contributions of the listed patterns add up exactly to the raw score that a search reports.
 5. A search never leaves out a graph that is more alike than one that it returns.
 6. An expansion shows a neighborhood that both graphs really have, and says so if it leaves part out.
+
+## Other rules
+- Labels and keys are compared byte for byte, with no folding of case or Unicode forms.
+- An edge has two ends, so a loop makes a node its own neighbor twice.
+- A node with no edges still has a pattern at every depth, and each expands to just its label.
+- An empty graph can be indexed, but scores 0 against everything, including itself.
+- An expansion quotes any label that isn't made of ASCII letters, digits and underscores, and
+  escapes what's unsafe to print.
+- Patterns that are equally telling, and the branches of an expansion, are ordered by their labels
+  and structure, never by how nodes were numbered or when graphs were added.
