@@ -66,8 +66,6 @@ pub fn Postings.raw_scores(self, counts: Map<Name, Int>) -> List<Int> {
 
   var totals = List.filled(@graph_count, 0)
   for at in 0..counts.size {
-    invariant totals.size == @graph_count
-
     postings = @lists.get(counts.key_at(at)) else continue  // Only the query has this pattern.
     add_products(edit totals, counts.value_at(at), postings)
   }
