@@ -33,6 +33,19 @@ test "a label can't pass for part of the tree" {
     == [`"a\u{0a}  -- b"`, `  -- ""`, `  -- "\"é\\"`, `  -"->"- "c ..."`]
 }
 
+test "only a label of ASCII letters, digits and underscores goes without quotes" {
+  char = Char(u8(each(0..=255)))
+  is_plain = char is 'a'..='z' | 'A'..='Z' | '0'..='9' | '_'
+  graph = Graph(["a{char}", "b"], [edge(0, 1, "{char}")])
+  lines = pattern_at(graph, 0, 1).expand().lines()
+  if is_plain {
+    expect lines == ["a{char}", "  -{char}- b"]
+  } else {
+    expect lines.size == 2 and lines[0].starts_with(`"a`) and lines[1].starts_with(`  -"`)
+    expect lines.all(line => line.chars.all(it => not it.is_unsafe_to_print()))
+  }
+}
+
 test "a pattern whose tree is far too large to write is cut short" {
   graph = Graph(["a", "b", "c"], [edge(0, 1), edge(1, 2), edge(2, 0)])
   expect pattern_at(graph, 0, 500).expand().lines().size == 40

@@ -25,6 +25,21 @@ pub fn Sample.graph(self) -> Graph {
 
 pub type Library = List<Sample> where it.size <= 5
 
+// For libraries that are larger than generated ones. Among dozens of these, some scores tie.
+pub fn random_graph(edit rng: random.Rng) -> Graph {
+  labels: List<Text> = ["a", "A", "b"]
+  size = 1 + rng.below(4)
+  Graph(
+    List.filled_by(size, _ => labels[rng.below(3)]),
+    List.filled_by(rng.below(4), _ => Edge {
+      from: rng.below(size),
+      to: rng.below(size),
+      label: labels[rng.below(2)],
+      is_directed: rng.below(4) == 0,
+    }),
+  )
+}
+
 // The keys are "0", "1" and so on.
 pub fn index_of(graphs: [Graph], depth: Size) -> Index {
   var index = Index(depth)

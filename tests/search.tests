@@ -1,7 +1,7 @@
 import lookalike { DuplicateKey, Edge, Graph, Index, Match, arrow, edge }
 import random
 import ./model
-import ./samples { Depth, Library, Sample, index_of, shuffled }
+import ./samples { Depth, Library, Sample, index_of, random_graph, shuffled }
 
 fn ring(size: Size) -> Graph {
   Graph(List.filled(size, "C"), List.filled_by(size, at => edge(at, (at + 1) % size)))
@@ -45,6 +45,13 @@ test "nothing is found where nothing is shared or asked for" {
   expect index.search(ring(3), limit: 0) == []
 }
 
+test "by default, patterns reach two edges and a search returns ten matches" {
+  var index = Index()
+  for size in 3..15 { index.add("ring {size}", ring(size)) }
+  expect index.depth == 2
+  expect index.search(ring(3)).size == 10
+}
+
 test "a key that's in use is refused, and its graph stays" {
   var index = index_of([ring(3)], 2)
   expect index.add("0", Graph(["N"], [])) fails DuplicateKey { key: "0" }
@@ -52,9 +59,7 @@ test "a key that's in use is refused, and its graph stays" {
   expect index.search(ring(3)) == [Match { key: "0", score: 1.0, raw_score: 27 }]
 }
 
-test "a search agrees with the model" (library: Library, sample: Sample, depth: Depth) {
-  graphs = library.map(it => it.graph())
-  query = sample.graph()
+fn expect_model_ranking(graphs: [Graph], query: Graph, depth: Size) {
   var expected = List<Match>()
   for at, graph in graphs {
     raw_score = model.raw_score(query, graph, depth)
@@ -70,6 +75,17 @@ test "a search agrees with the model" (library: Library, sample: Sample, depth: 
   for limit in 0..=graphs.size + 1 {
     expect index.search(query, limit) == expected.first_items(limit)
   }
+}
+
+test "a search agrees with the model" (library: Library, sample: Sample, depth: Depth) {
+  expect_model_ranking(library.map(it => it.graph()), sample.graph(), depth)
+}
+
+// The best matches are kept in a heap, which takes dozens of graphs to get several levels deep.
+test "a search of a large library agrees with the model" (seed: u16) {
+  var rng = random.new(seed)
+  graphs = List.filled_by(60, _ => random_graph(edit rng))
+  expect_model_ranking(graphs, random_graph(edit rng), 1)
 }
 
 test "no order of nodes, edges or graphs changes a score" (
