@@ -1,0 +1,85 @@
+// What the spec means by two nodes having the same pattern, and by a raw score, in terms of the
+// graphs alone. Only claims use this, and it shares no code with the relabeling that it judges.
+
+import ./graphs { Direction, Edge, Graph }
+
+// One end of an edge, as the node at that end sees it.
+pub spec data End { direction: Direction, label: Text, far_node: Int }
+
+// The ends that an edge has at a node: none, one, or two if it's a loop.
+pub spec fn ends_of(edge: Edge, node: Int) -> [End] {
+  forward = if edge.is_directed { Direction.outgoing } else { :undirected }
+  backward = if edge.is_directed { Direction.incoming } else { :undirected }
+  leaving: [End] = if edge.from == node {
+    [End { direction: forward, label: edge.label, far_node: edge.to }]
+  } else {
+    []
+  }
+
+  arriving: [End] = if edge.to == node {
+    [End { direction: backward, label: edge.label, far_node: edge.from }]
+  } else {
+    []
+  }
+
+  leaving + arriving
+}
+
+pub spec fn ends_at(graph: Graph, node: Int) -> [End] {
+  claim every end in result { 0 <= end.far_node < graph.labels.size }
+
+  graph.edges.flat_map(edge => ends_of(edge, node))
+}
+
+// Whether node `a` of one graph and node `b` of another have the same pattern at a depth. At depth
+// 0 they have the same label. After that, they were alike at the depth before, and have equally
+// many ends of each kind.
+pub spec fn are_alike(one: Graph, a: Int, other: Graph, b: Int, depth: Int) -> Bool {
+  decreases (max(depth, 0), 0)
+
+  if depth <= 0 { return one.labels.get(a) == other.labels.get(b) }
+
+  are_alike(one, a, other, b, depth - 1)
+    and has_ends_of(other, b, one, a, depth - 1)
+    and has_ends_of(one, a, other, b, depth - 1)
+}
+
+// Whether a node has just as many as the node `model` of the graph `home`, of each kind of end that
+// the model has.
+pub spec fn has_ends_of(graph: Graph, node: Int, home: Graph, model: Int, depth: Int) -> Bool {
+  decreases (max(depth, 0), 2)
+
+  every end in ends_at(home, model) {
+    ends_like(end, home, graph, node, depth) == ends_like(end, home, home, model, depth)
+  }
+}
+
+// How many of a node's ends are of the same kind as `end`, which is from the graph `home`. They
+// have its direction and its label, and their far nodes are alike.
+pub spec fn ends_like(end: End, home: Graph, graph: Graph, node: Int, depth: Int) -> Int {
+  decreases (max(depth, 0), 1)
+
+  ends_at(graph, node).count(it => {
+    it.direction == end.direction
+      and it.label == end.label
+      and are_alike(home, end.far_node, graph, it.far_node, depth)
+  })
+}
+
+// The number of ways to pick a depth, and a node of each graph, so that the two are alike.
+pub spec fn raw_score(one: Graph, other: Graph, depth: Int) -> Int {
+  range_list(0, depth + 1).sum(level => alike_pairs(one, other, level))
+}
+
+pub spec fn alike_pairs(one: Graph, other: Graph, depth: Int) -> Int {
+  nodes(one).sum(a => nodes(other).count(b => are_alike(one, a, other, b, depth)))
+}
+
+pub spec fn nodes(graph: Graph) -> [Int] { range_list(0, graph.labels.size) }
+
+pub spec fn number(numbers: [Int], node: Int) -> Int { numbers.get(node) else -1 }
+
+// The same end, with another number for its far node.
+pub spec fn renumbered(end: End, numbers: [Int]) -> End {
+  End { ..end, far_node: number(numbers, end.far_node) }
+}
