@@ -17,15 +17,37 @@ pub fn neighborhood(center: Name, take links: List<Link>) -> Pattern {
   claim result is :neighborhood(kept_center, kept_links)
     and kept_center == center
     and is_permutation(kept_links, old links)
+    and is_in_order(kept_links)
 
   links.sort_by(link => (Int(link.direction), link.label, link.neighbor))
   :neighborhood(center, links)
 }
 
+pub spec fn is_in_order(links: [Link]) -> Bool { links.sorted(precedes) }
+
+pub spec fn precedes(one: Link, other: Link) -> Bool {
+  if one.direction != other.direction { return Int(one.direction) < Int(other.direction) }
+  if one.label != other.label { one.label < other.label } else { one.neighbor < other.neighbor }
+}
+
 // A pattern's name is its position in the set, from which nothing is ever removed.
 pub type Vocabulary { patterns: Set<Pattern> = Set() }
 
-pub fn Vocabulary.new() -> Vocabulary { Vocabulary {} }
+pub fn Vocabulary.new() -> Vocabulary {
+  claim result.list().is_empty()
+
+  Vocabulary {}
+}
+
+// The patterns, in the order of their names.
+pub spec fn Vocabulary.list(self) -> [Pattern] {
+  claim result.size == @patterns.size and has_no_repeats(result)
+
+  @patterns.keys()
+}
+
+// No pattern has two names.
+pub spec fn has_no_repeats(patterns: [Pattern]) -> Bool { patterns.all_distinct(it => it) }
 
 pub fn Vocabulary.size(self) -> Size { @patterns.size }
 
@@ -47,11 +69,22 @@ pub fn name_of(take pattern: Pattern, known: Vocabulary, edit added: Vocabulary)
     other == old pattern or lookup(other, known, added) == lookup(other, known, old added)
   }
 
+  // The same, of the two vocabularies as one list.
+  claim (known.list() + added.list()).get(result) == old pattern
+  claim extends(known.list() + added.list(), known.list() + (old added).list())
+
   if known.patterns.position(pattern) is some(name) { return name }
   if added.patterns.position(pattern) is some(position) { return known.size() + position }
   name = known.size() + added.size()
   added.patterns.put(pattern)
   name
+}
+
+// Every earlier name means what it did, and no pattern has been given a second one.
+pub spec fn extends(later: [Pattern], earlier: [Pattern]) -> Bool {
+  earlier.size <= later.size
+    and (every name, pattern in earlier { later[name] == pattern })
+    and if has_no_repeats(earlier) { has_no_repeats(later) } else { true }
 }
 
 // The name that a pattern has been given, if any.
