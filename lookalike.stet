@@ -6,6 +6,9 @@ pub module
 import ./core/expansions
 import ./core/explanations
 import ./core/graphs
+import ./core/likeness { names_are_exact, names_give_raw_score, namings_are_exact }
+import ./core/namings { is_naming, naming_lasts }
+import ./core/neighborhoods
 import ./core/patterns
 import ./core/postings { Postings }
 import ./core/relabeling { relabel }
@@ -42,8 +45,36 @@ pub type Index {
       @postings.count(name, graph) == @entries.value_at(graph).names.count_of(name)
     }
   }
+  // Each entry has its own graph's names, and the vocabulary has them all.
+  claim every _, entry in @entries {
+    is_naming(entry.names, entry.graph, @depth, @vocabulary.list())
+  }
 
-data Entry { names: List<Name>, self_score: Int }
+data Entry { graph: ProofOnly<Graph>, names: List<Name>, self_score: Int }
+
+// The graph that was added under a key. The index keeps only its names, so this is just for claims.
+pub spec fn Index.graph(self, key: Str) -> Graph? {
+  entry = try @entries.get(key)
+  entry.graph
+}
+
+// No two of the indexed graphs use one name for different patterns, or two names for one.
+pub proof fn stored_names_are_exact(index: Index, one_key: Str, other_key: Str) {
+  require index.has(one_key), index.has(other_key)
+
+  spec one = index.entries[one_key]
+  spec other = index.entries[other_key]
+  claim names_are_exact(one.names, one.graph, other.names, other.graph, index.depth)
+
+  namings_are_exact(
+    one.names,
+    one.graph,
+    other.names,
+    other.graph,
+    index.depth,
+    index.vocabulary.list(),
+  )
+}
 
 // `raw_score` is the sum, over all patterns, of the query's count times the graph's count. `score`
 // is its cosine, from 0 for nothing shared to 1 for the same patterns in the same proportions.
@@ -64,6 +95,8 @@ pub UnknownKey is Shown {
 // Makes an empty index whose patterns reach up to `depth` edges from a node. At depth 0, only the
 // nodes' labels are compared.
 pub fn Index.new(depth: Size = 2) -> Index {
+  claim result.depth == depth and result.size() == 0
+
   Index { depth, vocabulary: Vocabulary(), entries: Map(), postings: Postings() }
 }
 
@@ -77,27 +110,35 @@ pub fn Index.add(edit self, key: Str, graph: Graph) fails DuplicateKey {
   claim if fails {
     identical(self, old self)
   } else {
-    @has(key) and @size() == (old self).size() + 1
+    @graph(key) == graph and @size() == (old self).size() + 1 and @depth == old @depth
   }
+
+  claim every other: Text { other == key or @graph(other) == (old self).graph(other) }
 
   if @has(key) { fail DuplicateKey { key } }
 
   names = relabel(graph, @depth, Vocabulary(), edit @vocabulary)
+  prove every _, entry in @entries {
+    is_naming(entry.names, entry.graph, @depth, @vocabulary.list())
+  } by {
+    naming_lasts(entry.names, entry.graph, @depth, (old @vocabulary).list(), @vocabulary.list())
+  }
+
   counts = tally(names)
   @postings.add(counts)
-  @entries[key] = Entry { names, self_score: self_score(counts) }
+  @entries[key] = Entry { graph: proof_only(graph), names, self_score: self_score(counts) }
 }
 
 // Returns up to `limit` graphs, the highest score first, and equal scores in the order of their
 // keys. Graphs that share nothing with the query are left out.
 pub fn Index.search(self, query: Graph, limit: Size = 10) -> List<Match> {
   claim result.size == min(limit, range_list(0, @size()).count(graph => {
-    matching_pairs(@names_of(query), @entries.value_at(graph).names) != 0
+    neighborhoods.raw_score(query, @entries.value_at(graph).graph, @depth) != 0
   }))
 
   claim every found in result {
-    @has(found.key)
-      and found.raw_score == matching_pairs(@names_of(query), @entries[found.key].names)
+    @graph(found.key) is some(graph)
+      and found.raw_score == neighborhoods.raw_score(query, graph, @depth)
   }
 
   names = @names_of(query)
@@ -163,8 +204,8 @@ fn Index.outranks(self, one: Candidate, other: Candidate) -> Bool {
 // Shows what the query shares with the graph under `key`. Its scores are those that a search gives.
 pub fn Index.explain(self, query: Graph, key: Str) -> Explanation fails UnknownKey {
   claim succeeds == @has(key)
-  claim if succeeds {
-    result.adds_up() and result.raw_score == matching_pairs(@names_of(query), @entries[key].names)
+  claim if succeeds and @graph(key) is some(graph) {
+    result.adds_up() and result.raw_score == neighborhoods.raw_score(query, graph, @depth)
   }
 
   entry = @entries.get(key) else fail UnknownKey { key }
@@ -174,6 +215,22 @@ pub fn Index.explain(self, query: Graph, key: Str) -> Explanation fails UnknownK
 // The patterns that only the query has still need names, since they count toward its self score.
 // Those names are forgotten afterward.
 fn Index.names_of(self, query: Graph) -> List<Name> {
+  claim every _, entry in @entries {
+    names_are_exact(result, query, entry.names, entry.graph, @depth)
+      and matching_pairs(result, entry.names) == neighborhoods.raw_score(query, entry.graph, @depth)
+  }
+
   var unseen = Vocabulary()
-  relabel(query, @depth, @vocabulary, edit unseen)
+  names = relabel(query, @depth, @vocabulary, edit unseen)
+  spec all = @vocabulary.list() + unseen.list()
+  prove every _, entry in @entries {
+    names_are_exact(names, query, entry.names, entry.graph, @depth)
+      and matching_pairs(names, entry.names) == neighborhoods.raw_score(query, entry.graph, @depth)
+  } by {
+    naming_lasts(entry.names, entry.graph, @depth, @vocabulary.list(), all)
+    namings_are_exact(names, query, entry.names, entry.graph, @depth, all)
+    names_give_raw_score(names, query, entry.names, entry.graph, @depth, all)
+  }
+
+  names
 }

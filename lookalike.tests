@@ -1,6 +1,12 @@
 import cores
 import ./tests/samples { Depth, Library, Sample, index_of }
 
+// All that an index stores. Code can't compare whole ones, since their graphs are only for proofs.
+fn Index.contents(self) -> (Size, Vocabulary, List<(Text, List<Name>, Int)>, Postings) {
+  Index { depth, vocabulary, entries, postings } = self
+  (depth, vocabulary, entries.map((key, entry) => (key, entry.names, entry.self_score)), postings)
+}
+
 test "querying never alters the index" (library: Library, queries: Library, depth: Depth) {
   graphs = library.map(it => it.graph())
   index = index_of(graphs, depth)
@@ -8,7 +14,7 @@ test "querying never alters the index" (library: Library, queries: Library, dept
     for found in index.search(query.graph()) { _ = index.explain(query.graph(), found.key) }
   }
 
-  expect index == index_of(graphs, depth)
+  expect index.contents() == index_of(graphs, depth).contents()
 }
 
 test "a graph that's added after a search can be found by the same query" (sample: Sample) {
