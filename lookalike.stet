@@ -8,11 +8,11 @@ import ./core/explanations
 import ./core/graphs
 import ./core/likeness { names_are_exact, names_give_raw_score, namings_are_exact }
 import ./core/namings { is_naming, naming_lasts }
-import ./core/neighborhoods
+import ./core/neighborhoods { raw_score }
 import ./core/patterns
 import ./core/postings { Postings }
 import ./core/relabeling { relabel }
-import ./core/scores { cosine, matching_pairs, pairs_by_tally, self_score, tally }
+import ./core/scores { cosine, is_score, matching_pairs, pairs_by_tally, self_score, tally }
 import ./core/vocabularies { Name, Vocabulary }
 
 pub type Graph = graphs.Graph
@@ -45,6 +45,7 @@ pub type Index {
       @postings.count(name, graph) == @entries.value_at(graph).names.count_of(name)
     }
   }
+  claim every _, entry in @entries { entry.self_score == matching_pairs(entry.names, entry.names) }
   // Each entry has its own graph's names, and the vocabulary has them all.
   claim every _, entry in @entries {
     is_naming(entry.names, entry.graph, @depth, @vocabulary.list())
@@ -79,6 +80,12 @@ pub proof fn stored_names_are_exact(index: Index, one_key: Str, other_key: Str) 
 // `raw_score` is the sum, over all patterns, of the query's count times the graph's count. `score`
 // is its cosine, from 0 for nothing shared to 1 for the same patterns in the same proportions.
 pub data Match { key: Text, score: F64, raw_score: Int }
+
+// Whether these are two graphs' scores. Nothing in this depends on an index.
+pub spec fn are_scores(score: F64, raw: Int, query: Graph, graph: Graph, depth: Int) -> Bool {
+  raw == raw_score(query, graph, depth)
+    and is_score(score, raw, raw_score(query, query, depth), raw_score(graph, graph, depth))
+}
 
 pub data DuplicateKey { key: Text }
 
@@ -126,19 +133,22 @@ pub fn Index.add(edit self, key: Str, graph: Graph) fails DuplicateKey {
 
   counts = tally(names)
   @postings.add(counts)
-  @entries[key] = Entry { graph: proof_only(graph), names, self_score: self_score(counts) }
+  @entries[key] = Entry {
+    graph: proof_only(graph),
+    names,
+    self_score: self_score(counts, proof_only(names)),
+  }
 }
 
 // Returns up to `limit` graphs, the highest score first, and equal scores in the order of their
 // keys. Graphs that share nothing with the query are left out.
 pub fn Index.search(self, query: Graph, limit: Size = 10) -> List<Match> {
   claim result.size == min(limit, range_list(0, @size()).count(graph => {
-    neighborhoods.raw_score(query, @entries.value_at(graph).graph, @depth) != 0
+    raw_score(query, @entries.value_at(graph).graph, @depth) != 0
   }))
 
   claim every found in result {
-    @graph(found.key) is some(graph)
-      and found.raw_score == neighborhoods.raw_score(query, graph, @depth)
+    @graph(found.key) is some(graph) and found.raw_score == raw_score(query, graph, @depth)
   }
 
   names = @names_of(query)
@@ -155,7 +165,7 @@ pub fn Index.search(self, query: Graph, limit: Size = 10) -> List<Match> {
     )
   }
 
-  @best_candidates(raw_scores, self_score(counts), limit).map(found => Match {
+  @best_candidates(raw_scores, self_score(counts, proof_only(names)), limit).map(found => Match {
     key: @entries.key_at(found.position),
     score: found.score,
     raw_score: found.raw_score,
@@ -173,17 +183,17 @@ fn Index.best_candidates(
 ) -> List<Candidate> {
   // The worst of the best so far is on top, ready to be replaced.
   var best = Heap<Candidate>()
-  for position, raw_score in raw_scores {
+  for position, raw in raw_scores {
     invariant best.size
       == min(limit, range_list(0, position).count(graph => raw_scores[graph] != 0))
     invariant every it in best.items() {
       it.position < raw_scores.size and it.raw_score == raw_scores[it.position]
     }
 
-    if raw_score == 0 { continue }
+    if raw == 0 { continue }
 
-    score = cosine(raw_score, query_self_score, @entries.value_at(position).self_score)
-    candidate = Candidate { position, score, raw_score }
+    score = cosine(raw, query_self_score, @entries.value_at(position).self_score)
+    candidate = Candidate { position, score, raw_score: raw }
     if best.size < limit {
       best.push(candidate, (a, b) => @outranks(b, a))
     } else if best.peek() is some(worst) and @outranks(candidate, worst) {
@@ -205,10 +215,18 @@ fn Index.outranks(self, one: Candidate, other: Candidate) -> Bool {
 pub fn Index.explain(self, query: Graph, key: Str) -> Explanation fails UnknownKey {
   claim succeeds == @has(key)
   claim if succeeds and @graph(key) is some(graph) {
-    result.adds_up() and result.raw_score == neighborhoods.raw_score(query, graph, @depth)
+    result.adds_up() and are_scores(result.score, result.raw_score, query, graph, @depth)
   }
 
   entry = @entries.get(key) else fail UnknownKey { key }
+  proof names_give_raw_score(
+    entry.names,
+    entry.graph,
+    entry.names,
+    entry.graph,
+    @depth,
+    @vocabulary.list(),
+  )
   explanations.explain(@names_of(query), entry.names, @depth, @vocabulary, @postings)
 }
 
@@ -217,20 +235,23 @@ pub fn Index.explain(self, query: Graph, key: Str) -> Explanation fails UnknownK
 fn Index.names_of(self, query: Graph) -> List<Name> {
   claim every _, entry in @entries {
     names_are_exact(result, query, entry.names, entry.graph, @depth)
-      and matching_pairs(result, entry.names) == neighborhoods.raw_score(query, entry.graph, @depth)
+      and matching_pairs(result, entry.names) == raw_score(query, entry.graph, @depth)
   }
+
+  claim matching_pairs(result, result) == raw_score(query, query, @depth)
 
   var unseen = Vocabulary()
   names = relabel(query, @depth, @vocabulary, edit unseen)
   spec all = @vocabulary.list() + unseen.list()
   prove every _, entry in @entries {
     names_are_exact(names, query, entry.names, entry.graph, @depth)
-      and matching_pairs(names, entry.names) == neighborhoods.raw_score(query, entry.graph, @depth)
+      and matching_pairs(names, entry.names) == raw_score(query, entry.graph, @depth)
   } by {
     naming_lasts(entry.names, entry.graph, @depth, @vocabulary.list(), all)
     namings_are_exact(names, query, entry.names, entry.graph, @depth, all)
     names_give_raw_score(names, query, entry.names, entry.graph, @depth, all)
   }
 
+  proof names_give_raw_score(names, query, names, query, @depth, all)
   names
 }

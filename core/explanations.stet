@@ -3,7 +3,10 @@
 import ./patterns { SharedPattern, shared_patterns }
 import ./postings { Postings }
 import ./relabeling { count_nodes }
-import ./scores { cosine, is_tally, matching_pairs, raw_score_is_symmetric, self_score, tally }
+import ./scores {
+  cosine, is_score, is_tally, matching_pairs, pairs_can_be_scores, raw_score_is_symmetric,
+  self_score, tally,
+}
 import ./vocabularies { Name, Vocabulary }
 
 // Why a query and an indexed graph have the score that they do.
@@ -42,14 +45,25 @@ pub fn explain(
   postings: Postings,
 ) -> Explanation {
   claim result.raw_score == matching_pairs(query, graph)
+  claim is_score(
+    result.score,
+    result.raw_score,
+    matching_pairs(query, query),
+    matching_pairs(graph, graph),
+  )
   claim result.adds_up()
 
   proof raw_score_is_symmetric(query, graph)
+  proof pairs_can_be_scores(query, graph)
   query_counts = tally(query)
   graph_counts = tally(graph)
   raw_score = query.sum(name => graph_counts.get(name) else 0)
   Explanation {
-    score: cosine(raw_score, self_score(query_counts), self_score(graph_counts)),
+    score: cosine(
+      raw_score,
+      self_score(query_counts, proof_only(query)),
+      self_score(graph_counts, proof_only(graph)),
+    ),
     raw_score,
     query_nodes: node_shares(query, graph_counts, depth),
     graph_nodes: node_shares(graph, query_counts, depth),

@@ -20,21 +20,143 @@ pub fn tally(names: [Name]) -> Map<Name, Int> {
   counts
 }
 
-// A graph's raw score against itself.
-pub fn self_score(counts: Map<Name, Int>) -> Int {
+// A graph's raw score against itself, given its tally.
+pub fn self_score(counts: Map<Name, Int>, names: ProofOnly<List<Name>>) -> Int {
+  proved require is_tally(counts, names)
+
+  claim result == matching_pairs(names, names)
+
   var total = 0
   for _, count in counts { total += count * count }
+  prove total == counts.entry_list().sum(it => it.value * it.value)
+  proof pairs_by_tally(counts, names, names, name => counts.get(name) else 0)
+  proof sum_same(
+    counts.entry_list(),
+    it => it.value * it.value,
+    it => it.value * (counts.get(it.key) else 0),
+  )
   total
 }
 
 // Scales a raw score to lie between 0 and 1, given each graph's raw score against itself.
 pub fn cosine(raw_score: Int, one_self_score: Int, other_self_score: Int) -> F64 {
+  claim if can_be_scores(raw_score, one_self_score, other_self_score) {
+    is_cosine(result, raw_score, one_self_score, other_self_score)
+  }
+
   // An empty graph shares nothing, even with itself.
   if raw_score == 0 { return 0.0 }
 
-  // The root is taken last, so that rounding can't take a score past 1 or a perfect one below it.
-  square = i128(raw_score) * i128(raw_score)
-  (F64(square) / F64(i128(one_self_score) * i128(other_self_score))).sqrt()
+  // Scores over 2^53 are rounded as floats, which mustn't take a perfect score below 1, or any past
+  // it.
+  if i128(raw_score) * i128(raw_score) == i128(one_self_score) * i128(other_self_score) {
+    return 1.0
+  }
+
+  prove if can_be_scores(raw_score, one_self_score, other_self_score) {
+    one_self_score >= 1 and other_self_score >= 1 and raw_score >= 1
+  }
+
+  root_of_ratio(F64(raw_score) * F64(raw_score), F64(one_self_score) * F64(other_self_score))
+}
+
+fn root_of_ratio(square: F64, product: F64) -> F64 {
+  claim if 0.5 <= square <= 1e39 and 0.5 <= product <= 1e39 {
+    is_root_of_ratio(result, square, product)
+  }
+
+  min(square / product, 1.0).sqrt()
+}
+
+// The square is the smaller of the two, unless rounding has reversed ones that are nearly equal.
+spec fn is_root_of_ratio(root: F64, square: F64, product: F64) -> Bool {
+  0.0 < root <= 1.0 and (root * root * product - min(square, product)).abs() <= 1e-14 * square
+}
+
+// What `cosine` returns. A call that meets a raw score too large for an Int doesn't return.
+pub spec fn rounded_cosine(raw: Int, one: Int, other: Int) -> F64 {
+  opaque
+
+  if fits_int(raw) and fits_int(one) and fits_int(other) { cosine(raw, one, other) } else { 0.0 }
+}
+
+// Whether `score` is `raw / sqrt(one * other)`, to 14 digits, and exactly where that is 0 or 1.
+pub spec fn is_cosine(score: F64, raw: Int, one: Int, other: Int) -> Bool {
+  if not (can_be_scores(raw, one, other) and fits_int(raw) and fits_int(one) and fits_int(other)) {
+    return false
+  }
+
+  if raw == 0 { return score == 0.0 }
+  if raw * raw == one * other { return score == 1.0 }
+
+  is_root_of_ratio(score, F64(raw) * F64(raw), F64(one) * F64(other))
+}
+
+spec fn fits_int(score: Int) -> Bool { 0 <= score <= Int.max_value() }
+
+// Whether `score` is the cosine of these raw scores, and is rounded as it is wherever they occur.
+pub spec fn is_score(score: F64, raw: Int, one: Int, other: Int) -> Bool {
+  is_cosine(score, raw, one, other) and score == rounded_cosine(raw, one, other)
+}
+
+// What's true of any two graphs' raw score and self scores.
+pub spec fn can_be_scores(raw: Int, one: Int, other: Int) -> Bool {
+  raw >= 0 and one >= 0 and other >= 0 and raw * raw <= one * other
+}
+
+pub proof fn pairs_can_be_scores(one: [Name], other: [Name]) {
+  spec raw = matching_pairs(one, other)
+  spec mine = matching_pairs(one, one)
+  spec theirs = matching_pairs(other, other)
+  claim can_be_scores(raw, mine, theirs)
+
+  prove raw >= 0 and mine >= 0 and theirs >= 0
+  if theirs == 0 {
+    squares_are_not_negative(one, other, 1, mine + 1)
+    prove raw == 0
+  } else {
+    squares_are_not_negative(one, other, theirs, raw)
+    prove theirs * (mine * theirs - raw * raw) >= 0
+  }
+}
+
+// The sum over all names of `(p * count in one - q * count in other)` squared, multiplied out. This
+// is the usual proof of the Cauchy-Schwarz inequality.
+proof fn squares_are_not_negative(one: [Name], other: [Name], p: Int, q: Int) {
+  decreases one.size
+
+  claim p * p * matching_pairs(one, one) + q * q * matching_pairs(other, other)
+    >= 2 * p * q * matching_pairs(one, other)
+
+  if one.is_empty() {
+    mul_nonnegative(q * q, matching_pairs(other, other))
+    return
+  }
+
+  name = one[0]
+  squares_are_not_negative(all_but(one, name), all_but(other, name), p, q)
+  pairs_of_one_name(one, one, name)
+  pairs_of_one_name(one, other, name)
+  pairs_of_one_name(other, other, name)
+  difference = p * one.count_of(name) - q * other.count_of(name)
+  prove difference * difference >= 0
+}
+
+spec fn all_but(names: [Name], name: Name) -> [Name] {
+  claim result.size == names.size - names.count_of(name)
+
+  names.filter(it => it != name)
+}
+
+proof fn pairs_of_one_name(one: [Name], other: [Name], name: Name) {
+  claim matching_pairs(one, other)
+    == one.count_of(name) * other.count_of(name)
+      + matching_pairs(all_but(one, name), all_but(other, name))
+
+  if one.is_empty() { return }
+  last = one[one.size - 1]
+  pairs_of_one_name(one[..one.size - 1], other, name)
+  prove last == name or all_but(other, name).count_of(last) == other.count_of(last)
 }
 
 // The pairs can be counted a pattern at a time, by going through any list that has each name once.
