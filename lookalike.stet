@@ -11,8 +11,12 @@ import ./core/namings { is_naming, naming_lasts }
 import ./core/neighborhoods { raw_score }
 import ./core/patterns
 import ./core/postings { Postings }
+import ./core/rankings { Candidate, Shortlist, ranks_above }
 import ./core/relabeling { relabel }
-import ./core/scores { cosine, is_score, matching_pairs, pairs_by_tally, self_score, tally }
+import ./core/scores {
+  can_be_scores, cosine, pairs_can_be_scores, rounded_cosine, is_score, matching_pairs,
+  pairs_by_tally, self_score, tally,
+}
 import ./core/vocabularies { Name, Vocabulary }
 
 pub type Graph = graphs.Graph
@@ -45,7 +49,10 @@ pub type Index {
       @postings.count(name, graph) == @entries.value_at(graph).names.count_of(name)
     }
   }
-  claim every _, entry in @entries { entry.self_score == matching_pairs(entry.names, entry.names) }
+  claim every _, entry in @entries {
+    entry.self_score == matching_pairs(entry.names, entry.names)
+      and entry.self_score == raw_score(entry.graph, entry.graph, @depth)
+  }
   // Each entry has its own graph's names, and the vocabulary has them all.
   claim every _, entry in @entries {
     is_naming(entry.names, entry.graph, @depth, @vocabulary.list())
@@ -85,6 +92,14 @@ pub data Match { key: Text, score: F64, raw_score: Int }
 pub spec fn are_scores(score: F64, raw: Int, query: Graph, graph: Graph, depth: Int) -> Bool {
   raw == raw_score(query, graph, depth)
     and is_score(score, raw, raw_score(query, query, depth), raw_score(graph, graph, depth))
+}
+
+pub spec fn score_of(query: Graph, graph: Graph, depth: Int) -> F64 {
+  rounded_cosine(
+    raw_score(query, graph, depth),
+    raw_score(query, query, depth),
+    raw_score(graph, graph, depth),
+  )
 }
 
 pub data DuplicateKey { key: Text }
@@ -131,6 +146,7 @@ pub fn Index.add(edit self, key: Str, graph: Graph) fails DuplicateKey {
     naming_lasts(entry.names, entry.graph, @depth, (old @vocabulary).list(), @vocabulary.list())
   }
 
+  proof names_give_raw_score(names, graph, names, graph, @depth, @vocabulary.list())
   counts = tally(names)
   @postings.add(counts)
   @entries[key] = Entry {
@@ -147,13 +163,33 @@ pub fn Index.search(self, query: Graph, limit: Size = 10) -> List<Match> {
     raw_score(query, @entries.value_at(graph).graph, @depth) != 0
   }))
 
+  // Each match is an indexed graph that shares something with the query, and has its true scores.
   claim every found in result {
-    @graph(found.key) is some(graph) and found.raw_score == raw_score(query, graph, @depth)
+    @graph(found.key) is some(graph)
+      and are_scores(found.score, found.raw_score, query, graph, @depth)
+      and found.raw_score > 0
+  }
+
+  // No graph is there twice, and the best come first.
+  claim result.all_distinct(found => found.key)
+  claim every at, later in result {
+    every found in result[..at] { ranks_above(found.score, found.key, later.score, later.key) }
+  }
+
+  // A graph that shares something is only left out if the limit is taken up by better ones.
+  claim every key: Text {
+    if @graph(key) is some(graph) and raw_score(query, graph, @depth) != 0 {
+      result.any(found => found.key == key)
+        or (result.size == limit and every found in result {
+          ranks_above(found.score, found.key, score_of(query, graph, @depth), key)
+        })
+    }
   }
 
   names = @names_of(query)
   counts = tally(names)
   raw_scores = @postings.raw_scores(counts)
+  query_self_score = self_score(counts, proof_only(names))
   prove every graph, total in raw_scores {
     total == matching_pairs(names, @entries.value_at(graph).names)
   } by {
@@ -165,15 +201,15 @@ pub fn Index.search(self, query: Graph, limit: Size = 10) -> List<Match> {
     )
   }
 
-  @best_candidates(raw_scores, self_score(counts, proof_only(names)), limit).map(found => Match {
-    key: @entries.key_at(found.position),
-    score: found.score,
-    raw_score: found.raw_score,
-  })
-}
+  prove every graph, total in raw_scores {
+    can_be_scores(total, query_self_score, @entries.value_at(graph).self_score)
+  } by {
+    pairs_can_be_scores(names, @entries.value_at(graph).names)
+  }
 
-// A Match whose key hasn't been copied yet.
-data Candidate { position: Size, score: F64, raw_score: Int }
+  best = @best_candidates(raw_scores, query_self_score, limit)
+  best.map(it => Match { key: it.key, score: it.score, raw_score: it.raw_score })
+}
 
 fn Index.best_candidates(
   self,
@@ -181,34 +217,60 @@ fn Index.best_candidates(
   query_self_score: Int,
   limit: Size,
 ) -> List<Candidate> {
-  // The worst of the best so far is on top, ready to be replaced.
-  var best = Heap<Candidate>()
+  require raw_scores.size == @entries.size
+  proved require every graph, raw in raw_scores {
+    can_be_scores(raw, query_self_score, @entries.value_at(graph).self_score)
+  }
+
+  claim result.size == min(limit, range_list(0, @size()).count(graph => raw_scores[graph] != 0))
+  claim every it in result { @is_candidate(it, raw_scores, query_self_score) }
+  claim result.all_distinct(it => it.key)
+  claim every at, later in result {
+    every it in result[..at] { ranks_above(it.score, it.key, later.score, later.key) }
+  }
+
+  claim every graph, raw in raw_scores {
+    if raw != 0 {
+      (any it in result { it.key == @entries.key_at(graph) })
+        or (result.size == limit and every it in result {
+          ranks_above(
+            it.score,
+            it.key,
+            rounded_cosine(raw, query_self_score, @entries.value_at(graph).self_score),
+            @entries.key_at(graph),
+          )
+        })
+    }
+  }
+
+  var shortlist = Shortlist(limit)
   for position, raw in raw_scores {
-    invariant best.size
-      == min(limit, range_list(0, position).count(graph => raw_scores[graph] != 0))
-    invariant every it in best.items() {
-      it.position < raw_scores.size and it.raw_score == raw_scores[it.position]
+    invariant shortlist.limit == limit
+    invariant shortlist.offered.size
+      == range_list(0, position).count(graph => raw_scores[graph] != 0)
+    invariant every it in shortlist.offered {
+      @is_candidate(it, raw_scores[..position], query_self_score)
+    }
+
+    invariant every graph in 0..position {
+      raw_scores[graph] == 0 or any it in shortlist.offered { it.key == @entries.key_at(graph) }
     }
 
     if raw == 0 { continue }
 
     score = cosine(raw, query_self_score, @entries.value_at(position).self_score)
-    candidate = Candidate { position, score, raw_score: raw }
-    if best.size < limit {
-      best.push(candidate, (a, b) => @outranks(b, a))
-    } else if best.peek() is some(worst) and @outranks(candidate, worst) {
-      _ = best.replace_first(candidate, (a, b) => @outranks(b, a))
-    }
+    prove is_score(score, raw, query_self_score, @entries.value_at(position).self_score)
+    shortlist.offer(Candidate { key: @entries.key_at(position), score, raw_score: raw })
   }
 
-  var ranked = best.into_list()
-  ranked.sort_with((a, b) => @outranks(a, b))
-  ranked
+  shortlist.ranked()
 }
 
-fn Index.outranks(self, one: Candidate, other: Candidate) -> Bool {
-  if one.score != other.score { return one.score > other.score }
-  @entries.key_at(one.position) < @entries.key_at(other.position)
+spec fn Index.is_candidate(self, it: Candidate, raw_scores: [Int], query_self_score: Int) -> Bool {
+  @entries.position(it.key) is some(graph)
+    and raw_scores.get(graph) == it.raw_score
+    and it.raw_score > 0
+    and is_score(it.score, it.raw_score, query_self_score, @entries.value_at(graph).self_score)
 }
 
 // Shows what the query shares with the graph under `key`. Its scores are those that a search gives.
@@ -219,14 +281,6 @@ pub fn Index.explain(self, query: Graph, key: Str) -> Explanation fails UnknownK
   }
 
   entry = @entries.get(key) else fail UnknownKey { key }
-  proof names_give_raw_score(
-    entry.names,
-    entry.graph,
-    entry.names,
-    entry.graph,
-    @depth,
-    @vocabulary.list(),
-  )
   explanations.explain(@names_of(query), entry.names, @depth, @vocabulary, @postings)
 }
 
