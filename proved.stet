@@ -1,5 +1,8 @@
 // Laws about several calls. This file is only here for its proofs, and users can't import it.
-import ./lookalike { Graph, Index }
+import ./core/neighborhoods { raw_score }
+import ./core/rankings { ranks_above }
+import ./core/reorderings { is_reordering, reordering_keeps_raw_score }
+import ./lookalike { Graph, Index, Match, are_scores, score_of }
 
 // Whichever match a search returns, it can be explained, and the contributions of the listed
 // patterns add up to the raw score that the search reported.
@@ -9,4 +12,221 @@ pub fn search_then_explain(index: Index, query: Graph, limit: Size, rank: Size) 
   matches = index.search(query, limit)
   found = matches.get(rank) else return true
   index.explain(query, found.key).patterns.sum(it => it.contribution) == found.raw_score
+}
+
+// Whether the graphs differ at most in how their nodes are numbered and their edges are ordered.
+spec fn is_reordered(graph: Graph, other: Graph) -> Bool {
+  any numbers: List<Int> { is_reordering(graph, other, numbers) }
+}
+
+// Renumbering nodes or reordering edges, in the query or the indexed graph, never changes a score.
+// Nor does the graph's key, or whatever else the index has.
+pub proof fn reordering_keeps_an_explained_score(
+  index: Index,
+  key: Str,
+  query: Graph,
+  new_index: Index,
+  new_key: Str,
+  new_query: Graph,
+) {
+  require new_index.depth == index.depth, is_reordered(query, new_query)
+  require index.graph(key) is some(graph)
+    and new_index.graph(new_key) is some(new_graph)
+    and is_reordered(graph, new_graph)
+
+  claim if index.explain(query, key) returns before
+      and new_index.explain(new_query, new_key) returns after {
+    after.raw_score == before.raw_score and after.score == before.score
+  }
+
+  if index.graph(key) is some(graph) and new_index.graph(new_key) is some(new_graph) {
+    reordering_keeps_scores(query, new_query, graph, new_graph, index.depth)
+  }
+}
+
+// Nor does it change a search's matches, their scores or their order, in whatever order the graphs
+// were added.
+pub fn reordering_keeps_a_search(
+  index: Index,
+  query: Graph,
+  new_index: Index,
+  new_query: Graph,
+  limit: Size,
+) -> Bool {
+  claim if is_reordered_index(index, new_index) and is_reordered(query, new_query) { result }
+
+  before = index.search(query, limit)
+  after = new_index.search(new_query, limit)
+  prove is_search(before, index, query, limit)
+  prove is_search(after, new_index, new_query, limit)
+  proof if is_reordered_index(index, new_index) and is_reordered(query, new_query) {
+    searches_agree(before, index, query, after, new_index, new_query, limit)
+  }
+
+  after == before
+}
+
+spec fn is_reordered_index(index: Index, other: Index) -> Bool {
+  other.depth == index.depth
+    and (every key: Text { other.has(key) == index.has(key) })
+    and every key: Text {
+      if index.graph(key) is some(graph) and other.graph(key) is some(new_graph) {
+        is_reordered(graph, new_graph)
+      }
+    }
+}
+
+// What `search` claims of its matches.
+spec fn is_search(matches: [Match], index: Index, query: Graph, limit: Int) -> Bool {
+  matches.size <= limit
+    and is_ranked(matches)
+    and (every found in matches {
+      index.graph(found.key) is some(graph)
+        and are_scores(found.score, found.raw_score, query, graph, index.depth)
+        and found.raw_score > 0
+    })
+    and every key: Text {
+      if index.graph(key) is some(graph) and raw_score(query, graph, index.depth) != 0 {
+        matches.any(found => found.key == key)
+          or (matches.size == limit and every found in matches {
+            ranks_above(found.score, found.key, score_of(query, graph, index.depth), key)
+          })
+      }
+    }
+}
+
+proof fn searches_agree(
+  before: [Match],
+  index: Index,
+  query: Graph,
+  after: [Match],
+  new_index: Index,
+  new_query: Graph,
+  limit: Int,
+) {
+  require is_search(before, index, query, limit), is_search(after, new_index, new_query, limit)
+  require is_reordered_index(index, new_index), is_reordered(query, new_query)
+
+  claim after == before
+
+  prove every key: Text {
+    if index.graph(key) is some(graph) and new_index.graph(key) is some(new_graph) {
+      score_alike(query, new_query, graph, new_graph, index.depth)
+    }
+  } by {
+    if index.graph(key) is some(graph) and new_index.graph(key) is some(new_graph) {
+      reordering_keeps_scores(query, new_query, graph, new_graph, index.depth)
+    }
+  }
+
+  prove every other in after { accounts_for(before, other, limit) } by {
+    prove new_index.has(other.key) and index.has(other.key)
+    prove index.graph(other.key) is some(graph)
+      and other.raw_score == raw_score(query, graph, index.depth)
+      and other.score == score_of(query, graph, index.depth)
+    search_accounts_for(before, index, query, limit, other)
+  }
+
+  prove every other in before { accounts_for(after, other, limit) } by {
+    prove new_index.has(other.key) and index.has(other.key)
+    prove new_index.graph(other.key) is some(graph)
+      and other.raw_score == raw_score(new_query, graph, index.depth)
+      and other.score == score_of(new_query, graph, index.depth)
+    search_accounts_for(after, new_index, new_query, limit, other)
+  }
+
+  only_one_ranking(before, after, limit, min(before.size, after.size))
+}
+
+spec fn score_alike(
+  query: Graph,
+  new_query: Graph,
+  graph: Graph,
+  new_graph: Graph,
+  depth: Int,
+) -> Bool {
+  raw_score(new_query, new_graph, depth) == raw_score(query, graph, depth)
+    and identical(score_of(new_query, new_graph, depth), score_of(query, graph, depth))
+}
+
+proof fn reordering_keeps_scores(
+  query: Graph,
+  new_query: Graph,
+  graph: Graph,
+  new_graph: Graph,
+  depth: Int,
+) {
+  require is_reordered(query, new_query), is_reordered(graph, new_graph)
+
+  claim score_alike(query, new_query, graph, new_graph, depth)
+
+  keeps_raw_score(query, new_query, graph, new_graph, depth)
+  keeps_raw_score(query, new_query, query, new_query, depth)
+  keeps_raw_score(graph, new_graph, graph, new_graph, depth)
+}
+
+proof fn keeps_raw_score(one: Graph, new_one: Graph, other: Graph, new_other: Graph, depth: Int) {
+  require is_reordered(one, new_one), is_reordered(other, new_other)
+
+  claim raw_score(new_one, new_other, depth) == raw_score(one, other, depth)
+
+  prove every mine: List<Int> {
+    every theirs: List<Int> {
+      if is_reordering(one, new_one, mine) and is_reordering(other, new_other, theirs) {
+        raw_score(new_one, new_other, depth) == raw_score(one, other, depth)
+      }
+    }
+  } by {
+    reordering_keeps_raw_score(one, new_one, mine, other, new_other, theirs, depth)
+  }
+}
+
+spec fn is_above(one: Match, other: Match) -> Bool {
+  ranks_above(one.score, one.key, other.score, other.key)
+}
+
+spec fn is_ranked(matches: [Match]) -> Bool {
+  every j in 0..matches.size {
+    every i in 0..j { is_above(matches[i], matches[j]) }
+  }
+}
+
+// Whether `matches` has this one, or else is full of better ones.
+spec fn accounts_for(matches: [Match], other: Match, limit: Int) -> Bool {
+  (any found in matches { found == other })
+    or (matches.size == limit and every found in matches { is_above(found, other) })
+}
+
+proof fn search_accounts_for(
+  matches: [Match],
+  index: Index,
+  query: Graph,
+  limit: Int,
+  other: Match,
+) {
+  require is_search(matches, index, query, limit), other.raw_score > 0
+  require index.graph(other.key) is some(graph)
+    and other.raw_score == raw_score(query, graph, index.depth)
+    and other.score == score_of(query, graph, index.depth)
+
+  claim accounts_for(matches, other, limit)
+
+  prove every found in matches {
+    if found.key == other.key { found == other }
+  }
+}
+
+proof fn only_one_ranking(one: [Match], other: [Match], limit: Int, count: Int) {
+  require is_ranked(one), is_ranked(other), one.size <= limit, other.size <= limit
+  require every it in other { accounts_for(one, it, limit) }
+  require every it in one { accounts_for(other, it, limit) }
+  require 0 <= count <= min(one.size, other.size)
+  decreases count
+
+  claim every at in 0..count { one[at] == other[at] }
+  claim (count == one.size) == (count == other.size)
+
+  if count > 0 { only_one_ranking(one, other, limit, count - 1) }
+  prove count == one.size or (any found in other { found == one[count] }) or other.size == limit
+  prove count == other.size or (any found in one { found == other[count] }) or one.size == limit
 }

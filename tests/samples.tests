@@ -1,6 +1,7 @@
 // Small generated graphs. They have few labels, so that two of them often share deep patterns.
 import lookalike { Edge, Graph, Index }
 import random
+import ../core/reorderings { is_reordering }
 
 pub type Pick = Int where 0 <= it < 60
 pub type Depth = Int where 0 <= it <= 3
@@ -50,6 +51,9 @@ pub fn index_of(graphs: [Graph], depth: Size) -> Index {
 // Returns the same graph with its nodes renumbered, its edges reordered, and some undirected edges
 // written from their other end. It also returns each node's new number.
 pub fn shuffled(graph: Graph, seed: Int) -> (Graph, List<Int>) {
+  // What the tests try is among what the proofs cover.
+  tested claim succeeds and is_reordering(graph, result.0, result.1)
+
   var rng = random.new(seed), numbers = List.filled_by(graph.labels.size, node => Int(node))
   rng.shuffle(edit numbers)
 
