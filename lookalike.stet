@@ -14,8 +14,8 @@ import ./core/postings { Postings }
 import ./core/rankings { Candidate, Shortlist, ranks_above }
 import ./core/relabeling { relabel }
 import ./core/scores {
-  can_be_scores, cosine, pairs_can_be_scores, rounded_cosine, is_score, matching_pairs,
-  pairs_by_tally, self_score, tally,
+  can_be_scores, score_is_too_large, cosine, pairs_can_be_scores, rounded_cosine, is_score,
+  matching_pairs, pairs_by_tally, self_score, tally,
 }
 import ./core/vocabularies { Name, Vocabulary }
 
@@ -128,6 +128,8 @@ pub fn Index.size(self) -> Size { @entries.size }
 pub fn Index.has(self, key: Str) -> Bool { @entries.has(key) }
 
 pub fn Index.add(edit self, key: Str, graph: Graph) fails DuplicateKey {
+  claim terminates
+  claim never panics except [score_is_too_large]
   claim fails == (old self).has(key)
   claim if fails {
     identical(self, old self)
@@ -159,6 +161,8 @@ pub fn Index.add(edit self, key: Str, graph: Graph) fails DuplicateKey {
 // Returns up to `limit` graphs, the highest score first, and equal scores in the order of their
 // keys. Graphs that share nothing with the query are left out.
 pub fn Index.search(self, query: Graph, limit: Size = 10) -> List<Match> {
+  claim terminates
+  claim never panics except [score_is_too_large]
   claim result.size == min(limit, range_list(0, @size()).count(graph => {
     raw_score(query, @entries.value_at(graph).graph, @depth) != 0
   }))

@@ -1,6 +1,7 @@
 // An inverted index, from each pattern to the graphs that have it. A search then does no work for
 // the patterns that the query lacks.
 
+import ./scores { plus_product }
 import ./vocabularies { Name }
 
 data Posting { graph: Size, count: Int }
@@ -74,10 +75,14 @@ pub fn Postings.raw_scores(self, counts: Map<Name, Int>) -> List<Int> {
 }
 
 fn add_products(edit totals: [Int], count: Int, postings: [Posting]) {
+  proved require every posting in postings { posting.graph < totals.size }
+
   claim totals.size == old totals.size
   claim every graph, total in totals {
     total == (old totals)[graph] + count * count_in(postings, graph)
   }
 
-  for posting in postings { totals[posting.graph] += count * posting.count }
+  for posting in postings {
+    totals[posting.graph] = plus_product(totals[posting.graph], count, posting.count)
+  }
 }

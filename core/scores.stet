@@ -20,6 +20,18 @@ pub fn tally(names: [Name]) -> Map<Name, Int> {
   counts
 }
 
+// All of the arithmetic on raw scores goes through here, so that claims can name the one way to
+// panic. A raw score is at most the product of two graphs' numbers of names, so it takes a graph
+// with over 3 billion.
+pub inline fn plus_product(total: Int, one: Int, other: Int) -> Int {
+  claim result == total + one * other
+
+  product = one.checked_mul(other) else score_is_too_large()
+  total.checked_add(product) else score_is_too_large()
+}
+
+pub fn score_is_too_large() -> never { panic("a raw score doesn't fit in an Int") }
+
 // A graph's raw score against itself, given its tally.
 pub fn self_score(counts: Map<Name, Int>, names: ProofOnly<List<Name>>) -> Int {
   proved require is_tally(counts, names)
@@ -27,7 +39,7 @@ pub fn self_score(counts: Map<Name, Int>, names: ProofOnly<List<Name>>) -> Int {
   claim result == matching_pairs(names, names)
 
   var total = 0
-  for _, count in counts { total += count * count }
+  for _, count in counts { total = plus_product(total, count, count) }
   prove total == counts.entry_list().sum(it => it.value * it.value)
   proof pairs_by_tally(counts, names, names, name => counts.get(name) else 0)
   proof sum_same(
