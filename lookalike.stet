@@ -9,6 +9,7 @@ import ./core/graphs
 import ./core/likeness { names_are_exact, names_give_raw_score, namings_are_exact }
 import ./core/namings { is_naming, naming_lasts }
 import ./core/neighborhoods { raw_score }
+import ./core/parts { can_be_explained, namings_can_be_explained }
 import ./core/patterns
 import ./core/postings { Postings }
 import ./core/rankings { Candidate, Shortlist, ranks_above }
@@ -279,12 +280,18 @@ spec fn Index.is_candidate(self, it: Candidate, raw_scores: [Int], query_self_sc
 
 // Shows what the query shares with the graph under `key`. Its scores are those that a search gives.
 pub fn Index.explain(self, query: Graph, key: Str) -> Explanation fails UnknownKey {
+  claim terminates
+  claim never panics except [score_is_too_large]
   claim succeeds == @has(key)
   claim if succeeds and @graph(key) is some(graph) {
     result.adds_up() and are_scores(result.score, result.raw_score, query, graph, @depth)
   }
 
   entry = @entries.get(key) else fail UnknownKey { key }
+  prove every name in entry.names { @postings.has(name) } by {
+    prove @entries.position(key) is some(graph) and @postings.count(name, graph) > 0
+  }
+
   explanations.explain(@names_of(query), entry.names, @depth, @vocabulary, @postings)
 }
 
@@ -294,6 +301,10 @@ fn Index.names_of(self, query: Graph) -> List<Name> {
   claim every _, entry in @entries {
     names_are_exact(result, query, entry.names, entry.graph, @depth)
       and matching_pairs(result, entry.names) == raw_score(query, entry.graph, @depth)
+  }
+
+  claim every _, entry in @entries {
+    can_be_explained(result, entry.names, @depth, @vocabulary.list())
   }
 
   claim matching_pairs(result, result) == raw_score(query, query, @depth)
@@ -308,6 +319,20 @@ fn Index.names_of(self, query: Graph) -> List<Name> {
     naming_lasts(entry.names, entry.graph, @depth, @vocabulary.list(), all)
     namings_are_exact(names, query, entry.names, entry.graph, @depth, all)
     names_give_raw_score(names, query, entry.names, entry.graph, @depth, all)
+  }
+
+  prove every _, entry in @entries {
+    can_be_explained(names, entry.names, @depth, @vocabulary.list())
+  } by {
+    namings_can_be_explained(
+      names,
+      query,
+      entry.names,
+      entry.graph,
+      @depth,
+      @vocabulary.list(),
+      all,
+    )
   }
 
   proof names_give_raw_score(names, query, names, query, @depth, all)

@@ -1,11 +1,12 @@
 // Divides the raw score of two graphs among their nodes, and among their patterns.
 
+import ./parts { can_be_explained }
 import ./patterns { SharedPattern, shared_patterns }
 import ./postings { Postings }
 import ./relabeling { count_nodes }
 import ./scores {
-  cosine, is_score, is_tally, matching_pairs, pairs_can_be_scores, raw_score_is_symmetric,
-  self_score, tally,
+  cosine, is_score, is_tally, matching_pairs, pairs_can_be_scores, plus_product, score_is_too_large,
+  raw_score_is_symmetric, self_score, tally,
 }
 import ./vocabularies { Name, Vocabulary }
 
@@ -44,6 +45,10 @@ pub fn explain(
   vocabulary: Vocabulary,
   postings: Postings,
 ) -> Explanation {
+  proved require can_be_explained(query, graph, depth, vocabulary.list())
+  proved require every name in graph { postings.has(name) }
+
+  claim never panics except [score_is_too_large]
   claim result.raw_score == matching_pairs(query, graph)
   claim is_score(
     result.score,
@@ -57,7 +62,11 @@ pub fn explain(
   proof pairs_can_be_scores(query, graph)
   query_counts = tally(query)
   graph_counts = tally(graph)
-  raw_score = query.sum(name => graph_counts.get(name) else 0)
+  var raw_score = 0
+  for name in query {
+    raw_score = plus_product(raw_score, 1, graph_counts.get(name) else 0)
+  }
+
   Explanation {
     score: cosine(
       raw_score,
@@ -72,6 +81,9 @@ pub fn explain(
 }
 
 fn node_shares(names: [Name], other_counts: Map<Name, Int>, depth: Size) -> List<NodeShare> {
+  proved require names.size % (depth + 1) == 0
+
+  claim never panics except [score_is_too_large]
   claim result.sum(it => it.contribution) == names.sum(name => other_counts.get(name) else 0)
 
   node_count = count_nodes(names, depth)
@@ -80,7 +92,7 @@ fn node_shares(names: [Name], other_counts: Map<Name, Int>, depth: Size) -> List
     count = other_counts.get(name) else continue
     edit share = shares[at % node_count]
     share.shared_depth = at / node_count
-    share.contribution += count
+    share.contribution = plus_product(share.contribution, 1, count)
   }
 
   shares

@@ -17,12 +17,12 @@ pub spec fn is_naming(names: [Name], graph: Graph, depth: Int, patterns: [Patter
 
 // The nodes' names at one depth.
 pub spec fn level(names: [Name], graph: Graph, depth: Int) -> [Name] {
-  start = depth * graph.labels.size
-  if 0 <= start <= names.size - graph.labels.size {
-    names[start..start + graph.labels.size]
-  } else {
-    []
-  }
+  chunk(names, graph.labels.size, depth)
+}
+
+pub spec fn chunk(names: [Name], size: Int, at: Int) -> [Name] {
+  start = at * size
+  if size >= 0 and 0 <= start <= names.size - size { names[start..start + size] } else { [] }
 }
 
 pub spec fn are_labels(names: [Name], labels: [Text], patterns: [Pattern]) -> Bool {

@@ -1,10 +1,12 @@
 // Divides the raw score of two graphs among the patterns that they share.
 
 import ./expansions { LineLimit }
+import ./namings { chunk }
+import ./parts { can_be_explained }
 import ./postings { Postings }
 import ./relabeling { count_nodes }
-import ./scores { matching_pairs, pairs_by_pattern }
-import ./shapes { Shape, shapes_of }
+import ./scores { matching_pairs, pairs_by_pattern, plus_product, score_is_too_large }
+import ./shapes { Shape, has_all_parts, shapes_of }
 import ./vocabularies { Name, Vocabulary }
 
 // A neighborhood that both graphs have.
@@ -24,6 +26,7 @@ pub type SharedPattern {
   shapes: Frozen<List<Shape>>,
   shape: Size,
 }
+  claim @contribution == @query_nodes.size * @graph_nodes.size
 
 pub SharedPattern is Equal
 
@@ -43,11 +46,25 @@ pub fn shared_patterns(
   vocabulary: Vocabulary,
   postings: Postings,
 ) -> List<SharedPattern> {
+  proved require can_be_explained(query, graph, depth, vocabulary.list())
+  proved require every name in graph { postings.has(name) }
+
+  claim never panics except [score_is_too_large]
   claim result.sum(it => it.contribution) == matching_pairs(query, graph)
 
   in_query = nodes_by_name(query, depth)
   in_graph = nodes_by_name(graph, depth)
-  shapes = shapes_of(shared_levels(query, in_graph, depth), vocabulary)
+  prove every name: Name { in_graph.has(name) == graph.has(name) }
+  levels = shared_levels(query, in_graph, depth)
+  proof shared_levels_have_all_parts(levels, query, graph, depth, vocabulary)
+  shapes = shapes_of(levels, vocabulary)
+  prove every at, name in query {
+    if graph.has(name) { shapes.has(name) }
+  } by {
+    is_in_a_chunk(query, depth, at)
+    prove levels[at / (query.size / (depth + 1))].has(name)
+  }
+
   shape_list = Frozen.of(shapes.values())
   var patterns = List<SharedPattern>()
   for name, query_nodes in in_query {
@@ -58,7 +75,7 @@ pub fn shared_patterns(
       label: shapes.value_at(shape).label,
       query_nodes,
       graph_nodes,
-      contribution: query_nodes.size * graph_nodes.size,
+      contribution: plus_product(0, query_nodes.size, graph_nodes.size),
       graph_count: postings.graphs_with(name),
       shapes: shape_list,
       shape,
@@ -75,7 +92,11 @@ pub fn shared_patterns(
 }
 
 fn nodes_by_name(names: [Name], depth: Size) -> Map<Name, List<Int>> {
+  proved require names.size % (depth + 1) == 0
+
+  claim never panics
   claim every name: Name { (result.get(name)?.size else 0) == names.count_of(name) }
+  claim every name: Name { result.has(name) == names.has(name) }
 
   node_count = count_nodes(names, depth)
   var nodes = Map<Name, List<Int>>()
@@ -83,6 +104,8 @@ fn nodes_by_name(names: [Name], depth: Size) -> Map<Name, List<Int>> {
     invariant every other: Name {
       (nodes.get(other)?.size else 0) == names[..at].count_of(other)
     }
+
+    invariant every other: Name { nodes.has(other) == names[..at].has(other) }
 
     nodes.get_or_insert(name, []).push(at % node_count)
   }
@@ -92,8 +115,69 @@ fn nodes_by_name(names: [Name], depth: Size) -> Map<Name, List<Int>> {
 
 // Returns the names at each depth that the graph has too.
 fn shared_levels(query: [Name], in_graph: Map<Name, List<Int>>, depth: Size) -> List<Set<Name>> {
+  proved require query.size % (depth + 1) == 0
+
+  claim never panics
+  claim result.size == if query.is_empty() { 0 } else { depth + 1 }
+  claim every at, names in result {
+    every name: Name {
+      names.has(name)
+        == (chunk(query, query.size / (depth + 1), at).has(name) and in_graph.has(name))
+    }
+  }
+
   if query.is_empty() { return [] }
 
-  levels = query.chunks(count_nodes(query, depth))
-  levels.map(level => Set.of(level.filter(name => in_graph.has(name))))
+  node_count = count_nodes(query, depth)
+  var levels = List<Set<Name>>()
+  for at in 0..depth + 1 {
+    invariant levels.size == at
+    invariant every done, names in levels {
+      every name: Name {
+        names.has(name) == (chunk(query, node_count, done).has(name) and in_graph.has(name))
+      }
+    }
+
+    proof scaling_keeps_order(at, depth + 1, node_count)
+    level = query[at * node_count..at * node_count + node_count]
+    prove level == chunk(query, node_count, at)
+    levels.push(shared_names(level, in_graph))
+  }
+
+  levels
+}
+
+fn shared_names(names: [Name], in_graph: Map<Name, List<Int>>) -> Set<Name> {
+  claim every name: Name { result.has(name) == (names.has(name) and in_graph.has(name)) }
+
+  Set.of(names.filter(name => in_graph.has(name)))
+}
+
+proof fn shared_levels_have_all_parts(
+  levels: [Set<Name>],
+  query: [Name],
+  graph: [Name],
+  depth: Size,
+  vocabulary: Vocabulary,
+) {
+  require can_be_explained(query, graph, depth, vocabulary.list()), levels.size <= depth + 1
+  require every at, names in levels {
+    every name: Name {
+      names.has(name) == (chunk(query, query.size / (depth + 1), at).has(name) and graph.has(name))
+    }
+  }
+
+  claim has_all_parts(levels, vocabulary)
+}
+
+proof fn is_in_a_chunk(names: [Name], depth: Size, position: Int) {
+  require names.size % (depth + 1) == 0, 0 <= position < names.size
+
+  spec size = names.size / (depth + 1)
+  claim size > 0
+    and 0 <= position / size <= depth
+    and chunk(names, size, position / size).has(names[position])
+
+  quotient_bound(position, size, depth + 1)
+  prove chunk(names, size, position / size)[position % size] == names[position]
 }

@@ -56,7 +56,13 @@ pub fn Postings.add(edit self, counts: Map<Name, Int>) {
 }
 
 // How many graphs have a pattern that at least one of them has.
-pub fn Postings.graphs_with(self, name: Name) -> Size { @lists[name].size }
+pub fn Postings.graphs_with(self, name: Name) -> Size {
+  proved require @has(name)
+
+  @lists[name].size
+}
+
+pub spec fn Postings.has(self, name: Name) -> Bool { name < @lists.size }
 
 // Returns each graph's raw score against a query that has these counts.
 pub fn Postings.raw_scores(self, counts: Map<Name, Int>) -> List<Int> {

@@ -2,6 +2,8 @@
 // which nodes and graphs arrived, and nothing that a caller sees may depend on that.
 
 import ./graphs { Direction }
+import ./namings { label_of }
+import ./parts { is_known, parts_of }
 import ./vocabularies { Link, Name, Vocabulary }
 
 pub data Shape { depth: Size, label: Text, branches: List<Branch> }
@@ -9,23 +11,124 @@ pub data Shape { depth: Size, label: Text, branches: List<Branch> }
 // `count` equal edges that lead to equal neighbors. `neighbor` is the position of their shape.
 pub data Branch { direction: Direction, label: Text, neighbor: Size, count: Size }
 
+// Whether each of a shape's branches leads to one of the first `count` shapes.
+pub spec fn leads_within(shape: Shape, count: Int) -> Bool {
+  every branch in shape.branches { branch.neighbor < count }
+}
+
+// Whether the patterns at each depth are made from those at the depth before.
+pub spec fn has_all_parts(levels: [Set<Name>], vocabulary: Vocabulary) -> Bool {
+  every at, names in levels {
+    every name in names {
+      is_known(name, vocabulary.list())
+        and every part in parts_of(name, vocabulary.list()) { at > 0 and levels[at - 1].has(part) }
+    }
+  }
+}
+
 // Returns the shapes of some patterns, in an order that depends only on their structure. `levels`
 // has the names at each depth, and has to include every pattern that one of them is made from.
 pub fn shapes_of(levels: [Set<Name>], vocabulary: Vocabulary) -> Map<Name, Shape> {
+  proved require has_all_parts(levels, vocabulary)
+
+  claim every names in levels {
+    every name in names { result.has(name) }
+  }
+
+  claim every _, shape in result { leads_within(shape, result.size) }
+
   var shapes = Map<Name, Shape>()
-  for names in levels {
-    var level = names.map(name => (name, shape_of(name, shapes, vocabulary)))
+  for depth, names in levels {
+    invariant every done in levels[..depth] {
+      every name in done { shapes.has(name) }
+    }
+
+    invariant every _, shape in shapes { shape.depth < depth and leads_within(shape, shapes.size) }
+
+    var level = shapes_of_level(names, shapes, vocabulary, proof_only(depth))
+    spec unsorted = level
     level.sort_by(((_, shape)) => (shape.label[..], shape.branches.map(it => it.sort_key())))
-    for (name, shape) in take level { shapes[name] = shape }
+    proof permutation_has_same_items(level, unsorted)
+    add_shapes(edit shapes, level, proof_only(depth))
   }
 
   shapes
 }
 
-fn shape_of(name: Name, shallower: Map<Name, Shape>, vocabulary: Vocabulary) -> Shape {
+fn shapes_of_level(
+  names: Set<Name>,
+  shallower: Map<Name, Shape>,
+  vocabulary: Vocabulary,
+  depth: ProofOnly<Size>,
+) -> List<(Name, Shape)> {
+  proved require depth < 1 << 48, every _, shape in shallower { shape.depth < depth }
+  proved require every name in names { can_be_shaped(name, shallower, vocabulary) }
+
+  claim every name in names {
+    any (it, _) in result { it == name }
+  }
+
+  claim every (_, shape) in result { shape.depth <= depth and leads_within(shape, shallower.size) }
+
+  names.map(name => (name, shape_of(name, shallower, vocabulary, depth)))
+}
+
+fn add_shapes(
+  edit shapes: Map<Name, Shape>,
+  take level: List<(Name, Shape)>,
+  depth: ProofOnly<Size>,
+) {
+  proved require every _, shape in shapes {
+    shape.depth <= depth and leads_within(shape, shapes.size)
+  }
+
+  proved require every (_, shape) in level {
+    shape.depth <= depth and leads_within(shape, shapes.size)
+  }
+
+  claim every _, shape in shapes { shape.depth <= depth and leads_within(shape, shapes.size) }
+  claim every name: Name {
+    if (old shapes).has(name) { shapes.has(name) }
+  }
+
+  claim every (name, _) in level { shapes.has(name) }
+
+  for at, (name, shape) in take level {
+    invariant shapes.size >= (old shapes).size
+    invariant every _, it in shapes { it.depth <= depth and leads_within(it, (old shapes).size) }
+    invariant every other: Name {
+      if (old shapes).has(other) { shapes.has(other) }
+    }
+
+    invariant every (other, _) in (old level)[..at] { shapes.has(other) }
+
+    shapes[name] = shape
+  }
+}
+
+spec fn can_be_shaped(name: Name, shallower: Map<Name, Shape>, vocabulary: Vocabulary) -> Bool {
+  is_known(name, vocabulary.list())
+    and every part in parts_of(name, vocabulary.list()) { shallower.has(part) }
+}
+
+fn shape_of(
+  name: Name,
+  shallower: Map<Name, Shape>,
+  vocabulary: Vocabulary,
+  depth: ProofOnly<Size>,
+) -> Shape {
+  proved require depth < 1 << 48, every _, shape in shallower { shape.depth < depth }
+  proved require can_be_shaped(name, shallower, vocabulary)
+
+  claim never panics
+  claim result.depth <= depth and leads_within(result, shallower.size)
+
   match vocabulary.pattern(name) {
     :label(label) => Shape { depth: 0, label, branches: [] }
     :neighborhood(center, links) => {
+      prove parts_of(name, vocabulary.list())[0] == center
+      prove every at, link in links { parts_of(name, vocabulary.list())[at + 1] == link.neighbor }
+      prove every link in links { shallower.has(link.neighbor) }
       runs = links.chunks_by(link => link)
       var branches = runs.map(run => branch_of(run[0], run.size, shallower, vocabulary))
       branches.sort_by(it => it.sort_key())
@@ -40,6 +143,11 @@ fn branch_of(
   shallower: Map<Name, Shape>,
   vocabulary: Vocabulary,
 ) -> Branch {
+  proved require label_of(link.label, vocabulary.list()) is not none, shallower.has(link.neighbor)
+
+  claim never panics
+  claim result.neighbor < shallower.size
+
   :label(label) = vocabulary.pattern(link.label) else panic("an edge is named by its label")
   neighbor = shallower.position(link.neighbor) else panic("a pattern's parts come before it")
   Branch { direction: link.direction, label, neighbor, count }

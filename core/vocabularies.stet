@@ -53,6 +53,7 @@ pub fn Vocabulary.size(self) -> Size { @patterns.size }
 
 pub fn Vocabulary.pattern(self, name: Name) -> read Pattern {
   require name < @size()
+  claim result == @list()[name]
 
   @patterns.key_at(name)
 }
