@@ -3,6 +3,9 @@
 
 pub module
 
+must only panic explicitly
+must terminate
+
 import ./core/expansions
 import ./core/explanations
 import ./core/graphs

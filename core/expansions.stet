@@ -1,6 +1,6 @@
 // Writes a pattern as an indented tree.
 
-import ./shapes { Branch, Shape }
+import ./shapes { Branch, Shape, leads_within }
 
 // The center always gets a line.
 pub type LineLimit = Int where it >= 1
@@ -9,25 +9,82 @@ pub type LineLimit = Int where it >= 1
 data Line { text: Text, shape: Size, indent: Size, children: List<Size> = [] }
 
 pub fn expand(shapes: [Shape], root: Size, max_lines: LineLimit) -> Text {
+  proved require root < shapes.size, every shape in shapes { leads_within(shape, shapes.size) }
+
   lines = lines_that_fit(shapes, root, max_lines)
+  spec sizes = tree_sizes(lines, 0)
   var written = List<Text>(), pending: List<Size> = [0]
   while pending.pop() is some(at) {
+    invariant every it in pending { it < lines.size }
+    decreases total(sizes, pending)
+
+    spec rest = pending
     line = lines[at]
     is_cut = line.children.size < shapes[line.shape].branches.size
     written.push("{"  ".repeat(line.indent)}{line.text}{if is_cut { " ..." } else { "" }}")
-    for child in reverse line.children { pending.push(child) }
+    for done, child in reverse line.children {
+      invariant every it in pending { it < lines.size }
+      invariant total(sizes, pending) == total(sizes, rest) + total(sizes, line.children[done..])
+
+      pending.push(child)
+    }
+
+    proof a_tree_outweighs_its_children(lines, shapes, 0, at)
   }
 
   written.join("\n")
 }
 
+// How many lines are written for each of those from `first` on, counting the ones under it.
+spec fn tree_sizes(lines: [Line], first: Int) -> [Int] {
+  decreases lines.size - first
+  claim result.size == lines.size and every size in result { size >= 0 }
+
+  line = lines.get(first) else return lines.map(_ => 0)
+  later = tree_sizes(lines, first + 1)
+  later.with_item_at(first, 1 + total(later, line.children))
+}
+
+spec fn total(sizes: [Int], positions: [Size]) -> Int { positions.sum(at => sizes.get(at) else 0) }
+
+proof fn a_tree_outweighs_its_children(lines: [Line], shapes: [Shape], first: Int, at: Int) {
+  require is_tree(lines, shapes), 0 <= first <= at < lines.size
+  decreases at - first
+
+  spec sizes = tree_sizes(lines, first)
+  claim sizes[at] == 1 + total(sizes, lines[at].children)
+
+  later = tree_sizes(lines, first + 1)
+  if first < at { a_tree_outweighs_its_children(lines, shapes, first + 1, at) }
+  sum_same(lines[at].children, child => sizes.get(child) else 0, child => later.get(child) else 0)
+}
+
+// Whether each line shows one of the shapes, and comes before its children.
+spec fn is_tree(lines: [Line], shapes: [Shape]) -> Bool {
+  every at, line in lines {
+    line.shape < shapes.size
+      and line.indent <= at
+      and every child in line.children { at < child < lines.size }
+  }
+}
+
 // A whole tree grows exponentially with its depth, so this goes breadth first, and what's left out
 // is what lies farthest from the center.
 fn lines_that_fit(shapes: [Shape], root: Size, max_lines: LineLimit) -> List<Line> {
+  proved require root < shapes.size, every shape in shapes { leads_within(shape, shapes.size) }
+
+  claim 1 <= result.size <= max_lines and is_tree(result, shapes)
+
   var lines: List<Line> = [Line { text: written_label(shapes[root].label), shape: root, indent: 0 }]
   var at = 0
   while at < lines.size {
-    for branch in shapes[lines[at].shape].branches.first_items(max_lines - lines.size) {
+    invariant 0 <= at and 1 <= lines.size <= max_lines and is_tree(lines, shapes)
+    decreases max_lines - at
+
+    spec start = lines.size
+    for added, branch in shapes[lines[at].shape].branches.first_items(max_lines - lines.size) {
+      invariant lines.size == start + added and is_tree(lines, shapes)
+
       lines[at].children.push(lines.size)
       text = written_branch(branch, shapes[branch.neighbor].label)
       lines.push(Line { text, shape: branch.neighbor, indent: lines[at].indent + 1 })

@@ -6,7 +6,7 @@ import ./parts { can_be_explained }
 import ./postings { Postings }
 import ./relabeling { count_nodes }
 import ./scores { matching_pairs, pairs_by_pattern, plus_product, score_is_too_large }
-import ./shapes { Shape, has_all_parts, shapes_of }
+import ./shapes { Shape, has_all_parts, leads_within, shapes_of }
 import ./vocabularies { Name, Vocabulary }
 
 // A neighborhood that both graphs have.
@@ -27,6 +27,7 @@ pub type SharedPattern {
   shape: Size,
 }
   claim @contribution == @query_nodes.size * @graph_nodes.size
+  claim @shape < @shapes.size and every it in @shapes.value { leads_within(it, @shapes.size) }
 
 pub SharedPattern is Equal
 
@@ -34,6 +35,9 @@ pub SharedPattern is Equal
 // node that it's joined to. If that takes over `max_lines`, the farthest are left out, and each
 // line that has lost a neighbor ends in "...".
 pub fn SharedPattern.expand(self, max_lines: LineLimit = 40) -> Text {
+  claim terminates
+  claim never panics
+
   expansions.expand(@shapes.value, @shape, max_lines)
 }
 
@@ -69,7 +73,7 @@ pub fn shared_patterns(
   var patterns = List<SharedPattern>()
   for name, query_nodes in in_query {
     graph_nodes = in_graph.get(name) else continue
-    shape = shapes.position(name) else panic("every shared pattern has a shape")
+    shape = shapes.position(name) else never
     patterns.push(SharedPattern {
       depth: shapes.value_at(shape).depth,
       label: shapes.value_at(shape).label,

@@ -148,8 +148,8 @@ fn branch_of(
   claim never panics
   claim result.neighbor < shallower.size
 
-  :label(label) = vocabulary.pattern(link.label) else panic("an edge is named by its label")
-  neighbor = shallower.position(link.neighbor) else panic("a pattern's parts come before it")
+  :label(label) = vocabulary.pattern(link.label) else never
+  neighbor = shallower.position(link.neighbor) else never
   Branch { direction: link.direction, label, neighbor, count }
 }
 
