@@ -1,6 +1,7 @@
-import lookalike { Graph, Index, SharedPattern, arrow, edge }
+import lookalike { Edge, Graph, Index, SharedPattern, arrow, edge }
+import random
 import ./model
-import ./samples { Depth, Library, Sample, index_of, shuffled }
+import ./samples { Depth, Library, Sample, index_of, random_graph, shuffled }
 
 fn pattern_at(graph: Graph, node: Int, depth: Size) -> SharedPattern {
   patterns = index_of([graph], depth).explain(graph, "0").patterns
@@ -46,6 +47,21 @@ test "only a label of ASCII letters, digits and underscores goes without quotes"
   }
 }
 
+test "characters beyond ASCII that are unsafe to print are escaped" {
+  expect pattern_at(Graph(["a\u{202e}b\u{2028}"], []), 0, 0).expand() == `"a\u{202e}b\u{2028}"`
+}
+
+test "patterns that differ only in a branch's count are in the same order however they're numbered" {
+  stars = Graph(
+    ["c", "c", "x", "x", "x"],
+    each([edge(0, 2), edge(1, 3), edge(1, 4)], [edge(1, 2), edge(0, 3), edge(0, 4)]),
+  )
+
+  patterns = index_of([stars], 1).explain(stars, "0").patterns
+  expect patterns.filter(it => it.depth == 1 and it.label == "c").map(it => it.expand())
+    == ["c\n  -- x", "c\n  2 x -- x"]
+}
+
 test "a pattern whose tree is far too large to write is cut short" {
   graph = Graph(["a", "b", "c"], [edge(0, 1), edge(1, 2), edge(2, 0)])
   expect pattern_at(graph, 0, 500).expand().lines().size == 40
@@ -80,6 +96,58 @@ test "an expansion is the neighborhood that its nodes have" (sample: Sample, dep
   }
 }
 
+// The two graphs have a part in common, and each has a part of its own.
+test "an expansion is a neighborhood that two different graphs both have" (
+  seed: u16,
+  depth: Depth,
+) {
+  var rng = random.new(seed)
+  common = random_graph(edit rng)
+  stored = joined(common, random_graph(edit rng))
+  query = shuffled(joined(common, random_graph(edit rng)), seed).0
+  for pattern in index_of([stored], depth).explain(query, "0").patterns {
+    text = pattern.expand(Int.max_value())
+    lines = text.lines()
+    for (graph, nodes) in [(query, pattern.query_nodes), (stored, pattern.graph_nodes)] {
+      for node in nodes {
+        expect lines[0] == graph.labels[node]
+        expect read_branches(lines[1..], "  ") == model.branches(graph, node, pattern.depth)
+      }
+    }
+  }
+}
+
+// Both graphs, with an edge from the first node of one to the first of the other.
+fn joined(one: Graph, other: Graph) -> Graph {
+  offset = one.labels.size
+  moved = other.edges.map(it => Edge { ..it, from: it.from + offset, to: it.to + offset })
+  Graph(one.labels + other.labels, one.edges + moved + [edge(0, offset)])
+}
+
+// Cuts a whole expansion down to its nearest lines, and marks each line that has lost a child.
+fn cut_to(lines: [Str], max_lines: Size) -> List<Text> {
+  indents = lines.map(line => line.size - line.trim_start().size)
+  nearest_first = List.filled_by(lines.size, at => Int(at)).sorted_by(at => indents[at])
+  kept = nearest_first.first_items(max_lines).sorted()
+  var marked = Set<Int>()
+  for at in nearest_first[kept.size..] {
+    marked.add(indents[..at].find_last_where(it => it < indents[at]) else panic("it has no parent"))
+  }
+
+  kept.map(at => "{lines[at]}{if marked.has(at) { " ..." } else { "" }}")
+}
+
+test "a short expansion has the nearest lines, and marks just those that lost a neighbor" (
+  seed: u16,
+) {
+  var rng = random.new(seed)
+  pattern = pattern_at(joined(random_graph(edit rng), random_graph(edit rng)), 0, 3)
+  whole = pattern.expand(Int.max_value())
+  for max_lines in 1..=min(whole.lines().size + 1, 40) {
+    expect pattern.expand(max_lines) == cut_to(whole.lines(), max_lines).join("\n")
+  }
+}
+
 test "no order of nodes, edges or graphs changes an explanation" (
   library: Library,
   sample: Sample,
@@ -87,13 +155,23 @@ test "no order of nodes, edges or graphs changes an explanation" (
   seed: u16,
 ) {
   graphs = library.map(it => it.graph()) + [sample.graph()]
+  expect_no_order_matters(graphs, sample.graph(), depth, seed)
+}
+
+test "no order changes an explanation whose labels differ only in case" (seed: u16) {
+  var rng = random.new(seed)
+  graphs = List.filled_by(3, _ => joined(random_graph(edit rng), random_graph(edit rng)))
+  expect_no_order_matters(graphs, graphs[0], 2, seed)
+}
+
+fn expect_no_order_matters(graphs: [Graph], graph: Graph, depth: Size, seed: Int) {
   index = index_of(graphs, depth)
   var reordered = Index(depth)
-  for at, graph in reverse graphs { reordered.add("{at}", shuffled(graph, seed + at + 1).0) }
+  for at, stored in reverse graphs { reordered.add("{at}", shuffled(stored, seed + at + 1).0) }
 
-  (query, numbers) = shuffled(sample.graph(), seed)
+  (query, numbers) = shuffled(graph, seed)
   for at in 0..graphs.size {
-    before = index.explain(sample.graph(), "{at}")
+    before = index.explain(graph, "{at}")
     after = reordered.explain(query, "{at}")
     expect numbers.map(node => after.query_nodes[node]) == before.query_nodes
     expect after.patterns.map(it => (it.expand(), it.depth, it.contribution))

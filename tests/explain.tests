@@ -1,4 +1,4 @@
-import lookalike { Graph, NodeShare, UnknownKey, edge }
+import lookalike { Graph, NodeShare, UnknownKey, arrow, edge }
 import ./model
 import ./samples { Depth, Library, Sample, index_of }
 
@@ -10,6 +10,18 @@ test "each node says how far the resemblance reaches" {
     NodeShare { shared_depth: 0, contribution: 2 },
     NodeShare { shared_depth: none, contribution: 0 },
   ]
+}
+
+fn path_to(last_label: Str) -> Graph {
+  Graph(
+    List.filled_by(12, node => if node == 11 { last_label } else { "C" }),
+    List.filled_by(11, at => arrow(at, at + 1)),
+  )
+}
+
+test "in a deep index, the resemblance reaches up to the first difference" {
+  why = index_of([path_to("O")], 20).explain(path_to("N"), "0")
+  expect why.query_nodes.map(it => it.shared_depth else -1) == List.filled_by(12, node => 10 - node)
 }
 
 test "an unknown key is refused" {

@@ -11,6 +11,12 @@ test "rare patterns come first, and then deep ones" {
     == ["C at 1 in 1: 1", "O at 1 in 1: 1", "O at 0 in 1: 1", "C at 1 in 2: 1", "C at 0 in 2: 6"]
 }
 
+test "a pattern's graph count is exact in a large library" {
+  graphs = List.filled_by(1000, at => Graph(["a", "a", "{at % 4}"], []))
+  patterns = index_of(graphs, 0).explain(graphs[0], "0").patterns
+  expect patterns.map(it => (it.label, it.graph_count)) == [("0", 250), ("a", 1000)]
+}
+
 test "the listed patterns are just those that are shared, and add up to the raw score" (
   stored: Sample,
   library: Library,

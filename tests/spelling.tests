@@ -1,5 +1,5 @@
 // Labels and keys are compared byte for byte.
-import lookalike { Graph, Index, Match, edge }
+import lookalike { Graph, Index, Match, arrow, edge }
 import ./model
 import ./samples { index_of }
 
@@ -33,7 +33,10 @@ test "a node's label only matches the same bytes" {
 }
 
 test "an edge's label only matches the same bytes" {
-  graphs = spellings.map(label => Graph(["x", "y"], [edge(0, 1, label)]))
+  is_directed = each(false, true)
+  graphs = spellings.map(
+    label => Graph(["x", "y"], [if is_directed { arrow(0, 1, label) } else { edge(0, 1, label) }])
+  )
   at = each(0..spellings.size)
   matches = index_of(graphs, 1).search(graphs[at], limit: graphs.size)
   expect matches[0] == Match { key: "{at}", score: 1.0, raw_score: 4 }
