@@ -18,8 +18,8 @@ import ./core/postings { Postings }
 import ./core/rankings { Candidate, Shortlist, ranks_above }
 import ./core/relabeling { relabel }
 import ./core/scores {
-  can_be_scores, score_is_too_large, cosine, pairs_can_be_scores, rounded_cosine, is_score,
-  matching_pairs, pairs_by_tally, self_score, tally,
+  can_be_scores, cosine, is_score, matching_pairs, pairs_by_tally, pairs_can_be_scores,
+  rounded_cosine, score_is_too_large, self_score, tally,
 }
 import ./core/vocabularies { Name, Vocabulary }
 
@@ -53,6 +53,7 @@ pub type Index {
       @postings.count(name, graph) == @entries.value_at(graph).names.count_of(name)
     }
   }
+  // A saved self score is never stale.
   claim every _, entry in @entries {
     entry.self_score == matching_pairs(entry.names, entry.names)
       and entry.self_score == raw_score(entry.graph, entry.graph, @depth)
@@ -98,6 +99,7 @@ pub spec fn are_scores(score: F64, raw: Int, query: Graph, graph: Graph, depth: 
     and is_score(score, raw, raw_score(query, query, depth), raw_score(graph, graph, depth))
 }
 
+// The score that a search or an explanation gives these graphs.
 pub spec fn score_of(query: Graph, graph: Graph, depth: Int) -> F64 {
   rounded_cosine(
     raw_score(query, graph, depth),
@@ -291,9 +293,7 @@ pub fn Index.explain(self, query: Graph, key: Str) -> Explanation fails UnknownK
   }
 
   entry = @entries.get(key) else fail UnknownKey { key }
-  prove every name in entry.names { @postings.has(name) } by {
-    prove @entries.position(key) is some(graph) and @postings.count(name, graph) > 0
-  }
+  prove every name in entry.names { @postings.has(name) }
 
   explanations.explain(@names_of(query), entry.names, @depth, @vocabulary, @postings)
 }

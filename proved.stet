@@ -57,8 +57,6 @@ pub fn reordering_keeps_a_search(
 
   before = index.search(query, limit)
   after = new_index.search(new_query, limit)
-  prove is_search(before, index, query, limit)
-  prove is_search(after, new_index, new_query, limit)
   proof if is_reordered_index(index, new_index) and is_reordered(query, new_query) {
     searches_agree(before, index, query, after, new_index, new_query, limit)
   }
@@ -128,11 +126,9 @@ proof fn searches_agree(
   }
 
   prove every other in before { accounts_for(after, other, limit) } by {
-    prove new_index.has(other.key) and index.has(other.key)
     prove new_index.graph(other.key) is some(graph)
       and other.raw_score == raw_score(new_query, graph, index.depth)
       and other.score == score_of(new_query, graph, index.depth)
-    search_accounts_for(after, new_index, new_query, limit, other)
   }
 
   only_one_ranking(before, after, limit, min(before.size, after.size))
@@ -161,8 +157,12 @@ proof fn reordering_keeps_scores(
   claim score_alike(query, new_query, graph, new_graph, depth)
 
   keeps_raw_score(query, new_query, graph, new_graph, depth)
-  keeps_raw_score(query, new_query, query, new_query, depth)
-  keeps_raw_score(graph, new_graph, graph, new_graph, depth)
+
+  // A score also depends on each graph's raw score against itself.
+  proof {
+    keeps_raw_score(query, new_query, query, new_query, depth)
+    keeps_raw_score(graph, new_graph, graph, new_graph, depth)
+  }
 }
 
 proof fn keeps_raw_score(one: Graph, new_one: Graph, other: Graph, new_other: Graph, depth: Int) {
@@ -210,10 +210,6 @@ proof fn search_accounts_for(
     and other.score == score_of(query, graph, index.depth)
 
   claim accounts_for(matches, other, limit)
-
-  prove every found in matches {
-    if found.key == other.key { found == other }
-  }
 }
 
 proof fn only_one_ranking(one: [Match], other: [Match], limit: Int, count: Int) {
@@ -227,6 +223,4 @@ proof fn only_one_ranking(one: [Match], other: [Match], limit: Int, count: Int) 
   claim (count == one.size) == (count == other.size)
 
   if count > 0 { only_one_ranking(one, other, limit, count - 1) }
-  prove count == one.size or (any found in other { found == one[count] }) or other.size == limit
-  prove count == other.size or (any found in one { found == other[count] }) or one.size == limit
 }

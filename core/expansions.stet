@@ -23,7 +23,6 @@ pub fn expand(shapes: [Shape], root: Size, max_lines: LineLimit) -> Text {
     is_cut = line.children.size < shapes[line.shape].branches.size
     written.push("{"  ".repeat(line.indent)}{line.text}{if is_cut { " ..." } else { "" }}")
     for done, child in reverse line.children {
-      invariant every it in pending { it < lines.size }
       invariant total(sizes, pending) == total(sizes, rest) + total(sizes, line.children[done..])
 
       pending.push(child)
@@ -54,9 +53,7 @@ proof fn a_tree_outweighs_its_children(lines: [Line], shapes: [Shape], first: In
   spec sizes = tree_sizes(lines, first)
   claim sizes[at] == 1 + total(sizes, lines[at].children)
 
-  later = tree_sizes(lines, first + 1)
   if first < at { a_tree_outweighs_its_children(lines, shapes, first + 1, at) }
-  sum_same(lines[at].children, child => sizes.get(child) else 0, child => later.get(child) else 0)
 }
 
 // Whether each line shows one of the shapes, and comes before its children.

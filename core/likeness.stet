@@ -127,8 +127,6 @@ proof fn neighborhoods_by_name(
       and has_counts_of(my_ends, their_ends)
       and has_counts_of(their_ends, my_ends))
 
-  prove is_permutation(my_ends, their_ends)
-    == (has_counts_of(my_ends, their_ends) and has_counts_of(their_ends, my_ends))
   if patterns[my_name] is :neighborhood(_, my_links)
       and patterns[their_name] is :neighborhood(_, their_links) {
     links_by_ends(my_links, my_ends, their_links, their_ends, patterns)
@@ -151,22 +149,14 @@ proof fn links_by_ends(
 
   claim (mine == theirs) == is_permutation(my_ends, their_ends)
 
-  my_links = mine.map(link => end_of(link, patterns))
-  their_links = theirs.map(link => end_of(link, patterns))
-  if mine == theirs {
-    permutation_transitive(my_ends, my_links, their_ends)
-  } else {
-    if not is_permutation(my_ends, their_ends) { return }
-    prove every link in mine + theirs { mine.count_of(link) == theirs.count_of(link) } by {
-      count_links(mine, link, patterns)
-      count_links(theirs, link, patterns)
-      permutation_count_of(my_links, my_ends, end_of(link, patterns))
-      permutation_count_of(my_ends, their_ends, end_of(link, patterns))
-      permutation_count_of(their_links, their_ends, end_of(link, patterns))
-    }
-
-    permutation_sorted(mine, theirs, precedes)
+  if not is_permutation(my_ends, their_ends) { return }
+  prove every link in mine + theirs { mine.count_of(link) == theirs.count_of(link) } by {
+    count_links(mine, link, patterns)
+    count_links(theirs, link, patterns)
   }
+
+  // The same links have only one sorted order.
+  permutation_sorted(mine, theirs, precedes)
 }
 
 // A label has only one name, so different links stand for different ends.
@@ -176,10 +166,6 @@ proof fn count_links(links: [Link], link: Link, patterns: [Pattern]) {
 
   claim links.count_of(link)
     == links.map(it => end_of(it, patterns)).count_of(end_of(link, patterns))
-
-  prove every it in links {
-    (end_of(it, patterns) == end_of(link, patterns)) == (it == link)
-  }
 }
 
 proof fn ends_by_name(
@@ -198,8 +184,6 @@ proof fn ends_by_name(
 
   prove every end in ends_at(one, a) {
     ends_like(end, one, one, a, depth) == named_ends(one, a, mine).count_of(renumbered(end, mine))
-  } by {
-    count_by_name(end, mine, one, mine, one, a, depth)
   }
 
   prove every end in ends_at(one, a) {
@@ -268,18 +252,11 @@ pub proof fn names_give_raw_score(
   claim matching_pairs(mine, theirs) == raw_score(one, other, depth)
 
   sum_by_levels(mine, one, depth + 1, name => theirs.count_of(name))
-  prove mine[..(depth + 1) * one.labels.size] == mine
   prove every at in range_list(0, depth + 1) {
     level(mine, one, at).sum(name => theirs.count_of(name)) == alike_pairs(one, other, at)
   } by {
     level_gives_pairs(mine, one, theirs, other, depth, patterns, at)
   }
-
-  sum_same(
-    range_list(0, depth + 1),
-    at => level(mine, one, at).sum(name => theirs.count_of(name)),
-    at => alike_pairs(one, other, at),
-  )
 }
 
 proof fn level_gives_pairs(
@@ -301,12 +278,6 @@ proof fn level_gives_pairs(
   } by {
     name_counts_alike_nodes(name, mine, one, a, theirs, other, depth, patterns, at)
   }
-
-  sum_by_position(
-    level(mine, one, at),
-    name => theirs.count_of(name),
-    a => nodes(other).count(b => are_alike(one, a, other, b, at)),
-  )
 }
 
 // A node's name occurs in another graph once for each node there that's like it.
@@ -328,7 +299,6 @@ proof fn name_counts_alike_nodes(
   claim theirs.count_of(name) == nodes(other).count(b => are_alike(one, a, other, b, at))
 
   sum_by_levels(theirs, other, depth + 1, it => Int(it == name))
-  prove theirs[..(depth + 1) * other.labels.size] == theirs
   prove every their_depth in 0..depth + 1 {
     if their_depth != at {
       level(theirs, other, their_depth).sum(it => Int(it == name)) == 0
@@ -345,11 +315,6 @@ proof fn name_counts_alike_nodes(
   )
   prove theirs.count_of(name) == level(theirs, other, at).sum(it => Int(it == name))
   names_show_likeness(mine, one, theirs, other, depth, patterns, at)
-  sum_by_position(
-    level(theirs, other, at),
-    it => Int(it == name),
-    b => Int(are_alike(one, a, other, b, at)),
-  )
 }
 
 proof fn sum_by_levels(names: [Name], graph: Graph, count: Int, weight: fn(Name) -> Int) {
@@ -361,12 +326,4 @@ proof fn sum_by_levels(names: [Name], graph: Graph, count: Int, weight: fn(Name)
 
   if count == 0 { return }
   sum_by_levels(names, graph, count - 1, weight)
-  prove names[..count * graph.labels.size]
-    == names[..(count - 1) * graph.labels.size] + level(names, graph, count - 1)
-}
-
-proof fn sum_by_position(names: [Name], of_name: fn(Name) -> Int, of_position: fn(Int) -> Int) {
-  require every at, name in names { of_name(name) == of_position(at) }
-
-  claim names.sum(of_name) == range_list(0, names.size).sum(of_position)
 }

@@ -107,7 +107,6 @@ pub proof fn level_lasts(
   claim is_next_level(names, before, graph, later)
 
   prove every node, name in names { is_neighborhood(name, before, graph, node, later) } by {
-    prove is_neighborhood(name, before, graph, node, earlier)
     if earlier.get(name) is some(:neighborhood(_, links)) {
       links_last(links, named_ends(graph, node, before), earlier, later)
     }
@@ -126,13 +125,6 @@ pub proof fn links_may_be_sorted(links: [Link], sorted: [Link], ends: [End], pat
   require are_links(links, ends, patterns), is_permutation(sorted, links)
 
   claim are_links(sorted, ends, patterns)
-
-  permutation_map(sorted, links, link => end_of(link, patterns))
-  permutation_transitive(
-    sorted.map(link => end_of(link, patterns)),
-    links.map(link => end_of(link, patterns)),
-    ends,
-  )
 }
 
 pub proof fn naming_deepens(
@@ -147,9 +139,5 @@ pub proof fn naming_deepens(
 
   claim is_naming(names + next, graph, depth + 1, patterns)
 
-  prove every at in 0..depth + 1 { level(names + next, graph, at) == level(names, graph, at) } by {
-    scaling_keeps_order(at, depth + 1, graph.labels.size)
-  }
-
-  prove level(names + next, graph, depth + 1) == next
+  prove every at in 0..depth + 1 { level(names + next, graph, at) == level(names, graph, at) }
 }

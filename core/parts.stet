@@ -62,15 +62,12 @@ pub proof fn namings_can_be_explained(
 
   claim can_be_explained(mine, theirs, depth, known)
 
-  division_is_unique(mine.size, depth + 1, query.labels.size, 0)
-  division_is_unique(theirs.size, depth + 1, graph.labels.size, 0)
   prove every name in theirs {
     is_known(name, known) and every part in parts_of(name, known) { theirs.has(part) }
   } by {
     naming_has_parts(theirs, graph, depth, known, name)
   }
 
-  prove every name in theirs { parts_of(name, known) == parts_of(name, all) }
   prove every at in 0..depth + 1 {
     every name in level(mine, query, at) {
       every part in parts_of(name, all) { at > 0 and level(mine, query, at - 1).has(part) }
@@ -93,10 +90,7 @@ proof fn naming_has_parts(
 
   if names.find(name) is some(position) {
     at = position / graph.labels.size
-    quotient_bound(position, graph.labels.size, depth + 1)
-    prove level(names, graph, at)[position % graph.labels.size] == name
     level_has_parts(names, graph, depth, patterns, at)
-    prove every part in level(names, graph, at - 1) { names.has(part) }
   }
 }
 
@@ -128,15 +122,4 @@ proof fn neighborhood_has_parts(
   require is_neighborhood(name, before, graph, node, patterns), before.size == graph.labels.size
 
   claim is_known(name, patterns) and every part in parts_of(name, patterns) { before.has(part) }
-
-  if patterns[name] is :neighborhood(_, links) {
-    permutation_all(
-      links.map(link => end_of(link, patterns)),
-      named_ends(graph, node, before),
-      end => before.any(it => it == end.far_node),
-    )
-    prove every at, link in links { before.has(link.neighbor) } by {
-      prove links.map(it => end_of(it, patterns))[at].far_node == link.neighbor
-    }
-  }
 }

@@ -135,16 +135,7 @@ fn shared_levels(query: [Name], in_graph: Map<Name, List<Int>>, depth: Size) -> 
   node_count = count_nodes(query, depth)
   var levels = List<Set<Name>>()
   for at in 0..depth + 1 {
-    invariant levels.size == at
-    invariant every done, names in levels {
-      every name: Name {
-        names.has(name) == (chunk(query, node_count, done).has(name) and in_graph.has(name))
-      }
-    }
-
-    proof scaling_keeps_order(at, depth + 1, node_count)
     level = query[at * node_count..at * node_count + node_count]
-    prove level == chunk(query, node_count, at)
     levels.push(shared_names(level, in_graph))
   }
 
@@ -181,7 +172,4 @@ proof fn is_in_a_chunk(names: [Name], depth: Size, position: Int) {
   claim size > 0
     and 0 <= position / size <= depth
     and chunk(names, size, position / size).has(names[position])
-
-  quotient_bound(position, size, depth + 1)
-  prove chunk(names, size, position / size)[position % size] == names[position]
 }

@@ -56,28 +56,16 @@ pub fn Shortlist.offer(edit self, take candidate: Candidate) {
   spec before = @best.items()
   prove every it in before { 0.0 <= it.score <= 1.0 and it.key != candidate.key }
   proof ranking_is_an_order(before)
-  proof ranking_is_an_order(before + [candidate])
+
+  // Whatever doesn't outrank the top of the heap outranks none of it.
   proof heap_root_is_minimum(before, is_outranked)
   if @best.size < @limit {
     @best.push(candidate, is_outranked)
-    prove are_best(before + [candidate], @offered + [candidate], @limit)
     proof order_is_free(before + [candidate], @best.items(), @offered + [candidate], @limit)
   } else if @best.peek() is some(worst) and outranks(candidate, worst) {
     proof ranking_is_an_order(before.with_item_at(0, candidate))
     proof the_worst_makes_way(before, @offered, candidate, @limit)
     _ = @best.replace_first(candidate, is_outranked)
-    proof order_is_free(
-      before.with_item_at(0, candidate),
-      @best.items(),
-      @offered + [candidate],
-      @limit,
-    )
-  } else {
-    prove every it in before {
-      ranks_above(it.score, it.key, candidate.score, candidate.key)
-    }
-
-    prove are_best(before, @offered + [candidate], @limit)
   }
 
   @offered = proof_only(@offered + [candidate])
@@ -114,10 +102,6 @@ proof fn order_is_free(
   require are_best(kept, offered, limit), is_permutation(reordered, kept)
 
   claim are_best(reordered, offered, limit)
-
-  permutation_size(reordered, kept)
-  permutation_distinct(reordered, kept, it => it.key)
-  permutation_has_same_items(reordered, kept)
 }
 
 proof fn the_worst_makes_way(
@@ -132,11 +116,4 @@ proof fn the_worst_makes_way(
   require outranks(candidate, kept[0]), every it in kept { not outranks(kept[0], it) }
 
   claim are_best(kept.with_item_at(0, candidate), offered + [candidate], limit)
-
-  after = kept.with_item_at(0, candidate)
-  prove every it in kept { 0.0 <= it.score <= 1.0 and it.key != candidate.key }
-  prove every it in after { ranks_above(it.score, it.key, kept[0].score, kept[0].key) }
-  prove every other in offered {
-    if other.key == kept[0].key { identical(other, kept[0]) }
-  }
 }

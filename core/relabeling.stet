@@ -18,16 +18,9 @@ pub fn relabel(graph: Graph, depth: Size, known: Vocabulary, edit added: Vocabul
   var names = first_level(graph, known, edit added)
   for done in 0..depth {
     invariant is_naming(names, graph, done, known.list() + added.list())
-    invariant extends(known.list() + added.list(), known.list() + (old added).list())
-    invariant are_labels(
-      edge_labels,
-      graph.edges.map(edge => edge.label),
-      known.list() + added.list(),
-    )
 
     spec earlier = known.list() + added.list()
     previous = names.size - graph.labels.size
-    prove names[previous..] == level(names, graph, done)
     next = next_level(graph, edge_labels, names[previous..], known, edit added)
     proof naming_lasts(names, graph, done, earlier, known.list() + added.list())
     proof naming_deepens(names, next, graph, done, known.list() + added.list())
@@ -45,11 +38,6 @@ fn name_edge_labels(graph: Graph, known: Vocabulary, edit added: Vocabulary) -> 
   names.reserve(graph.edges.size)
   for at, edge in graph.edges {
     invariant names.size == at
-    invariant every done, name in names {
-      label_of(name, known.list() + added.list()) == graph.edges[done].label
-    }
-
-    invariant extends(known.list() + added.list(), known.list() + (old added).list())
 
     names.push(name_of(:label(edge.label), known, edit added))
   }
@@ -63,12 +51,7 @@ fn first_level(graph: Graph, known: Vocabulary, edit added: Vocabulary) -> List<
 
   var names = List<Name>()
   names.reserve(graph.labels.size)
-  for node, label in graph.labels {
-    invariant are_labels(names, graph.labels[..node], known.list() + added.list())
-    invariant extends(known.list() + added.list(), known.list() + (old added).list())
-
-    names.push(name_of(:label(label), known, edit added))
-  }
+  for label in graph.labels { names.push(name_of(:label(label), known, edit added)) }
 
   names
 }
@@ -98,9 +81,7 @@ fn next_level(
   for node, links in take links_of_nodes(graph, edge_labels, before, proof_only(start)) {
     invariant names.size == node
       and is_next_level(names, before, graph, known.list() + added.list())
-    invariant extends(known.list() + added.list(), start)
 
-    spec earlier = known.list() + added.list()
     spec unsorted = links
     pattern = neighborhood(before[node], links)
     spec made = pattern
@@ -117,7 +98,6 @@ fn next_level(
       }
     }
 
-    proof level_lasts(names, before, graph, earlier, known.list() + added.list())
     names.push(name)
   }
 

@@ -42,11 +42,6 @@ pub fn self_score(counts: Map<Name, Int>, names: ProofOnly<List<Name>>) -> Int {
   for _, count in counts { total = plus_product(total, count, count) }
   prove total == counts.entry_list().sum(it => it.value * it.value)
   proof pairs_by_tally(counts, names, names, name => counts.get(name) else 0)
-  proof sum_same(
-    counts.entry_list(),
-    it => it.value * it.value,
-    it => it.value * (counts.get(it.key) else 0),
-  )
   total
 }
 
@@ -122,14 +117,7 @@ pub proof fn pairs_can_be_scores(one: [Name], other: [Name]) {
   spec theirs = matching_pairs(other, other)
   claim can_be_scores(raw, mine, theirs)
 
-  prove raw >= 0 and mine >= 0 and theirs >= 0
-  if theirs == 0 {
-    squares_are_not_negative(one, other, 1, mine + 1)
-    prove raw == 0
-  } else {
-    squares_are_not_negative(one, other, theirs, raw)
-    prove theirs * (mine * theirs - raw * raw) >= 0
-  }
+  if theirs != 0 { squares_are_not_negative(one, other, theirs, raw) }
 }
 
 // The sum over all names of `(p * count in one - q * count in other)` squared, multiplied out. This
@@ -140,10 +128,7 @@ proof fn squares_are_not_negative(one: [Name], other: [Name], p: Int, q: Int) {
   claim p * p * matching_pairs(one, one) + q * q * matching_pairs(other, other)
     >= 2 * p * q * matching_pairs(one, other)
 
-  if one.is_empty() {
-    mul_nonnegative(q * q, matching_pairs(other, other))
-    return
-  }
+  if one.is_empty() { return }
 
   name = one[0]
   squares_are_not_negative(all_but(one, name), all_but(other, name), p, q)

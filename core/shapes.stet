@@ -43,18 +43,15 @@ pub fn shapes_of(levels: [Set<Name>], vocabulary: Vocabulary) -> Map<Name, Shape
       every name in done { shapes.has(name) }
     }
 
-    invariant every _, shape in shapes { shape.depth < depth and leads_within(shape, shapes.size) }
-
     var level = shapes_of_level(names, shapes, vocabulary, proof_only(depth))
-    spec unsorted = level
     level.sort_by(((_, shape)) => (shape.label[..], shape.branches.map(it => it.sort_key())))
-    proof permutation_has_same_items(level, unsorted)
     add_shapes(edit shapes, level, proof_only(depth))
   }
 
   shapes
 }
 
+// `depth` limits the shapes' depths, which shows that adding 1 to them can't overflow.
 fn shapes_of_level(
   names: Set<Name>,
   shallower: Map<Name, Shape>,
@@ -93,14 +90,8 @@ fn add_shapes(
 
   claim every (name, _) in level { shapes.has(name) }
 
-  for at, (name, shape) in take level {
+  for (name, shape) in take level {
     invariant shapes.size >= (old shapes).size
-    invariant every _, it in shapes { it.depth <= depth and leads_within(it, (old shapes).size) }
-    invariant every other: Name {
-      if (old shapes).has(other) { shapes.has(other) }
-    }
-
-    invariant every (other, _) in (old level)[..at] { shapes.has(other) }
 
     shapes[name] = shape
   }
@@ -126,8 +117,6 @@ fn shape_of(
   match vocabulary.pattern(name) {
     :label(label) => Shape { depth: 0, label, branches: [] }
     :neighborhood(center, links) => {
-      prove parts_of(name, vocabulary.list())[0] == center
-      prove every at, link in links { parts_of(name, vocabulary.list())[at + 1] == link.neighbor }
       prove every link in links { shallower.has(link.neighbor) }
       runs = links.chunks_by(link => link)
       var branches = runs.map(run => branch_of(run[0], run.size, shallower, vocabulary))
