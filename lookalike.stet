@@ -131,7 +131,11 @@ pub fn Index.new(depth: Size = 2) -> Index {
 // The number of graphs.
 pub fn Index.size(self) -> Size { @entries.size }
 
-pub fn Index.has(self, key: Str) -> Bool { @entries.has(key) }
+pub fn Index.has(self, key: Str) -> Bool {
+  claim result == (@graph(key) is not none)
+
+  @entries.has(key)
+}
 
 pub fn Index.add(edit self, key: Str, graph: Graph) fails DuplicateKey {
   claim terminates
