@@ -70,26 +70,49 @@ two equal branches. A node is its neighbors' neighbor, so from depth 2 it appear
 line that ends in `...` has neighbors that didn't fit in `max_lines`.
 
 ## What's proved
-These hold for every call that returns.
-- The contributions of the listed patterns add up exactly to the raw score, and so do those of each
-  graph's nodes. That's the same raw score that a search reports.
-- The raw score is the number of ways to pick equal pattern names, one from each graph. Working out
-  each node's patterns from the edges is only tested.
-- A vocabulary never gives two different patterns one name, even if only a query has one of them,
-  and naming a new pattern changes no other name.
-- A node's pattern doesn't depend on the order of its links, and different links give a different
-  pattern.
-- A search returns as many matches as the limit allows, out of the graphs whose raw score isn't 0.
-  Which of them it picks, and their order, is only tested.
-- A graph is refused just when an edge names a missing node. Adding is refused just when the key is
-  in use, and then changes nothing.
+The proofs judge the code by core/neighborhoods.stet, which says when two nodes have the same
+pattern and what a raw score is. It speaks only of the graphs, and has no internal names.
+
+- **Renumbering nodes or reordering edges never changes a score,** in the query or in an indexed
+  graph, and nor does writing an undirected edge from its other end. A search returns the same
+  matches in the same order, however the graphs were numbered and in whatever order they were added
+  (proved.stet).
+- **Different patterns never share a name, and one pattern never has two,** among an index's graphs,
+  and between any of them and a query.
+- **The scores are right.** A search and an explanation both report the two graphs' raw score, and
+  the same score. That's its cosine to 14 digits, never over 1, and exactly 0 or 1 where the cosine
+  is.
+- **A search returns the best matches, in order.** Each is an indexed graph whose raw score isn't 0,
+  and none is there twice. Such a graph is only left out if `limit` others rank above it. The
+  ranking goes by the scores as they're reported and then by key, so rounding decides between
+  cosines that agree to 14 digits.
+- **The contributions of the listed patterns add up exactly to the raw score,** and so do those of
+  each graph's nodes. A pattern's contribution is the product of the sizes of its two lists of
+  nodes.
+- **Adding stores the given graph under its key,** and leaves every other key's graph as it was.
+  It's refused just when the key is in use, and then changes nothing. A graph is refused just when
+  an edge names a missing node.
+- **Every call ends, and the only panic is for a raw score that doesn't fit in an Int.** That is
+  checked at run time, and the rules above are about the calls that return. It takes a graph whose
+  nodes times `depth + 1` come to over 3 billion, though no claim states that bound. Nothing is
+  proved about time or running out of memory.
+
+`stet add` reports one `panic`, one guard and one loop. The first is that overflow. The others are
+the count of graphs and the loop in `expand`, which the claims of `add` and `expand` cover.
 
 Querying can't alter the index, because the compiler gives `search` and `explain` read-only access.
 
 ## What's only tested
-Generated graphs check that renumbering nodes or reordering edges never changes a score. They also
-compare scores, rankings, the nodes' shares, the listed patterns and their expansions with a slow
-model that spells out each neighborhood in full (tests/model.tests). Overflow is checked at run time.
+- How an explanation divides the raw score: which patterns it lists, their order, labels, depths,
+  nodes and `graph_count`, and each node's `contribution` and `shared_depth`. Only the totals are
+  proved. That renumbering doesn't change these is tested too.
+- The text of an expansion: that both graphs have that neighborhood, what's left out and marked, and
+  how labels are quoted.
+- `edge`, `arrow`, the default depth and limits, and the wording of failures.
+
+Generated graphs compare scores, rankings, shares, patterns and expansions with a slow model that
+spells out each neighborhood in full (tests/model.tests). It shares no code with the definitions
+that the proofs use, so it checks those too.
 
 ## Speed
 Adding a graph takes time and memory in proportion to its nodes and edges, times the depth. A search
