@@ -7,6 +7,10 @@ fn ring(size: Size) -> Graph {
   Graph(List.filled(size, "C"), List.filled_by(size, at => edge(at, (at + 1) % size)))
 }
 
+fn chain(size: Size) -> Graph {
+  Graph(List.filled(size, "C"), List.filled_by(size - 1, at => edge(at, at + 1)))
+}
+
 test "a score worked out by hand" {
   ethanol = Graph(["C", "C", "O"], [edge(0, 1), edge(1, 2)])
   methanol = Graph(["C", "O"], [edge(0, 1)])
@@ -130,4 +134,12 @@ test "a score is exact even where the square of a raw score is too large for an 
   graph = Graph(List.filled(100_000, "a"), [])
   expect index_of([graph], 0).search(graph)
     == [Match { key: "0", score: 1.0, raw_score: 10_000_000_000 }]
+}
+
+// A longer chain has more middle for its two ends, but the cosine is within 1e-16 of 1.
+test "a graph's own copy comes before one that's nearly the same, which doesn't score 1" {
+  index = index_of([chain(20_001), chain(20_000)], 2)
+  expect index.search(chain(20_000)).map(it => (it.key, it.score == 1.0))
+    == [("1", true), ("0", false)]
+  expect index.explain(chain(20_000), "0").score < 1.0
 }
