@@ -87,7 +87,7 @@ pub spec fn rounded_cosine(raw: Int, one: Int, other: Int) -> F64 {
   if fits_int(raw) and fits_int(one) and fits_int(other) { cosine(raw, one, other) } else { 0.0 }
 }
 
-// Whether `score` is `raw / sqrt(one * other)`, to 14 digits, and exactly where that is 0 or 1.
+// Whether `score` is `raw / sqrt(one * other)` to 14 digits, and is 0 or 1 just where that is.
 pub spec fn is_cosine(score: F64, raw: Int, one: Int, other: Int) -> Bool {
   if not (can_be_scores(raw, one, other) and fits_int(raw) and fits_int(one) and fits_int(other)) {
     return false
@@ -96,7 +96,7 @@ pub spec fn is_cosine(score: F64, raw: Int, one: Int, other: Int) -> Bool {
   if raw == 0 { return score == 0.0 }
   if raw * raw == one * other { return score == 1.0 }
 
-  is_root_of_ratio(score, F64(raw) * F64(raw), F64(one) * F64(other))
+  score < 1.0 and is_root_of_ratio(score, F64(raw) * F64(raw), F64(one) * F64(other))
 }
 
 spec fn fits_int(score: Int) -> Bool { 0 <= score <= Int.max_value() }
