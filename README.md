@@ -80,8 +80,7 @@ pattern and what a raw score is. It speaks only of the graphs, and has no intern
 - **Different patterns never share a name, and one pattern never has two,** among an index's graphs,
   and between any of them and a query.
 - **The scores are right.** A search and an explanation both report the two graphs' raw score, and
-  the same score. That's its cosine to 14 digits, never over 1, and exactly 0 or 1 where the cosine
-  is.
+  the same score. That's its cosine to 14 digits, never over 1, and 0 or 1 just where the cosine is.
 - **A search returns the best matches, in order.** Each is an indexed graph whose raw score isn't 0,
   and none is there twice. Such a graph is only left out if `limit` others rank above it. The
   ranking goes by the scores as they're reported and then by key, so rounding decides between

@@ -45,6 +45,9 @@ pub fn self_score(counts: Map<Name, Int>, names: ProofOnly<List<Name>>) -> Int {
   total
 }
 
+// The float just below 1.
+const nearly_perfect = 0.9999999999999999
+
 // Scales a raw score to lie between 0 and 1, given each graph's raw score against itself.
 pub fn cosine(raw_score: Int, one_self_score: Int, other_self_score: Int) -> F64 {
   claim if can_be_scores(raw_score, one_self_score, other_self_score) {
@@ -54,8 +57,7 @@ pub fn cosine(raw_score: Int, one_self_score: Int, other_self_score: Int) -> F64
   // An empty graph shares nothing, even with itself.
   if raw_score == 0 { return 0.0 }
 
-  // Scores over 2^53 are rounded as floats, which mustn't take a perfect score below 1, or any past
-  // it.
+  // Rounding mustn't take a perfect score below 1, or any other up to it.
   if i128(raw_score) * i128(raw_score) == i128(one_self_score) * i128(other_self_score) {
     return 1.0
   }
@@ -69,10 +71,10 @@ pub fn cosine(raw_score: Int, one_self_score: Int, other_self_score: Int) -> F64
 
 fn root_of_ratio(square: F64, product: F64) -> F64 {
   claim if 0.5 <= square <= 1e39 and 0.5 <= product <= 1e39 {
-    is_root_of_ratio(result, square, product)
+    result < 1.0 and is_root_of_ratio(result, square, product)
   }
 
-  min(square / product, 1.0).sqrt()
+  min((square / product).sqrt(), nearly_perfect)
 }
 
 // The square is the smaller of the two, unless rounding has reversed ones that are nearly equal.
