@@ -143,3 +143,18 @@ test "a graph's own copy comes before one that's nearly the same, which doesn't 
     == [("1", true), ("0", false)]
   expect index.explain(chain(20_000), "0").score < 1.0
 }
+
+test "of graphs whose scores round to the same float, the more alike comes first" {
+  index = index_of([chain(100_009), chain(100_002), chain(100_001)], 2)
+  expect index.search(chain(100_000), limit: 2).map(it => it.key) == ["2", "1"]
+}
+
+fn mixture(carbons: Size, oxygens: Size) -> Graph {
+  Graph(List.filled(carbons, "C") + List.filled(oxygens, "O"), [])
+}
+
+test "large graphs that are just as alike have one score, and are in the order of their keys" {
+  matches = index_of([mixture(5004, 2001), mixture(15_012, 6003)], 0).search(mixture(7001, 5000))
+  expect matches.map(it => it.key) == ["0", "1"]
+  expect matches[0].score == matches[1].score
+}
