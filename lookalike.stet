@@ -15,7 +15,7 @@ import ./core/neighborhoods { raw_score }
 import ./core/parts { can_be_explained, namings_can_be_explained }
 import ./core/patterns
 import ./core/postings { Postings }
-import ./core/rankings { Candidate, Shortlist, ranks_above }
+import ./core/rankings { Candidate, Rank, Shortlist, ranks_above }
 import ./core/relabeling { relabel }
 import ./core/scores {
   can_be_scores, cosine, is_score, matching_pairs, pairs_by_tally, pairs_can_be_scores,
@@ -108,6 +108,22 @@ pub spec fn score_of(query: Graph, graph: Graph, depth: Int) -> F64 {
   )
 }
 
+// Whether the graph under `key` is more like the query than the one under `other_key`, by their
+// exact cosines, or else is just as alike and has the earlier key.
+pub spec fn Index.ranks_above(self, query: Graph, key: Str, other_key: Str) -> Bool {
+  @rank(query, key).is_above(@rank(query, other_key))
+}
+
+// A key that isn't in use shares nothing.
+spec fn Index.rank(self, query: Graph, key: Str) -> Rank {
+  graph = @graph(key) else return Rank { key, raw_score: 0, self_score: 0 }
+  Rank {
+    key,
+    raw_score: raw_score(query, graph, @depth),
+    self_score: raw_score(graph, graph, @depth),
+  }
+}
+
 pub data DuplicateKey { key: Text }
 
 pub DuplicateKey is Shown {
@@ -197,6 +213,18 @@ pub fn Index.search(self, query: Graph, limit: Size = 10) -> List<Match> {
         or (result.size == limit and every found in result {
           ranks_above(found.score, found.key, score_of(query, graph, @depth), key)
         })
+    }
+  }
+
+  // Both hold of the true cosines, and not only of the rounded scores.
+  claim every at, later in result {
+    every found in result[..at] { @ranks_above(query, found.key, later.key) }
+  }
+
+  claim every key: Text {
+    if @graph(key) is some(graph) and raw_score(query, graph, @depth) != 0 {
+      result.any(found => found.key == key)
+        or (result.size == limit and every found in result { @ranks_above(query, found.key, key) })
     }
   }
 

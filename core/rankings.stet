@@ -8,6 +8,17 @@ pub spec fn ranks_above(score: F64, key: Str, other_score: F64, other_key: Str) 
   score > other_score or (score == other_score and key < other_key)
 }
 
+// What decides a graph's place: its key, and its raw scores against the query and against itself.
+pub spec data Rank { key: Str, raw_score: Int, self_score: Int }
+
+// The higher cosine comes first, with no rounding, and equal ones are in the order of their keys.
+// The cosines are squared and cross-multiplied, and the query's self score cancels out.
+pub spec fn Rank.is_above(self, other: Rank) -> Bool {
+  mine = @raw_score * @raw_score * other.self_score
+  theirs = other.raw_score * other.raw_score * @self_score
+  mine > theirs or (mine == theirs and @key < other.key)
+}
+
 fn outranks(one: Candidate, other: Candidate) -> Bool {
   if one.score != other.score { return one.score > other.score }
   one.key < other.key

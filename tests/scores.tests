@@ -1,19 +1,40 @@
+import big
 import ../core/scores { cosine }
 
-// A float holds any of these exactly.
-type Exactly = Int where 1 <= it <= 1 << 53
+type Positive = Int where it >= 1
 
-test "a score is rounded just as if its products were worked out in integers" (
-  raw: Exactly,
-  one: Exactly,
-  other: Exactly,
-) {
+// Each step is rounded once, so a higher cosine can't get a lower score, nor an equal one another.
+fn expect_rounded_once(raw: Positive, one: Positive, other: Positive) {
   square = i128(raw) * i128(raw)
   product = i128(one) * i128(other)
-  if square <= product {
-    highest = if square == product { 1.0 } else { (1.0).nextafter(0.0) }
-    expect cosine(raw, one, other) == min((F64(square) / F64(product)).sqrt(), highest)
+  if square > product { return }
+
+  ratio = big.Integer.from_i128(square).divide_to_float(big.Integer.from_i128(product))
+    else panic("the product isn't 0")
+  highest = if square == product { 1.0 } else { (1.0).nextafter(0.0) }
+  expect cosine(raw, one, other) == min(ratio.sqrt(), highest)
+}
+
+test "a score is the root of the float that's nearest to the cosine's square" (
+  raw: Positive,
+  one: Positive,
+  other: Positive,
+) {
+  expect_rounded_once(raw, one, other)
+}
+
+test "so is a score of any size, from the least to the nearly perfect" {
+  sizes = List.filled_by(63, shift => Int.max_value() >> shift)
+  other = each(sizes)
+  for one in sizes {
+    for raw in sizes { expect_rounded_once(raw, one, other) }
   }
+}
+
+test "so is a score whose square is halfway between two floats, or just beside that" {
+  // The square is raw / 2^54, which needs 54 bits where raw is odd.
+  raw = (1 << 53) + each(0..100)
+  for nudge in -1..=1 { expect_rounded_once(raw, raw + nudge, 1 << 54) }
 }
 
 test "rounding a huge raw score never takes a perfect score below 1, or any other up to it" {
