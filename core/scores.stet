@@ -1,5 +1,6 @@
 // How alike two graphs are, given the names of their nodes at every depth.
 
+import ./rounding { imperfect_cosine, is_root_of_ratio }
 import ./vocabularies { Name }
 
 // What a raw score is: the number of ways to pick one name from each graph so that they're equal.
@@ -45,60 +46,40 @@ pub fn self_score(counts: Map<Name, Int>, names: ProofOnly<List<Name>>) -> Int {
   total
 }
 
-// The float just below 1.
-const nearly_perfect = 0.9999999999999999
-
 // Scales a raw score to lie between 0 and 1, given each graph's raw score against itself.
 pub fn cosine(raw_score: Int, one_self_score: Int, other_self_score: Int) -> F64 {
-  claim if can_be_scores(raw_score, one_self_score, other_self_score) {
-    is_cosine(result, raw_score, one_self_score, other_self_score)
-  }
+  proved require can_be_scores(raw_score, one_self_score, other_self_score)
+
+  claim is_cosine(result, raw_score, one_self_score, other_self_score)
 
   // An empty graph shares nothing, even with itself.
   if raw_score == 0 { return 0.0 }
 
-  // Rounding mustn't take a perfect score below 1, or any other up to it.
   if i128(raw_score) * i128(raw_score) == i128(one_self_score) * i128(other_self_score) {
     return 1.0
   }
 
-  prove if can_be_scores(raw_score, one_self_score, other_self_score) {
-    one_self_score >= 1 and other_self_score >= 1 and raw_score >= 1
-  }
-
-  root_of_ratio(F64(raw_score) * F64(raw_score), F64(one_self_score) * F64(other_self_score))
-}
-
-fn root_of_ratio(square: F64, product: F64) -> F64 {
-  claim if 0.5 <= square <= 1e39 and 0.5 <= product <= 1e39 {
-    result < 1.0 and is_root_of_ratio(result, square, product)
-  }
-
-  min((square / product).sqrt(), nearly_perfect)
-}
-
-// The square is the smaller of the two, unless rounding has reversed ones that are nearly equal.
-spec fn is_root_of_ratio(root: F64, square: F64, product: F64) -> Bool {
-  0.0 < root <= 1.0 and (root * root * product - min(square, product)).abs() <= 1e-14 * square
+  imperfect_cosine(raw_score, one_self_score, other_self_score)
 }
 
 // What `cosine` returns. A call that meets a raw score too large for an Int doesn't return.
 pub spec fn rounded_cosine(raw: Int, one: Int, other: Int) -> F64 {
   opaque
 
-  if fits_int(raw) and fits_int(one) and fits_int(other) { cosine(raw, one, other) } else { 0.0 }
+  if has_cosine(raw, one, other) { cosine(raw, one, other) } else { 0.0 }
 }
 
 // Whether `score` is `raw / sqrt(one * other)` to 14 digits, and is 0 or 1 just where that is.
 pub spec fn is_cosine(score: F64, raw: Int, one: Int, other: Int) -> Bool {
-  if not (can_be_scores(raw, one, other) and fits_int(raw) and fits_int(one) and fits_int(other)) {
-    return false
-  }
-
+  if not has_cosine(raw, one, other) { return false }
   if raw == 0 { return score == 0.0 }
   if raw * raw == one * other { return score == 1.0 }
 
-  score < 1.0 and is_root_of_ratio(score, F64(raw) * F64(raw), F64(one) * F64(other))
+  score < 1.0 and is_root_of_ratio(score, raw * raw, one * other)
+}
+
+spec fn has_cosine(raw: Int, one: Int, other: Int) -> Bool {
+  can_be_scores(raw, one, other) and fits_int(raw) and fits_int(one) and fits_int(other)
 }
 
 spec fn fits_int(score: Int) -> Bool { 0 <= score <= Int.max_value() }
