@@ -46,7 +46,7 @@ demo/main.stet does the same with directed workflows, and reports on each node.
 | `Index(depth = 2)` | An empty index whose patterns reach up to `depth` edges from a node |
 | `index.add(key, graph)` | Adds a graph. Fails with `DuplicateKey` if the key is in use |
 | `index.size()`, `index.has(key)` | The number of graphs, and whether a key is in use |
-| `index.search(query, limit = 10)` | The best matches, each with a `key`, a `score` and a `raw_score`. Equal scores are in the order of their keys, and graphs that share nothing are left out |
+| `index.search(query, limit = 10)` | The best matches, each with a `key`, a `score` and a `raw_score`. Equally alike graphs are in the order of their keys, and graphs that share nothing are left out |
 | `index.explain(query, key)` | An `Explanation` of one graph's score. Fails with `UnknownKey` |
 | `pattern.expand(max_lines = 40)` | A shared pattern as an indented tree |
 
@@ -57,6 +57,9 @@ Each pattern contributes its count in the query times its count in the other gra
 **raw score** is the sum over all depths. The **score** is `raw(a, b) / sqrt(raw(a, a) * raw(b, b))`,
 which runs from 0 to 1. A score of 1 means the same patterns in the same proportions, and not the
 same graph: a ring of five carbons and a ring of six look alike from every node.
+
+A search ranks by exact cosines. So of two large graphs whose scores round to the same float, the
+more alike still comes first.
 
 An `Explanation` has both scores, and divides the raw one in three ways:
 - `query_nodes` and `graph_nodes` give each node's `contribution`, and its `shared_depth`, which is
@@ -83,8 +86,7 @@ pattern and what a raw score is. It speaks only of the graphs, and has no intern
   the same score. That's its cosine to 14 digits, never over 1, and 0 or 1 just where the cosine is.
 - **A search returns the best matches, in order.** Each is an indexed graph whose raw score isn't 0,
   and none is there twice. Such a graph is only left out if `limit` others rank above it. The
-  ranking goes by the scores as they're reported and then by key, so rounding decides between
-  cosines that agree to 14 digits.
+  ranking goes by the exact cosines, and then by key.
 - **The contributions of the listed patterns add up exactly to the raw score,** and so do those of
   each graph's nodes. A pattern's contribution is the product of the sizes of its two lists of
   nodes.
@@ -102,6 +104,8 @@ the count of graphs and the loop in `expand`, which the claims of `add` and `exp
 Querying can't alter the index, because the compiler gives `search` and `explain` read-only access.
 
 ## What's only tested
+- That a score's last digit never contradicts the ranking: scores don't rise down the matches, and
+  equally alike graphs get the same one.
 - How an explanation divides the raw score: which patterns it lists, their order, labels, depths,
   nodes and `graph_count`, and each node's `contribution` and `shared_depth`. Only the totals are
   proved. That renumbering doesn't change these is tested too.

@@ -15,7 +15,7 @@ import ./core/neighborhoods { raw_score }
 import ./core/parts { can_be_explained, namings_can_be_explained }
 import ./core/patterns
 import ./core/postings { Postings }
-import ./core/rankings { Candidate, Rank, Shortlist, ranks_above }
+import ./core/rankings { Candidate, Rank, Shortlist }
 import ./core/relabeling { relabel }
 import ./core/scores {
   can_be_scores, cosine, is_score, matching_pairs, pairs_by_tally, pairs_can_be_scores,
@@ -184,8 +184,9 @@ pub fn Index.add(edit self, key: Str, graph: Graph) fails DuplicateKey {
   }
 }
 
-// Returns up to `limit` graphs, the highest score first, and equal scores in the order of their
-// keys. Graphs that share nothing with the query are left out.
+// Returns up to `limit` graphs, the most alike first, and equally alike ones in the order of their
+// keys. That goes by exact cosines, which can differ where scores are rounded to the same float.
+// Graphs that share nothing with the query are left out.
 pub fn Index.search(self, query: Graph, limit: Size = 10) -> List<Match> {
   claim terminates
   claim never panics except [score_is_too_large]
@@ -203,24 +204,10 @@ pub fn Index.search(self, query: Graph, limit: Size = 10) -> List<Match> {
   // No graph is there twice, and the best come first.
   claim result.all_distinct(found => found.key)
   claim every at, later in result {
-    every found in result[..at] { ranks_above(found.score, found.key, later.score, later.key) }
-  }
-
-  // A graph that shares something is only left out if the limit is taken up by better ones.
-  claim every key: Text {
-    if @graph(key) is some(graph) and raw_score(query, graph, @depth) != 0 {
-      result.any(found => found.key == key)
-        or (result.size == limit and every found in result {
-          ranks_above(found.score, found.key, score_of(query, graph, @depth), key)
-        })
-    }
-  }
-
-  // Both hold of the true cosines, and not only of the rounded scores.
-  claim every at, later in result {
     every found in result[..at] { @ranks_above(query, found.key, later.key) }
   }
 
+  // A graph that shares something is only left out if the limit is taken up by better ones.
   claim every key: Text {
     if @graph(key) is some(graph) and raw_score(query, graph, @depth) != 0 {
       result.any(found => found.key == key)
@@ -249,38 +236,37 @@ pub fn Index.search(self, query: Graph, limit: Size = 10) -> List<Match> {
     pairs_can_be_scores(names, @entries.value_at(graph).names)
   }
 
-  best = @best_candidates(raw_scores, query_self_score, limit)
-  best.map(it => Match { key: it.key, score: it.score, raw_score: it.raw_score })
+  best = @best_candidates(raw_scores, limit)
+  prove every it in best { it.rank() == @rank(query, it.key) }
+  best.map(it => Match {
+    key: it.key,
+    score: cosine(it.raw_score, query_self_score, it.self_score),
+    raw_score: it.raw_score,
+  })
 }
 
-fn Index.best_candidates(
-  self,
-  raw_scores: [Int],
-  query_self_score: Int,
-  limit: Size,
-) -> List<Candidate> {
+fn Index.best_candidates(self, raw_scores: [Int], limit: Size) -> List<Candidate> {
   require raw_scores.size == @entries.size
   proved require every graph, raw in raw_scores {
-    can_be_scores(raw, query_self_score, @entries.value_at(graph).self_score)
+    raw == 0 or (raw > 0 and @entries.value_at(graph).self_score > 0)
   }
 
   claim result.size == min(limit, range_list(0, @size()).count(graph => raw_scores[graph] != 0))
-  claim every it in result { @is_candidate(it, raw_scores, query_self_score) }
+  claim every it in result { @is_candidate(it, raw_scores) }
   claim result.all_distinct(it => it.key)
   claim every at, later in result {
-    every it in result[..at] { ranks_above(it.score, it.key, later.score, later.key) }
+    every it in result[..at] { it.rank().is_above(later.rank()) }
   }
 
   claim every graph, raw in raw_scores {
     if raw != 0 {
       (any it in result { it.key == @entries.key_at(graph) })
         or (result.size == limit and every it in result {
-          ranks_above(
-            it.score,
-            it.key,
-            rounded_cosine(raw, query_self_score, @entries.value_at(graph).self_score),
-            @entries.key_at(graph),
-          )
+          it.rank().is_above(Rank {
+            key: @entries.key_at(graph),
+            raw_score: raw,
+            self_score: @entries.value_at(graph).self_score,
+          })
         })
     }
   }
@@ -290,29 +276,27 @@ fn Index.best_candidates(
     invariant shortlist.limit == limit
     invariant shortlist.offered.size
       == range_list(0, position).count(graph => raw_scores[graph] != 0)
-    invariant every it in shortlist.offered {
-      @is_candidate(it, raw_scores[..position], query_self_score)
-    }
-
+    invariant every it in shortlist.offered { @is_candidate(it, raw_scores[..position]) }
     invariant every graph in 0..position {
       raw_scores[graph] == 0 or any it in shortlist.offered { it.key == @entries.key_at(graph) }
     }
 
     if raw == 0 { continue }
 
-    score = cosine(raw, query_self_score, @entries.value_at(position).self_score)
-    prove is_score(score, raw, query_self_score, @entries.value_at(position).self_score)
-    shortlist.offer(Candidate { key: @entries.key_at(position), score, raw_score: raw })
+    shortlist.offer(Candidate {
+      key: @entries.key_at(position),
+      raw_score: raw,
+      self_score: @entries.value_at(position).self_score,
+    })
   }
 
   shortlist.ranked()
 }
 
-spec fn Index.is_candidate(self, it: Candidate, raw_scores: [Int], query_self_score: Int) -> Bool {
+spec fn Index.is_candidate(self, it: Candidate, raw_scores: [Int]) -> Bool {
   @entries.position(it.key) is some(graph)
     and raw_scores.get(graph) == it.raw_score
-    and it.raw_score > 0
-    and is_score(it.score, it.raw_score, query_self_score, @entries.value_at(graph).self_score)
+    and it.self_score == @entries.value_at(graph).self_score
 }
 
 // Shows what the query shares with the graph under `key`. Its scores are those that a search gives.

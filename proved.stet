@@ -1,6 +1,5 @@
 // Laws about several calls. This file is only here for its proofs, and users can't import it.
 import ./core/neighborhoods { raw_score }
-import ./core/rankings { ranks_above }
 import ./core/reorderings { is_reordering, reordering_keeps_raw_score }
 import ./lookalike { Graph, Index, Match, are_scores, score_of }
 
@@ -77,7 +76,7 @@ spec fn is_reordered_index(index: Index, other: Index) -> Bool {
 // What `search` claims of its matches.
 spec fn is_search(matches: [Match], index: Index, query: Graph, limit: Int) -> Bool {
   matches.size <= limit
-    and is_ranked(matches)
+    and is_ranked(matches, index, query)
     and (every found in matches {
       index.graph(found.key) is some(graph)
         and are_scores(found.score, found.raw_score, query, graph, index.depth)
@@ -86,9 +85,8 @@ spec fn is_search(matches: [Match], index: Index, query: Graph, limit: Int) -> B
     and every key: Text {
       if index.graph(key) is some(graph) and raw_score(query, graph, index.depth) != 0 {
         matches.any(found => found.key == key)
-          or (matches.size == limit and every found in matches {
-            ranks_above(found.score, found.key, score_of(query, graph, index.depth), key)
-          })
+          or (matches.size == limit
+            and every found in matches { index.ranks_above(query, found.key, key) })
       }
     }
 }
@@ -117,7 +115,13 @@ proof fn searches_agree(
     }
   }
 
-  prove every other in after { accounts_for(before, other, limit) } by {
+  prove every key: Text {
+    every other: Text {
+      new_index.ranks_above(new_query, key, other) == index.ranks_above(query, key, other)
+    }
+  }
+
+  prove every other in after { accounts_for(before, index, query, limit, other) } by {
     prove new_index.has(other.key) and index.has(other.key)
     prove index.graph(other.key) is some(graph)
       and other.raw_score == raw_score(query, graph, index.depth)
@@ -125,13 +129,13 @@ proof fn searches_agree(
     search_accounts_for(before, index, query, limit, other)
   }
 
-  prove every other in before { accounts_for(after, other, limit) } by {
+  prove every other in before { accounts_for(after, index, query, limit, other) } by {
     prove new_index.graph(other.key) is some(graph)
       and other.raw_score == raw_score(new_query, graph, index.depth)
       and other.score == score_of(new_query, graph, index.depth)
   }
 
-  only_one_ranking(before, after, limit, min(before.size, after.size))
+  only_one_ranking(before, after, index, query, limit, min(before.size, after.size))
 }
 
 spec fn score_alike(
@@ -142,6 +146,7 @@ spec fn score_alike(
   depth: Int,
 ) -> Bool {
   raw_score(new_query, new_graph, depth) == raw_score(query, graph, depth)
+    and raw_score(new_graph, new_graph, depth) == raw_score(graph, graph, depth)
     and identical(score_of(new_query, new_graph, depth), score_of(query, graph, depth))
 }
 
@@ -181,20 +186,23 @@ proof fn keeps_raw_score(one: Graph, new_one: Graph, other: Graph, new_other: Gr
   }
 }
 
-spec fn is_above(one: Match, other: Match) -> Bool {
-  ranks_above(one.score, one.key, other.score, other.key)
-}
-
-spec fn is_ranked(matches: [Match]) -> Bool {
+spec fn is_ranked(matches: [Match], index: Index, query: Graph) -> Bool {
   every j in 0..matches.size {
-    every i in 0..j { is_above(matches[i], matches[j]) }
+    every i in 0..j { index.ranks_above(query, matches[i].key, matches[j].key) }
   }
 }
 
 // Whether `matches` has this one, or else is full of better ones.
-spec fn accounts_for(matches: [Match], other: Match, limit: Int) -> Bool {
+spec fn accounts_for(
+  matches: [Match],
+  index: Index,
+  query: Graph,
+  limit: Int,
+  other: Match,
+) -> Bool {
   (any found in matches { found == other })
-    or (matches.size == limit and every found in matches { is_above(found, other) })
+    or (matches.size == limit
+      and every found in matches { index.ranks_above(query, found.key, other.key) })
 }
 
 proof fn search_accounts_for(
@@ -209,18 +217,26 @@ proof fn search_accounts_for(
     and other.raw_score == raw_score(query, graph, index.depth)
     and other.score == score_of(query, graph, index.depth)
 
-  claim accounts_for(matches, other, limit)
+  claim accounts_for(matches, index, query, limit, other)
 }
 
-proof fn only_one_ranking(one: [Match], other: [Match], limit: Int, count: Int) {
-  require is_ranked(one), is_ranked(other), one.size <= limit, other.size <= limit
-  require every it in other { accounts_for(one, it, limit) }
-  require every it in one { accounts_for(other, it, limit) }
+proof fn only_one_ranking(
+  one: [Match],
+  other: [Match],
+  index: Index,
+  query: Graph,
+  limit: Int,
+  count: Int,
+) {
+  require is_ranked(one, index, query), is_ranked(other, index, query)
+  require one.size <= limit, other.size <= limit
+  require every it in other { accounts_for(one, index, query, limit, it) }
+  require every it in one { accounts_for(other, index, query, limit, it) }
   require 0 <= count <= min(one.size, other.size)
   decreases count
 
   claim every at in 0..count { one[at] == other[at] }
   claim (count == one.size) == (count == other.size)
 
-  if count > 0 { only_one_ranking(one, other, limit, count - 1) }
+  if count > 0 { only_one_ranking(one, other, index, query, limit, count - 1) }
 }

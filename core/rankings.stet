@@ -1,12 +1,9 @@
 // Picks the best few of a search's matches.
 
-// A match whose key hasn't been copied yet.
-pub data Candidate { key: Str, score: F64, raw_score: Int }
+import ./rounding { Positive }
 
-// The highest score comes first, and equal scores are in the order of their keys.
-pub spec fn ranks_above(score: F64, key: Str, other_score: F64, other_key: Str) -> Bool {
-  score > other_score or (score == other_score and key < other_key)
-}
+// A match whose key hasn't been copied yet, nor its score worked out.
+pub data Candidate { key: Str, raw_score: Positive, self_score: Positive }
 
 // What decides a graph's place: its key, and its raw scores against the query and against itself.
 pub spec data Rank { key: Str, raw_score: Int, self_score: Int }
@@ -19,10 +16,29 @@ pub spec fn Rank.is_above(self, other: Rank) -> Bool {
   mine > theirs or (mine == theirs and @key < other.key)
 }
 
+pub spec fn Candidate.rank(self) -> Rank {
+  Rank { key: @key, raw_score: @raw_score, self_score: @self_score }
+}
+
 fn outranks(one: Candidate, other: Candidate) -> Bool {
-  if one.score != other.score { return one.score > other.score }
+  claim result == one.rank().is_above(other.rank())
+
+  mine = square_times(one.raw_score, other.self_score)
+  theirs = square_times(other.raw_score, one.self_score)
+  if mine != theirs { return mine > theirs }
   one.key < other.key
 }
+
+// The answer can outgrow an i128, so it's returned as its high bits and its lowest 63.
+fn square_times(number: Positive, factor: Positive) -> (i128, Int) {
+  claim result.0 * (1 << 63) + result.1 == number * number * factor and result.1 >= 0
+
+  square = i128(number) * i128(number)
+  low = i128(low_bits(square)) * i128(factor)
+  (i128(Int(square >> 63)) * i128(factor) + (low >> 63), low_bits(low))
+}
+
+fn low_bits(number: i128) -> Int { Int(number & Int.max_value()) }
 
 fn is_outranked(one: Candidate, other: Candidate) -> Bool { outranks(other, one) }
 
@@ -36,8 +52,7 @@ pub spec fn are_best(kept: [Candidate], offered: [Candidate], limit: Int) -> Boo
     })
     and every other in offered {
       (any it in kept { it.key == other.key })
-        or (kept.size == limit
-          and every it in kept { ranks_above(it.score, it.key, other.score, other.key) })
+        or (kept.size == limit and every it in kept { it.rank().is_above(other.rank()) })
     }
 }
 
@@ -47,7 +62,6 @@ pub type Shortlist {
   best: Heap<Candidate>,
   pub readonly offered: ProofOnly<List<Candidate>>,
 }
-  claim every it in @offered { 0.0 <= it.score <= 1.0 }
   claim @offered.all_distinct(it => it.key)
   claim is_heap(@best.items(), is_outranked)
   claim are_best(@best.items(), @offered, @limit)
@@ -59,13 +73,12 @@ pub fn Shortlist.new(limit: Size) -> Shortlist {
 }
 
 pub fn Shortlist.offer(edit self, take candidate: Candidate) {
-  proved require 0.0 <= candidate.score <= 1.0
   proved require every it in @offered { it.key != candidate.key }
 
   claim @limit == old @limit and identical(@offered, old @offered + [candidate])
 
   spec before = @best.items()
-  prove every it in before { 0.0 <= it.score <= 1.0 and it.key != candidate.key }
+  prove every it in before { it.key != candidate.key }
   proof ranking_is_an_order(before)
 
   // Whatever doesn't outrank the top of the heap outranks none of it.
@@ -85,7 +98,7 @@ pub fn Shortlist.offer(edit self, take candidate: Candidate) {
 pub fn Shortlist.ranked(take self) -> List<Candidate> {
   claim are_best(result, @offered, @limit)
   claim every j, later in result {
-    every it in result[..j] { ranks_above(it.score, it.key, later.score, later.key) }
+    every it in result[..j] { it.rank().is_above(later.rank()) }
   }
 
   spec before = @best.items()
@@ -99,9 +112,32 @@ pub fn Shortlist.ranked(take self) -> List<Candidate> {
 }
 
 proof fn ranking_is_an_order(candidates: [Candidate]) {
-  require every it in candidates { 0.0 <= it.score <= 1.0 }
-
   claim is_strict_weak_order(candidates, outranks), is_strict_weak_order(candidates, is_outranked)
+
+  prove every a in candidates {
+    every b in candidates {
+      every c in candidates { not outranks(a, c) or outranks(a, b) or outranks(b, c) }
+    }
+  } by {
+    ranks_are_transitive(a.rank(), b.rank(), c.rank())
+  }
+}
+
+proof fn ranks_are_transitive(a: Rank, b: Rank, c: Rank) {
+  require a.self_score > 0, b.self_score > 0, c.self_score > 0
+
+  claim not a.is_above(c) or a.is_above(b) or b.is_above(c)
+
+  spec ab = a.raw_score * a.raw_score * b.self_score - b.raw_score * b.raw_score * a.self_score
+  spec bc = b.raw_score * b.raw_score * c.self_score - c.raw_score * c.raw_score * b.self_score
+  spec ac = a.raw_score * a.raw_score * c.self_score - c.raw_score * c.raw_score * a.self_score
+  signs_add_up(ab, bc, ac, a.self_score, b.self_score, c.self_score)
+}
+
+proof fn signs_add_up(ab: Int, bc: Int, ac: Int, a: Int, b: Int, c: Int) {
+  require a > 0, b > 0, c > 0, ac * b == ab * c + bc * a
+
+  claim if ab <= 0 and bc <= 0 { ac <= 0 and (ac < 0 or (ab == 0 and bc == 0)) }
 }
 
 proof fn order_is_free(
@@ -123,8 +159,16 @@ proof fn the_worst_makes_way(
 ) {
   require are_best(kept, offered, limit), kept.size == limit, limit > 0
   require offered.all_distinct(it => it.key)
-  require every it in offered { 0.0 <= it.score <= 1.0 and it.key != candidate.key }
+  require every it in offered { it.key != candidate.key }
   require outranks(candidate, kept[0]), every it in kept { not outranks(kept[0], it) }
 
   claim are_best(kept.with_item_at(0, candidate), offered + [candidate], limit)
+
+  ranking_is_an_order(offered + [candidate])
+  prove every it in kept { it.key == kept[0].key or outranks(it, kept[0]) }
+  prove every other in offered {
+    if outranks(kept[0], other) { outranks(candidate, other) }
+  } by {
+    ranks_are_transitive(kept[0].rank(), candidate.rank(), other.rank())
+  }
 }

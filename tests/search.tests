@@ -158,3 +158,11 @@ test "large graphs that are just as alike have one score, and are in the order o
   expect matches.map(it => it.key) == ["0", "1"]
   expect matches[0].score == matches[1].score
 }
+
+test "scores never rise down the matches, even where their last digits are all that differ" {
+  size = each(10_000, 20_000, 30_000)
+  index = index_of(List.filled_by(12, extra => chain(size + extra)), 2)
+  matches = index.search(chain(size), limit: 12)
+  expect matches.map(it => it.key) == List.filled_by(12, extra => "{extra}")
+  expect matches.map(it => -it.score).is_sorted()
+}
