@@ -44,3 +44,18 @@ test "the listed patterns are just those that are shared, and add up to the raw 
   in_query = Set.of(model.neighborhoods(query, depth))
   expect listed == in_query.intersection(Set.of(model.neighborhoods(graphs[0], depth)))
 }
+
+test "a pattern equals itself, whatever else its explanation lists" {
+  index = index_of([Graph(["a", "b", "c"], [])], 0)
+  with_b = index.explain(Graph(["a", "b"], []), "0").patterns
+  with_c = index.explain(Graph(["a", "c"], []), "0").patterns
+  expect with_b.filter(it => with_c.has(it)).map(it => it.label) == ["a"]
+}
+
+test "comparing explanations doesn't go through all of their patterns for each one" {
+  path =
+    Graph(List.filled_by(50_000, node => "{node}"), List.filled_by(49_999, at => edge(at, at + 1)))
+
+  index = index_of([path], 1)
+  expect index.explain(path, "0") == index.explain(path, "0")
+}
