@@ -68,6 +68,8 @@ An `Explanation` has both scores, and divides the raw one in three ways:
   `query_nodes` and `graph_nodes` that it's centered on, and the `graph_count` of indexed graphs that
   have it. The most telling come first: the rarest, then the deepest, then the largest contribution.
 
+Two patterns are `==` if they have the same fields and the same whole expansion.
+
 In an expansion, `-x->` is an arrow out, `<-x-` an arrow in, `-x-` an undirected edge, and `2 x` means
 two equal branches. A node is its neighbors' neighbor, so from depth 2 it appears again under them. A
 line that ends in `...` has neighbors that didn't fit in `max_lines`.
@@ -111,6 +113,7 @@ Querying can't alter the index, because the compiler gives `search` and `explain
   proved. That renumbering doesn't change these is tested too.
 - The text of an expansion: that both graphs have that neighborhood, what's left out and marked, and
   how labels are quoted.
+- When two patterns are `==`.
 - `edge`, `arrow`, the default depth and limits, and the wording of failures.
 
 Generated graphs compare scores, rankings, shares, patterns and expansions with a slow model that
@@ -126,3 +129,6 @@ bench/main.stet measured these at depth 3:
 |-|-|-|-|
 | 100,000 graphs of 25 nodes, in about 750 MB | 3 s | 2 ms | 0.1 ms |
 | One graph of 1,000,000 nodes, against itself | 1 s | 1 s | 4 s |
+
+`==` on two patterns reads their whole neighborhoods. So it's slow on explanations in which many
+patterns reach one hub, and takes 3 s for a star of 10,000 different nodes at depth 2.

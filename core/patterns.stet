@@ -6,7 +6,7 @@ import ./parts { can_be_explained }
 import ./postings { Postings }
 import ./relabeling { count_nodes }
 import ./scores { matching_pairs, pairs_by_pattern, plus_product, score_is_too_large }
-import ./shapes { Shape, has_all_parts, leads_within, shapes_of }
+import ./shapes { Shape, are_same, has_all_parts, leads_within, shapes_of }
 import ./vocabularies { Name, Vocabulary }
 
 // A neighborhood that both graphs have.
@@ -29,7 +29,19 @@ pub type SharedPattern {
   claim @contribution == @query_nodes.size * @graph_nodes.size
   claim @shape < @shapes.size and every it in @shapes.value { leads_within(it, @shapes.size) }
 
-pub SharedPattern is Equal
+// The list of shapes also has the explanation's other patterns, which mustn't count.
+pub SharedPattern is Equal {
+  fn equals(self, other: Self) -> Bool {
+    claim terminates
+    claim never panics
+
+    @depth == other.depth
+      and @query_nodes == other.query_nodes
+      and @graph_nodes == other.graph_nodes
+      and @graph_count == other.graph_count
+      and are_same(@shapes.value, @shape, other.shapes.value, other.shape)
+  }
+}
 
 // Writes the neighborhood as an indented tree, with its center first and each neighbor under the
 // node that it's joined to. If that takes over `max_lines`, the farthest are left out, and each

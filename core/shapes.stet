@@ -145,3 +145,53 @@ fn branch_of(
 fn Branch.sort_key(self) -> (Int, Str, Size, Size) {
   (Int(@direction), @label[..], @neighbor, @count)
 }
+
+// Whether shapes from two lists spell out the same tree. It only reads those that they lead to.
+pub fn are_same(shapes: [Shape], root: Size, others: [Shape], other_root: Size) -> Bool {
+  proved require root < shapes.size, every shape in shapes { leads_within(shape, shapes.size) }
+  proved require other_root < others.size,
+    every shape in others { leads_within(shape, others.size) }
+
+  // The shapes at one depth, each with the other list's that has to match it.
+  var partners = Map<Size, Size>.of_pairs([(root, other_root)])
+  for _ in 0..=shapes[root].depth {
+    invariant every at, partner in partners { at < shapes.size and partner < others.size }
+
+    var below = Map<Size, Size>()
+    for at, partner in partners {
+      invariant every it, other in below { it < shapes.size and other < others.size }
+
+      if not pair_neighbors(shapes[at], others[partner], edit below) { return false }
+    }
+
+    partners = below
+  }
+
+  true
+}
+
+// Returns false if the shapes differ, as far as can be told without reading their neighbors.
+fn pair_neighbors(one: Shape, other: Shape, edit partners: Map<Size, Size>) -> Bool {
+  claim every at, partner in partners {
+    (old partners).get(at) == partner
+      or (one.branches.any(it => it.neighbor == at)
+        and other.branches.any(it => it.neighbor == partner))
+  }
+
+  if one.label != other.label or one.branches.size != other.branches.size { return false }
+
+  // Branches are in an order that depends only on their structure, so equal ones line up.
+  for at, mine in one.branches {
+    theirs = other.branches[at]
+    if mine.direction != theirs.direction
+        or mine.label != theirs.label
+        or mine.count != theirs.count {
+      return false
+    }
+
+    // A list has each shape once, so one shape can't match two.
+    if partners.get_or_insert(mine.neighbor, theirs.neighbor) != theirs.neighbor { return false }
+  }
+
+  true
+}

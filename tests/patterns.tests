@@ -87,6 +87,7 @@ test "two patterns are equal just when a caller can't tell them apart" (seed: u1
   for other in variants(graph) {
     theirs = patterns_of(other, [other], depth)
       + patterns_of(other, [graph], depth)
+      + patterns_of(graph, [other], depth)
       + patterns_of(graph, [other, graph], depth)
     for pattern in theirs {
       seen = visible(pattern)
