@@ -63,7 +63,9 @@ pub fn explain(
   query_counts = tally(query)
   graph_counts = tally(graph)
   var raw_score = 0
-  for name in query {
+  for at, name in query {
+    invariant raw_score == matching_pairs(query[..at], graph)
+
     raw_score = plus_product(raw_score, 1, graph_counts.get(name) else 0)
   }
 
