@@ -121,13 +121,7 @@ proof fn searches_agree(
     }
   }
 
-  prove every other in after { accounts_for(before, index, query, limit, other) } by {
-    prove new_index.has(other.key) and index.has(other.key)
-    prove index.graph(other.key) is some(graph)
-      and other.raw_score == raw_score(query, graph, index.depth)
-      and other.score == score_of(query, graph, index.depth)
-    search_accounts_for(before, index, query, limit, other)
-  }
+  prove every other in after { accounts_for(before, index, query, limit, other) }
 
   prove every other in before { accounts_for(after, index, query, limit, other) } by {
     prove new_index.graph(other.key) is some(graph)
@@ -203,21 +197,6 @@ spec fn accounts_for(
   (any found in matches { found == other })
     or (matches.size == limit
       and every found in matches { index.ranks_above(query, found.key, other.key) })
-}
-
-proof fn search_accounts_for(
-  matches: [Match],
-  index: Index,
-  query: Graph,
-  limit: Int,
-  other: Match,
-) {
-  require is_search(matches, index, query, limit), other.raw_score > 0
-  require index.graph(other.key) is some(graph)
-    and other.raw_score == raw_score(query, graph, index.depth)
-    and other.score == score_of(query, graph, index.depth)
-
-  claim accounts_for(matches, index, query, limit, other)
 }
 
 proof fn only_one_ranking(

@@ -164,8 +164,6 @@ proof fn the_worst_makes_way(
 
   claim are_best(kept.with_item_at(0, candidate), offered + [candidate], limit)
 
-  ranking_is_an_order(offered + [candidate])
-  prove every it in kept { it.key == kept[0].key or outranks(it, kept[0]) }
   prove every other in offered {
     if outranks(kept[0], other) { outranks(candidate, other) }
   } by {

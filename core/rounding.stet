@@ -48,6 +48,8 @@ pub fn imperfect_cosine(raw: Positive, one: Positive, other: Positive) -> F64 {
   }
 
   bits = fraction_bits(i128(scaled) * i128(scaled), product)
+
+  // These bits and this scale are the ones that the claim asks for.
   prove is_fraction(bits, raw * raw * scale * scale, one * other)
   root_of_bits(bits, scale)
 }

@@ -159,8 +159,6 @@ pub fn are_same(shapes: [Shape], root: Size, others: [Shape], other_root: Size) 
 
     var below = Map<Size, Size>()
     for at, partner in partners {
-      invariant every it, other in below { it < shapes.size and other < others.size }
-
       if not pair_neighbors(shapes[at], others[partner], edit below) { return false }
     }
 
