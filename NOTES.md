@@ -16,8 +16,10 @@
 2. Different patterns never share an internal name, and one pattern never has two.
 3. Querying never alters the index.
 4. The contributions of the listed patterns add up exactly to the raw score that a search reports.
-5. A search never leaves out a graph that is more alike than one that it returns.
+5. A search never leaves out a graph that is more alike than one that it returns, even if their
+   scores round to the same float.
 6. An expansion shows a neighborhood that both graphs really have, and says so if it leaves part out.
+7. Only a graph that has the query's patterns in the same proportions scores 1.
 
 ## Other rules
 - Labels and keys are compared byte for byte, with no folding of case or Unicode forms.

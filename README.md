@@ -100,8 +100,8 @@ pattern and what a raw score is. It speaks only of the graphs, and has no intern
   nodes times `depth + 1` come to over 3 billion, though no claim states that bound. Nothing is
   proved about time or running out of memory.
 
-`stet add` reports one `panic`, one guard and one loop. The first is that overflow. The others are
-the count of graphs and the loop in `expand`, which the claims of `add` and `expand` cover.
+`stet add` reports one `panic`, two guards and one loop. The panic is that overflow, and the proof
+that every call ends with no other panic covers the rest.
 
 Querying can't alter the index, because the compiler gives `search` and `explain` read-only access.
 
