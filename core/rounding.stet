@@ -1,6 +1,6 @@
-// Works out a cosine from its square, which is divided in integers and rounded just once. So a
-// higher cosine never gets a lower score, and equal ones get the same. Products of floats would
-// break both rules, once graphs have a few thousand nodes.
+// Works out a score from a fraction, which is divided in integers and rounded just once. So a
+// higher fraction never gets a lower score, and equal ones get the same. Products of floats would
+// break both rules for a cosine, once graphs have a few thousand nodes.
 
 pub type Positive = Int where 1 <= it <= Int.max_value()
 
@@ -36,22 +36,37 @@ pub fn imperfect_cosine(raw: Positive, one: Positive, other: Positive) -> F64 {
 
   claim result < 1.0 and is_root_of_ratio(result, raw * raw, one * other)
 
-  // A small fraction is scaled up, so that it has bits enough. A power of 2 is undone exactly.
-  product = i128(one) * i128(other)
-  var scale = 1, scaled = raw
-  while i128(scaled) * i128(scaled) < product / 4 {
-    invariant 1 <= scale <= scaled and scaled == raw * scale and scaled * scaled < product
-    decreases Int.max_value() - scaled
+  square = nearest_float(i128(raw) * i128(raw), i128(one) * i128(other))
+  min(square.sqrt(), nearly_perfect)
+}
 
-    scale *= 2
-    scaled *= 2
+// Returns the float that's nearest to `part / whole`.
+pub fn nearest_float(part: i128, whole: i128) -> F64 {
+  proved require 0 < part < whole <= 1 << 126
+
+  // A small fraction is scaled up, so that it has bits enough. A power of 2 is undone exactly.
+  shift = quadruplings(part, whole)
+  scale = 1 << shift
+  unscaled(fraction_bits(part * scale * scale, whole), scale)
+}
+
+// How many times `part` can be multiplied by 4 and still be less than `whole`.
+fn quadruplings(part: i128, whole: i128) -> Int {
+  proved require 0 < part < whole <= 1 << 126
+
+  claim 0 <= result <= 62
+  claim part * (1 << result) * (1 << result) < whole <= 4 * part * (1 << result) * (1 << result)
+
+  var count = 0, scaled = part
+  while scaled <= (whole - 1) / 4 {
+    invariant 0 <= count <= 62 and scaled == part * (1 << count) * (1 << count) and scaled < whole
+    decreases 62 - count
+
+    count += 1
+    scaled *= 4
   }
 
-  bits = fraction_bits(i128(scaled) * i128(scaled), product)
-
-  // These bits and this scale are the ones that the claim asks for.
-  prove is_fraction(bits, raw * raw * scale * scale, one * other)
-  root_of_bits(bits, scale)
+  count
 }
 
 // Returns `part / whole` times 2^60, by long division. The last bit is set if anything is left
@@ -77,8 +92,6 @@ fn fraction_bits(part: i128, whole: i128) -> Int {
   2 * bits + Int(rest != 0)
 }
 
-fn root_of_bits(bits: LongFraction, scale: Positive) -> F64 {
-  claim 0.0 < result < 1.0 and is_root_of_bits(result, bits, scale)
-
-  min((F64(bits) / F64(1 << 60)).sqrt() / F64(scale), nearly_perfect)
+fn unscaled(bits: LongFraction, scale: Positive) -> F64 {
+  F64(bits) / F64(1 << 60) / F64(scale) / F64(scale)
 }

@@ -1,4 +1,5 @@
 import big
+import ../core/rounding { nearest_float }
 import ../core/scores { cosine }
 
 type Positive = Int where it >= 1
@@ -41,4 +42,19 @@ test "rounding a huge raw score never takes a perfect score below 1, or any othe
   unit = (1 << 56) + each(0..200)
   expect cosine(3 * unit, unit, 9 * unit) == 1.0
   expect 1.0 - 1e-15 <= cosine(3 * unit - 1, unit, 9 * unit) < 1.0
+}
+
+// A float holds any of these exactly, so dividing two as floats rounds just once.
+type Whole = Int where 1 <= it <= 1 << 53
+
+test "a fraction is rounded to the nearest float" (one: Whole, other: Whole) {
+  if one == other { return }
+
+  (part, whole) = (min(one, other), max(one, other))
+  expect nearest_float(part, whole) == F64(part) / F64(whole)
+}
+
+test "so is each fraction of small numbers" {
+  whole = each(2..300)
+  for part in 1..whole { expect nearest_float(part, whole) == F64(part) / F64(whole) }
 }
