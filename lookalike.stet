@@ -10,22 +10,24 @@ import ./core/expansions
 import ./core/explanations
 import ./core/graphs
 import ./core/likeness { names_are_exact, names_give_raw_score, namings_are_exact }
+import ./core/measures
 import ./core/namings { is_naming, naming_lasts }
-import ./core/neighborhoods { raw_score }
+import ./core/neighborhoods { raw_score, raw_score_by, self_score_by }
 import ./core/parts { can_be_explained, namings_can_be_explained }
 import ./core/patterns
 import ./core/postings { Postings }
-import ./core/rankings { Candidate, Rank, Shortlist }
+import ./core/rankings { Candidate, Order, Rank, Shortlist }
 import ./core/relabeling { relabel }
 import ./core/scores {
-  can_be_scores, cosine, is_score, matching_pairs, pairs_by_tally, pairs_can_be_scores,
-  rounded_cosine, score_is_too_large, self_score, tally,
+  can_be_scores_by, is_score, matching_pairs, pairs_by_tally, pairs_can_be_scores, raw_of_names,
+  rounded_score, score_is_too_large, self_score, tally,
 }
 import ./core/vocabularies { Name, Vocabulary }
 
 pub type Graph = graphs.Graph
 pub type Edge = graphs.Edge
 pub type UnknownNode = graphs.UnknownNode
+pub type Measure = measures.Measure
 pub type Explanation = explanations.Explanation
 pub type NodeShare = explanations.NodeShare
 pub type SharedPattern = patterns.SharedPattern
@@ -65,6 +67,10 @@ pub type Index {
 
 data Entry { graph: ProofOnly<Graph>, names: List<Name>, self_score: Int }
 
+fn Entry.self_score_by(self, measure: Measure) -> Int {
+  if measure == :cosine { @self_score } else { @names.size }
+}
+
 // The graph that was added under a key. The index keeps only its names, so this is just for claims.
 pub spec fn Index.graph(self, key: Str) -> Graph? {
   entry = try @entries.get(key)
@@ -89,38 +95,72 @@ pub proof fn stored_names_are_exact(index: Index, one_key: Str, other_key: Str) 
   )
 }
 
-// `raw_score` is the sum, over all patterns, of the query's count times the graph's count. `score`
-// is its cosine, from 0 for nothing shared to 1 for the same patterns in the same proportions.
+// `raw_score` is the sum of all the patterns' contributions, and `score` scales it to run from 0,
+// for nothing shared, to 1. Both depend on the measure.
 pub data Match { key: Text, score: F64, raw_score: Int }
 
 // Whether these are two graphs' scores. Nothing in this depends on an index.
-pub spec fn are_scores(score: F64, raw: Int, query: Graph, graph: Graph, depth: Int) -> Bool {
-  raw == raw_score(query, graph, depth)
-    and is_score(score, raw, raw_score(query, query, depth), raw_score(graph, graph, depth))
+pub spec fn are_scores_by(
+  measure: Measure,
+  score: F64,
+  raw: Int,
+  query: Graph,
+  graph: Graph,
+  depth: Int,
+) -> Bool {
+  raw == raw_score_by(measure, query, graph, depth)
+    and is_score(
+      measure,
+      score,
+      raw,
+      self_score_by(measure, query, depth),
+      self_score_by(measure, graph, depth),
+    )
 }
 
 // The score that a search or an explanation gives these graphs.
-pub spec fn score_of(query: Graph, graph: Graph, depth: Int) -> F64 {
-  rounded_cosine(
-    raw_score(query, graph, depth),
-    raw_score(query, query, depth),
-    raw_score(graph, graph, depth),
+pub spec fn score_by(measure: Measure, query: Graph, graph: Graph, depth: Int) -> F64 {
+  rounded_score(
+    measure,
+    raw_score_by(measure, query, graph, depth),
+    self_score_by(measure, query, depth),
+    self_score_by(measure, graph, depth),
   )
 }
 
-// Whether the graph under `key` is more like the query than the one under `other_key`, by their
-// exact cosines, or else is just as alike and has the earlier key.
+// Whether the graph under `key` has a higher exact score than the one under `other_key`, or else
+// has the same and wins the tie.
+pub spec fn Index.ranks_above_by(
+  self,
+  measure: Measure,
+  query: Graph,
+  key: Str,
+  other_key: Str,
+) -> Bool {
+  total = query.labels.size * (@depth + 1)
+  @rank(measure, query, key).is_above(@rank(measure, query, other_key), measure, total)
+}
+
+// The same three, for the cosine.
+pub spec fn are_scores(score: F64, raw: Int, query: Graph, graph: Graph, depth: Int) -> Bool {
+  are_scores_by(:cosine, score, raw, query, graph, depth)
+}
+
+pub spec fn score_of(query: Graph, graph: Graph, depth: Int) -> F64 {
+  score_by(:cosine, query, graph, depth)
+}
+
 pub spec fn Index.ranks_above(self, query: Graph, key: Str, other_key: Str) -> Bool {
-  @rank(query, key).is_above(@rank(query, other_key))
+  @ranks_above_by(:cosine, query, key, other_key)
 }
 
 // A key that isn't in use shares nothing.
-spec fn Index.rank(self, query: Graph, key: Str) -> Rank {
+spec fn Index.rank(self, measure: Measure, query: Graph, key: Str) -> Rank {
   graph = @graph(key) else return Rank { key, raw_score: 0, self_score: 0 }
   Rank {
     key,
-    raw_score: raw_score(query, graph, @depth),
-    self_score: raw_score(graph, graph, @depth),
+    raw_score: raw_score_by(measure, query, graph, @depth),
+    self_score: self_score_by(measure, graph, @depth),
   }
 }
 
@@ -180,47 +220,54 @@ pub fn Index.add(edit self, key: Str, graph: Graph) fails DuplicateKey {
   @entries[key] = Entry {
     graph: proof_only(graph),
     names,
-    self_score: self_score(counts, proof_only(names)),
+    self_score: self_score(:cosine, counts, names),
   }
 }
 
-// Returns up to `limit` graphs, the most alike first, and equally alike ones in the order of their
-// keys. That goes by exact cosines, which can differ where scores are rounded to the same float.
-// Graphs that share nothing with the query are left out.
-pub fn Index.search(self, query: Graph, limit: Size = 10) -> List<Match> {
+// Returns up to `limit` graphs, the best first. That goes by exact scores, which can differ where
+// they're rounded to the same float. Equal ones are in the order of their keys, except that of
+// equal coverages, the graph with fewer nodes comes first. Graphs that share nothing with the query
+// are left out.
+pub fn Index.search(
+  self,
+  query: Graph,
+  limit: Size = 10,
+  measure: Measure = :cosine,
+) -> List<Match> {
   claim terminates
   claim never panics except [score_is_too_large]
   claim result.size == min(limit, range_list(0, @size()).count(graph => {
-    raw_score(query, @entries.value_at(graph).graph, @depth) != 0
+    raw_score_by(measure, query, @entries.value_at(graph).graph, @depth) != 0
   }))
 
   // Each match is an indexed graph that shares something with the query, and has its true scores.
   claim every found in result {
     @graph(found.key) is some(graph)
-      and are_scores(found.score, found.raw_score, query, graph, @depth)
+      and are_scores_by(measure, found.score, found.raw_score, query, graph, @depth)
       and found.raw_score > 0
   }
 
   // No graph is there twice, and the best come first.
   claim result.all_distinct(found => found.key)
   claim every at, later in result {
-    every found in result[..at] { @ranks_above(query, found.key, later.key) }
+    every found in result[..at] { @ranks_above_by(measure, query, found.key, later.key) }
   }
 
   // A graph that shares something is only left out if the limit is taken up by better ones.
   claim every key: Text {
-    if @graph(key) is some(graph) and raw_score(query, graph, @depth) != 0 {
+    if @graph(key) is some(graph) and raw_score_by(measure, query, graph, @depth) != 0 {
       result.any(found => found.key == key)
-        or (result.size == limit and every found in result { @ranks_above(query, found.key, key) })
+        or (result.size == limit
+          and every found in result { @ranks_above_by(measure, query, found.key, key) })
     }
   }
 
   names = @names_of(query)
   counts = tally(names)
-  raw_scores = @postings.raw_scores(counts)
-  query_self_score = self_score(counts, proof_only(names))
+  raw_scores = @postings.raw_scores(measure, counts)
+  query_self_score = self_score(measure, counts, names)
   prove every graph, total in raw_scores {
-    total == matching_pairs(names, @entries.value_at(graph).names)
+    total == raw_of_names(measure, names, @entries.value_at(graph).names)
   } by {
     pairs_by_tally(
       counts,
@@ -231,52 +278,63 @@ pub fn Index.search(self, query: Graph, limit: Size = 10) -> List<Match> {
   }
 
   prove every graph, total in raw_scores {
-    can_be_scores(total, query_self_score, @entries.value_at(graph).self_score)
+    can_be_scores_by(
+      measure,
+      total,
+      query_self_score,
+      @entries.value_at(graph).self_score_by(measure),
+    )
   } by {
     pairs_can_be_scores(names, @entries.value_at(graph).names)
   }
 
-  best = @best_candidates(raw_scores, limit)
-  prove every it in best { it.rank() == @rank(query, it.key) }
+  best = @best_candidates(raw_scores, limit, Order { measure, query_total: names.size })
+  prove every it in best { it.rank() == @rank(measure, query, it.key) }
   best.map(it => Match {
     key: it.key,
-    score: cosine(it.raw_score, query_self_score, it.self_score),
+    score: scores.score(measure, it.raw_score, query_self_score, it.self_score),
     raw_score: it.raw_score,
   })
 }
 
-fn Index.best_candidates(self, raw_scores: [Int], limit: Size) -> List<Candidate> {
+fn Index.best_candidates(self, raw_scores: [Int], limit: Size, order: Order) -> List<Candidate> {
   require raw_scores.size == @entries.size
   proved require every graph, raw in raw_scores {
-    raw == 0 or (raw > 0 and @entries.value_at(graph).self_score > 0)
+    raw == 0 or (raw > 0 and @entries.value_at(graph).self_score_by(order.measure) > 0)
   }
 
   claim result.size == min(limit, range_list(0, @size()).count(graph => raw_scores[graph] != 0))
-  claim every it in result { @is_candidate(it, raw_scores) }
+  claim every it in result { @is_candidate(it, raw_scores, order.measure) }
   claim result.all_distinct(it => it.key)
   claim every at, later in result {
-    every it in result[..at] { it.rank().is_above(later.rank()) }
+    every it in result[..at] { it.comes_before(later.rank(), order) }
   }
 
   claim every graph, raw in raw_scores {
     if raw != 0 {
       (any it in result { it.key == @entries.key_at(graph) })
         or (result.size == limit and every it in result {
-          it.rank().is_above(Rank {
-            key: @entries.key_at(graph),
-            raw_score: raw,
-            self_score: @entries.value_at(graph).self_score,
-          })
+          it.comes_before(
+            Rank {
+              key: @entries.key_at(graph),
+              raw_score: raw,
+              self_score: @entries.value_at(graph).self_score_by(order.measure),
+            },
+            order,
+          )
         })
     }
   }
 
-  var shortlist = Shortlist(limit)
+  var shortlist = Shortlist(limit, order)
   for position, raw in raw_scores {
-    invariant shortlist.limit == limit
+    invariant shortlist.limit == limit and shortlist.order == order
     invariant shortlist.offered.size
       == range_list(0, position).count(graph => raw_scores[graph] != 0)
-    invariant every it in shortlist.offered { @is_candidate(it, raw_scores[..position]) }
+    invariant every it in shortlist.offered {
+      @is_candidate(it, raw_scores[..position], order.measure)
+    }
+
     invariant every graph in 0..position {
       raw_scores[graph] == 0 or any it in shortlist.offered { it.key == @entries.key_at(graph) }
     }
@@ -286,17 +344,17 @@ fn Index.best_candidates(self, raw_scores: [Int], limit: Size) -> List<Candidate
     shortlist.offer(Candidate {
       key: @entries.key_at(position),
       raw_score: raw,
-      self_score: @entries.value_at(position).self_score,
+      self_score: @entries.value_at(position).self_score_by(order.measure),
     })
   }
 
   shortlist.ranked()
 }
 
-spec fn Index.is_candidate(self, it: Candidate, raw_scores: [Int]) -> Bool {
+spec fn Index.is_candidate(self, it: Candidate, raw_scores: [Int], measure: Measure) -> Bool {
   @entries.position(it.key) is some(graph)
     and raw_scores.get(graph) == it.raw_score
-    and it.self_score == @entries.value_at(graph).self_score
+    and it.self_score == @entries.value_at(graph).self_score_by(measure)
 }
 
 // Shows what the query shares with the graph under `key`. Its scores are those that a search gives.

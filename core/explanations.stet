@@ -51,6 +51,7 @@ pub fn explain(
   claim never panics except [score_is_too_large]
   claim result.raw_score == matching_pairs(query, graph)
   claim is_score(
+    :cosine,
     result.score,
     result.raw_score,
     matching_pairs(query, query),
@@ -72,8 +73,8 @@ pub fn explain(
   Explanation {
     score: cosine(
       raw_score,
-      self_score(query_counts, proof_only(query)),
-      self_score(graph_counts, proof_only(graph)),
+      self_score(:cosine, query_counts, query),
+      self_score(:cosine, graph_counts, graph),
     ),
     raw_score,
     query_nodes: node_shares(query, graph_counts, depth),

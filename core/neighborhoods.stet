@@ -2,6 +2,7 @@
 // graphs alone. Only claims use this, and it shares no code with the relabeling that it judges.
 
 import ./graphs { Direction, Edge, Graph }
+import ./measures { Measure }
 
 // One end of an edge, as the node at that end sees it.
 pub spec data End { direction: Direction, label: Text, far_node: Int }
@@ -73,6 +74,34 @@ pub spec fn raw_score(one: Graph, other: Graph, depth: Int) -> Int {
 
 pub spec fn alike_pairs(one: Graph, other: Graph, depth: Int) -> Int {
   nodes(one).sum(a => nodes(other).count(b => are_alike(one, a, other, b, depth)))
+}
+
+// The smaller of each pattern's counts in the two graphs, added up over all depths.
+pub spec fn common_total(one: Graph, other: Graph, depth: Int) -> Int {
+  range_list(0, depth + 1).sum(level => common_at(one, other, level))
+}
+
+// Each pattern is counted at the first node that has it.
+pub spec fn common_at(one: Graph, other: Graph, depth: Int) -> Int {
+  nodes(one).sum(a => if any earlier in 0..a { are_alike(one, a, one, earlier, depth) } {
+    0
+  } else {
+    min(count_alike(one, a, one, depth), count_alike(one, a, other, depth))
+  })
+}
+
+// How many of the other graph's nodes have the pattern of node `a`.
+pub spec fn count_alike(one: Graph, a: Int, other: Graph, depth: Int) -> Int {
+  nodes(other).count(b => are_alike(one, a, other, b, depth))
+}
+
+pub spec fn raw_score_by(measure: Measure, one: Graph, other: Graph, depth: Int) -> Int {
+  if measure == :cosine { raw_score(one, other, depth) } else { common_total(one, other, depth) }
+}
+
+// A graph's raw score against itself, which under overlap and coverage is its total.
+pub spec fn self_score_by(measure: Measure, graph: Graph, depth: Int) -> Int {
+  if measure == :cosine { raw_score(graph, graph, depth) } else { graph.labels.size * (depth + 1) }
 }
 
 pub spec fn nodes(graph: Graph) -> [Int] { range_list(0, graph.labels.size) }

@@ -1,7 +1,8 @@
 // An inverted index, from each pattern to the graphs that have it. A search then does no work for
 // the patterns that the query lacks.
 
-import ./scores { plus_product }
+import ./measures { Measure, contribution }
+import ./scores { plus_contribution }
 import ./vocabularies { Name }
 
 data Posting { graph: Size, count: Int }
@@ -11,6 +12,7 @@ pub type Postings { lists: List<List<Posting>> = [], pub readonly graph_count: S
   claim every list in @lists {
     every posting in list { posting.graph < @graph_count }
   }
+  claim every list in @lists { list.all_distinct(it => it.graph) }
 
 // How many times a graph has a name.
 pub spec fn Postings.count(self, name: Int, graph: Int) -> Int {
@@ -65,30 +67,33 @@ pub fn Postings.graphs_with(self, name: Name) -> Size {
 pub spec fn Postings.has(self, name: Name) -> Bool { name < @lists.size }
 
 // Returns each graph's raw score against a query that has these counts.
-pub fn Postings.raw_scores(self, counts: Map<Name, Int>) -> List<Int> {
+pub fn Postings.raw_scores(self, measure: Measure, counts: Map<Name, Int>) -> List<Int> {
+  proved require every _, count in counts { count >= 0 }
+
   claim result.size == @graph_count
   claim every graph, total in result {
-    total == counts.entry_list().sum(it => it.value * @count(it.key, graph))
+    total == counts.entry_list().sum(it => contribution(measure, it.value, @count(it.key, graph)))
   }
 
   var totals = List.filled(@graph_count, 0)
   for at in 0..counts.size {
     postings = @lists.get(counts.key_at(at)) else continue  // Only the query has this pattern.
-    add_products(edit totals, counts.value_at(at), postings)
+    add_contributions(edit totals, measure, counts.value_at(at), postings)
   }
 
   totals
 }
 
-fn add_products(edit totals: [Int], count: Int, postings: [Posting]) {
+fn add_contributions(edit totals: [Int], measure: Measure, count: Int, postings: [Posting]) {
   proved require every posting in postings { posting.graph < totals.size }
+  proved require count >= 0, postings.all_distinct(it => it.graph)
 
   claim totals.size == old totals.size
   claim every graph, total in totals {
-    total == (old totals)[graph] + count * count_in(postings, graph)
+    total == (old totals)[graph] + contribution(measure, count, count_in(postings, graph))
   }
 
   for posting in postings {
-    totals[posting.graph] = plus_product(totals[posting.graph], count, posting.count)
+    totals[posting.graph] = plus_contribution(totals[posting.graph], measure, count, posting.count)
   }
 }

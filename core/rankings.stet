@@ -1,5 +1,6 @@
 // Picks the best few of a search's matches.
 
+import ./measures { Measure }
 import ./rounding { Positive }
 
 // A match whose key hasn't been copied yet, nor its score worked out.
@@ -8,24 +9,61 @@ pub data Candidate { key: Str, raw_score: Positive, self_score: Positive }
 // What decides a graph's place: its key, and its raw scores against the query and against itself.
 pub spec data Rank { key: Str, raw_score: Int, self_score: Int }
 
-// The higher cosine comes first, with no rounding, and equal ones are in the order of their keys.
-// The cosines are squared and cross-multiplied, and the query's self score cancels out.
-pub spec fn Rank.is_above(self, other: Rank) -> Bool {
-  mine = @raw_score * @raw_score * other.self_score
-  theirs = other.raw_score * other.raw_score * @self_score
-  mine > theirs or (mine == theirs and @key < other.key)
+// What a search ranks by. Only an overlap needs the query's total, which cancels out of the others.
+pub data Order { measure: Measure, query_total: Size }
+
+// The higher score comes first, with no rounding, and equal ones are in the order of their keys.
+// But of equal coverages, the graph with the smaller total, and so with fewer nodes, comes first.
+pub spec fn Rank.is_above(self, other: Rank, measure: Measure, query_total: Int) -> Bool {
+  lead = @lead_over(other, measure, query_total)
+  if lead != 0 { return lead > 0 }
+  if measure == :coverage and @self_score != other.self_score {
+    return @self_score < other.self_score
+  }
+
+  @key < other.key
+}
+
+// The difference between two scores, cross-multiplied. Cosines are squared first.
+pub spec fn Rank.lead_over(self, other: Rank, measure: Measure, query_total: Int) -> Int {
+  match measure {
+    :cosine =>
+      @raw_score * @raw_score * other.self_score - other.raw_score * other.raw_score * @self_score
+    :overlap => @raw_score * (query_total + other.self_score - other.raw_score)
+      - other.raw_score * (query_total + @self_score - @raw_score)
+    :coverage => @raw_score - other.raw_score
+  }
 }
 
 pub spec fn Candidate.rank(self) -> Rank {
   Rank { key: @key, raw_score: @raw_score, self_score: @self_score }
 }
 
-fn outranks(one: Candidate, other: Candidate) -> Bool {
-  claim result == one.rank().is_above(other.rank())
+pub spec fn Candidate.comes_before(self, other: Rank, order: Order) -> Bool {
+  @rank().is_above(other, order.measure, order.query_total)
+}
 
-  mine = square_times(one.raw_score, other.self_score)
-  theirs = square_times(other.raw_score, one.self_score)
-  if mine != theirs { return mine > theirs }
+fn outranks(one: Candidate, other: Candidate, order: Order) -> Bool {
+  claim result == one.comes_before(other.rank(), order)
+
+  match order.measure {
+    :cosine => {
+      mine = square_times(one.raw_score, other.self_score)
+      theirs = square_times(other.raw_score, one.self_score)
+      if mine != theirs { return mine > theirs }
+    }
+    :overlap => {
+      // The product of the two raw scores would be taken from both sides.
+      mine = i128(one.raw_score) * (i128(order.query_total) + other.self_score)
+      theirs = i128(other.raw_score) * (i128(order.query_total) + one.self_score)
+      if mine != theirs { return mine > theirs }
+    }
+    :coverage => {
+      if one.raw_score != other.raw_score { return one.raw_score > other.raw_score }
+      if one.self_score != other.self_score { return one.self_score < other.self_score }
+    }
+  }
+
   one.key < other.key
 }
 
@@ -40,11 +78,9 @@ fn square_times(number: Positive, factor: Positive) -> (i128, Int) {
 
 fn low_bits(number: i128) -> Int { Int(number & Int.max_value()) }
 
-fn is_outranked(one: Candidate, other: Candidate) -> Bool { outranks(other, one) }
-
 // Whether `kept` has as many of the offered candidates as the limit allows, and no key twice, and
 // each that it leaves out ranks below all that it has.
-pub spec fn are_best(kept: [Candidate], offered: [Candidate], limit: Int) -> Bool {
+pub spec fn are_best(kept: [Candidate], offered: [Candidate], limit: Int, order: Order) -> Bool {
   kept.size == min(limit, offered.size)
     and kept.all_distinct(it => it.key)
     and (every it in kept {
@@ -52,86 +88,102 @@ pub spec fn are_best(kept: [Candidate], offered: [Candidate], limit: Int) -> Boo
     })
     and every other in offered {
       (any it in kept { it.key == other.key })
-        or (kept.size == limit and every it in kept { it.rank().is_above(other.rank()) })
+        or (kept.size == limit and every it in kept { it.comes_before(other.rank(), order) })
     }
 }
 
 // The best candidates so far. The worst of them is on top of the heap, ready to be replaced.
 pub type Shortlist {
   pub readonly limit: Size,
+  pub readonly order: Order,
   best: Heap<Candidate>,
   pub readonly offered: ProofOnly<List<Candidate>>,
 }
   claim @offered.all_distinct(it => it.key)
-  claim is_heap(@best.items(), is_outranked)
-  claim are_best(@best.items(), @offered, @limit)
+  claim is_heap(@best.items(), (a, b) => outranks(b, a, @order))
+  claim are_best(@best.items(), @offered, @limit, @order)
 
-pub fn Shortlist.new(limit: Size) -> Shortlist {
-  claim result.limit == limit and result.offered.is_empty()
+pub fn Shortlist.new(limit: Size, order: Order) -> Shortlist {
+  claim result.limit == limit and result.order == order and result.offered.is_empty()
 
-  Shortlist { limit, best: Heap(), offered: proof_only([]) }
+  Shortlist { limit, order, best: Heap(), offered: proof_only([]) }
 }
 
 pub fn Shortlist.offer(edit self, take candidate: Candidate) {
   proved require every it in @offered { it.key != candidate.key }
 
-  claim @limit == old @limit and identical(@offered, old @offered + [candidate])
+  claim @limit == old @limit and @order == old @order
+  claim identical(@offered, old @offered + [candidate])
 
+  order = @order
   spec before = @best.items()
   prove every it in before { it.key != candidate.key }
-  proof ranking_is_an_order(before)
+  proof ranking_is_an_order(before, order)
 
   // Whatever doesn't outrank the top of the heap outranks none of it.
-  proof heap_root_is_minimum(before, is_outranked)
+  proof heap_root_is_minimum(before, (a, b) => outranks(b, a, order))
   if @best.size < @limit {
-    @best.push(candidate, is_outranked)
-    proof order_is_free(before + [candidate], @best.items(), @offered + [candidate], @limit)
-  } else if @best.peek() is some(worst) and outranks(candidate, worst) {
-    proof ranking_is_an_order(before.with_item_at(0, candidate))
-    proof the_worst_makes_way(before, @offered, candidate, @limit)
-    _ = @best.replace_first(candidate, is_outranked)
+    @best.push(candidate, (a, b) => outranks(b, a, order))
+    proof order_is_free(before + [candidate], @best.items(), @offered + [candidate], @limit, order)
+  } else if @best.peek() is some(worst) and outranks(candidate, worst, order) {
+    proof ranking_is_an_order(before.with_item_at(0, candidate), order)
+    proof the_worst_makes_way(before, @offered, candidate, @limit, order)
+    _ = @best.replace_first(candidate, (a, b) => outranks(b, a, order))
   }
 
   @offered = proof_only(@offered + [candidate])
 }
 
 pub fn Shortlist.ranked(take self) -> List<Candidate> {
-  claim are_best(result, @offered, @limit)
+  claim are_best(result, @offered, @limit, @order)
   claim every j, later in result {
-    every it in result[..j] { it.rank().is_above(later.rank()) }
+    every it in result[..j] { it.comes_before(later.rank(), @order) }
   }
 
+  order = @order
   spec before = @best.items()
   spec offered = @offered
   spec limit = @limit
-  proof ranking_is_an_order(before)
+  proof ranking_is_an_order(before, order)
   var ranked = (take @best).into_list()
-  ranked.sort_with(outranks)
-  proof order_is_free(before, ranked, offered, limit)
+  ranked.sort_with((a, b) => outranks(a, b, order))
+  proof order_is_free(before, ranked, offered, limit, order)
   ranked
 }
 
-proof fn ranking_is_an_order(candidates: [Candidate]) {
-  claim is_strict_weak_order(candidates, outranks), is_strict_weak_order(candidates, is_outranked)
+proof fn ranking_is_an_order(candidates: [Candidate], order: Order) {
+  claim is_strict_weak_order(candidates, (a, b) => outranks(a, b, order))
+  claim is_strict_weak_order(candidates, (a, b) => outranks(b, a, order))
 
   prove every a in candidates {
     every b in candidates {
-      every c in candidates { not outranks(a, c) or outranks(a, b) or outranks(b, c) }
+      every c in candidates {
+        not outranks(a, c, order) or outranks(a, b, order) or outranks(b, c, order)
+      }
     }
   } by {
-    ranks_are_transitive(a.rank(), b.rank(), c.rank())
+    ranks_are_transitive(a.rank(), b.rank(), c.rank(), order.measure, order.query_total)
   }
 }
 
-proof fn ranks_are_transitive(a: Rank, b: Rank, c: Rank) {
+proof fn ranks_are_transitive(a: Rank, b: Rank, c: Rank, measure: Measure, total: Size) {
   require a.self_score > 0, b.self_score > 0, c.self_score > 0
 
-  claim not a.is_above(c) or a.is_above(b) or b.is_above(c)
+  claim not a.is_above(c, measure, total)
+    or a.is_above(b, measure, total)
+    or b.is_above(c, measure, total)
 
-  spec ab = a.raw_score * a.raw_score * b.self_score - b.raw_score * b.raw_score * a.self_score
-  spec bc = b.raw_score * b.raw_score * c.self_score - c.raw_score * c.raw_score * b.self_score
-  spec ac = a.raw_score * a.raw_score * c.self_score - c.raw_score * c.raw_score * a.self_score
-  signs_add_up(ab, bc, ac, a.self_score, b.self_score, c.self_score)
+  if measure == :coverage { return }
+
+  extra = if measure == :overlap { total } else { 0 }
+  signs_add_up(
+    a.lead_over(b, measure, total),
+    b.lead_over(c, measure, total),
+    a.lead_over(c, measure, total),
+    a.self_score + extra,
+    b.self_score + extra,
+    c.self_score + extra,
+  )
 }
 
 proof fn signs_add_up(ab: Int, bc: Int, ac: Int, a: Int, b: Int, c: Int) {
@@ -145,10 +197,11 @@ proof fn order_is_free(
   reordered: [Candidate],
   offered: [Candidate],
   limit: Int,
+  order: Order,
 ) {
-  require are_best(kept, offered, limit), is_permutation(reordered, kept)
+  require are_best(kept, offered, limit, order), is_permutation(reordered, kept)
 
-  claim are_best(reordered, offered, limit)
+  claim are_best(reordered, offered, limit, order)
 }
 
 proof fn the_worst_makes_way(
@@ -156,17 +209,24 @@ proof fn the_worst_makes_way(
   offered: [Candidate],
   candidate: Candidate,
   limit: Int,
+  order: Order,
 ) {
-  require are_best(kept, offered, limit), kept.size == limit, limit > 0
+  require are_best(kept, offered, limit, order), kept.size == limit, limit > 0
   require offered.all_distinct(it => it.key)
   require every it in offered { it.key != candidate.key }
-  require outranks(candidate, kept[0]), every it in kept { not outranks(kept[0], it) }
+  require outranks(candidate, kept[0], order), every it in kept { not outranks(kept[0], it, order) }
 
-  claim are_best(kept.with_item_at(0, candidate), offered + [candidate], limit)
+  claim are_best(kept.with_item_at(0, candidate), offered + [candidate], limit, order)
 
   prove every other in offered {
-    if outranks(kept[0], other) { outranks(candidate, other) }
+    if outranks(kept[0], other, order) { outranks(candidate, other, order) }
   } by {
-    ranks_are_transitive(kept[0].rank(), candidate.rank(), other.rank())
+    ranks_are_transitive(
+      kept[0].rank(),
+      candidate.rank(),
+      other.rank(),
+      order.measure,
+      order.query_total,
+    )
   }
 }

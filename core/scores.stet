@@ -1,11 +1,34 @@
 // How alike two graphs are, given the names of their nodes at every depth.
 
-import ./rounding { imperfect_cosine, is_root_of_ratio }
+import ./measures { Measure, contribution }
+import ./rounding { imperfect_cosine, is_root_of_ratio, nearest_float }
 import ./vocabularies { Name }
 
-// What a raw score is: the number of ways to pick one name from each graph so that they're equal.
+// A cosine's raw score is the number of ways to pick one name from each graph so that they're
+// equal.
 pub spec fn matching_pairs(one: [Name], other: [Name]) -> Int {
   one.sum(name => other.count_of(name))
+}
+
+// Under the other measures, it's the sum of the smaller of each name's two counts.
+pub spec fn common_names(one: [Name], other: [Name]) -> Int {
+  once_each(one).sum(name => min(one.count_of(name), other.count_of(name)))
+}
+
+pub spec fn once_each(names: [Name]) -> [Name] {
+  claim every name: Name { result.count_of(name) == Int(names.has(name)) }
+
+  last = names.last() else return []
+  before = names[..names.size - 1]
+  if before.has(last) { once_each(before) } else { once_each(before) + [last] }
+}
+
+pub spec fn raw_of_names(measure: Measure, one: [Name], other: [Name]) -> Int {
+  if measure == :cosine { matching_pairs(one, other) } else { common_names(one, other) }
+}
+
+pub spec fn self_of_names(measure: Measure, names: [Name]) -> Int {
+  if measure == :cosine { matching_pairs(names, names) } else { names.size }
 }
 
 pub spec fn is_tally(counts: Map<Name, Int>, names: [Name]) -> Bool {
@@ -31,13 +54,25 @@ pub inline fn plus_product(total: Int, one: Int, other: Int) -> Int {
   total.checked_add(product) else score_is_too_large()
 }
 
+// Adds what a pattern contributes, given its count in each graph.
+pub inline fn plus_contribution(total: Int, measure: Measure, mine: Int, theirs: Int) -> Int {
+  claim result == total + contribution(measure, mine, theirs)
+
+  match measure {
+    :cosine => plus_product(total, mine, theirs)
+    :overlap | :coverage => plus_product(total, 1, min(mine, theirs))
+  }
+}
+
 pub fn score_is_too_large() -> never { panic("a raw score doesn't fit in an Int") }
 
 // A graph's raw score against itself, given its tally.
-pub fn self_score(counts: Map<Name, Int>, names: ProofOnly<List<Name>>) -> Int {
+pub fn self_score(measure: Measure, counts: Map<Name, Int>, names: [Name]) -> Int {
   proved require is_tally(counts, names)
 
-  claim result == matching_pairs(names, names)
+  claim result == self_of_names(measure, names)
+
+  if measure != :cosine { return names.size }
 
   var total = 0
   for _, count in counts { total = plus_product(total, count, count) }
@@ -47,6 +82,26 @@ pub fn self_score(counts: Map<Name, Int>, names: ProofOnly<List<Name>>) -> Int {
 }
 
 // Scales a raw score to lie between 0 and 1, given each graph's raw score against itself.
+pub fn score(measure: Measure, raw: Int, query_self_score: Int, graph_self_score: Int) -> F64 {
+  proved require can_be_scores_by(measure, raw, query_self_score, graph_self_score)
+
+  claim is_accurate(measure, result, raw, query_self_score, graph_self_score)
+
+  match measure {
+    :cosine => cosine(raw, query_self_score, graph_self_score)
+    :overlap => fraction(raw, query_self_score + graph_self_score - raw)
+    :coverage => fraction(raw, query_self_score)
+  }
+}
+
+fn fraction(raw: Int, whole: Int) -> F64 {
+  proved require 0 <= raw <= whole <= 2 * max_names
+
+  claim is_quotient(result, raw, whole)
+
+  if raw == 0 { 0.0 } else if raw == whole { 1.0 } else { nearest_float(raw, whole) }
+}
+
 pub fn cosine(raw_score: Int, one_self_score: Int, other_self_score: Int) -> F64 {
   proved require can_be_scores(raw_score, one_self_score, other_self_score)
 
@@ -62,35 +117,62 @@ pub fn cosine(raw_score: Int, one_self_score: Int, other_self_score: Int) -> F64
   imperfect_cosine(raw_score, one_self_score, other_self_score)
 }
 
-// What `cosine` returns. A call that meets a raw score too large for an Int doesn't return.
-pub spec fn rounded_cosine(raw: Int, one: Int, other: Int) -> F64 {
+// What `score` returns. A call that meets a raw score too large for an Int doesn't return.
+pub spec fn rounded_score(measure: Measure, raw: Int, one: Int, other: Int) -> F64 {
   opaque
 
-  if has_cosine(raw, one, other) { cosine(raw, one, other) } else { 0.0 }
+  if has_score(measure, raw, one, other) { score(measure, raw, one, other) } else { 0.0 }
 }
 
-// Whether `score` is `raw / sqrt(one * other)` to 14 digits, and is 0 or 1 just where that is.
-pub spec fn is_cosine(score: F64, raw: Int, one: Int, other: Int) -> Bool {
-  if not has_cosine(raw, one, other) { return false }
-  if raw == 0 { return score == 0.0 }
-  if raw * raw == one * other { return score == 1.0 }
-
-  score < 1.0 and is_root_of_ratio(score, raw * raw, one * other)
+// Whether `value` is what the measure's formula gives. `one` is the query's self score.
+spec fn is_accurate(measure: Measure, value: F64, raw: Int, one: Int, other: Int) -> Bool {
+  has_score(measure, raw, one, other) and match measure {
+    :cosine => is_cosine(value, raw, one, other)
+    :overlap => is_quotient(value, raw, one + other - raw)
+    :coverage => is_quotient(value, raw, one)
+  }
 }
 
-spec fn has_cosine(raw: Int, one: Int, other: Int) -> Bool {
-  can_be_scores(raw, one, other) and fits_int(raw) and fits_int(one) and fits_int(other)
+// Whether `value` is `raw / whole` to 15 digits, and is 0 or 1 just where that is.
+spec fn is_quotient(value: F64, raw: Int, whole: Int) -> Bool {
+  if not 0 <= raw <= whole <= 2 * max_names { return false }
+  if raw == 0 { return value == 0.0 }
+  if raw == whole { return value == 1.0 }
+
+  0.0 < value < 1.0 and (value * F64(whole) - F64(raw)).abs() <= 1e-15 * F64(raw)
 }
 
-spec fn fits_int(score: Int) -> Bool { 0 <= score <= Int.max_value() }
+// Whether `value` is `raw / sqrt(one * other)` to 14 digits, and is 0 or 1 just where that is.
+pub spec fn is_cosine(value: F64, raw: Int, one: Int, other: Int) -> Bool {
+  if not has_score(:cosine, raw, one, other) { return false }
+  if raw == 0 { return value == 0.0 }
+  if raw * raw == one * other { return value == 1.0 }
 
-// Whether `score` is the cosine of these raw scores, and is rounded as it is wherever they occur.
-pub spec fn is_score(score: F64, raw: Int, one: Int, other: Int) -> Bool {
-  is_cosine(score, raw, one, other) and score == rounded_cosine(raw, one, other)
+  value < 1.0 and is_root_of_ratio(value, raw * raw, one * other)
 }
+
+spec fn has_score(measure: Measure, raw: Int, one: Int, other: Int) -> Bool {
+  can_be_scores_by(measure, raw, one, other) and fits_int(raw) and fits_int(one) and fits_int(other)
+}
+
+spec fn fits_int(raw: Int) -> Bool { 0 <= raw <= Int.max_value() }
+
+// Whether `value` is the score for these raw scores, and is rounded as it is wherever they occur.
+pub spec fn is_score(measure: Measure, value: F64, raw: Int, one: Int, other: Int) -> Bool {
+  is_accurate(measure, value, raw, one, other) and value == rounded_score(measure, raw, one, other)
+}
+
+// No list has room for more.
+const max_names = 1 << 48
 
 // What's true of any two graphs' raw score and self scores.
-pub spec fn can_be_scores(raw: Int, one: Int, other: Int) -> Bool {
+pub spec fn can_be_scores_by(measure: Measure, raw: Int, one: Int, other: Int) -> Bool {
+  if measure == :cosine { return can_be_scores(raw, one, other) }
+
+  0 <= raw <= min(one, other) and max(one, other) <= max_names
+}
+
+spec fn can_be_scores(raw: Int, one: Int, other: Int) -> Bool {
   raw >= 0 and one >= 0 and other >= 0 and raw * raw <= one * other
 }
 

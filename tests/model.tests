@@ -1,5 +1,5 @@
 // A slow version of the spec, which has no internal names: it spells out each neighborhood in full.
-import lookalike { Graph }
+import lookalike { Graph, Measure }
 
 // Each label is preceded by its size, so that no label can pass for punctuation.
 fn spelled(label: Str) -> Text { "{label.size}:{label}" }
@@ -37,6 +37,22 @@ pub fn neighborhoods(graph: Graph, depth: Int) -> List<Text> {
 pub fn raw_score(one: Graph, other: Graph, depth: Int) -> Int {
   others = neighborhoods(other, depth)
   neighborhoods(one, depth).sum(mine => others.count(theirs => theirs == mine))
+}
+
+// How many times a graph has each neighborhood.
+pub fn counts(graph: Graph, depth: Int) -> Map<Text, Int> {
+  var found = Map<Text, Int>()
+  for pattern in neighborhoods(graph, depth) { found.increment(pattern) }
+  found
+}
+
+// An overlap or a coverage, as its raw score and what that's divided by.
+pub fn fraction(measure: Measure, query: Graph, graph: Graph, depth: Int) -> (Int, Int) {
+  theirs = counts(graph, depth)
+  raw = counts(query, depth).map((pattern, count) => min(count, theirs.get(pattern) else 0)).sum()
+  query_total = query.labels.size * (depth + 1)
+  graph_total = graph.labels.size * (depth + 1)
+  (raw, if measure == :overlap { query_total + graph_total - raw } else { query_total })
 }
 
 pub fn nodes_with(graph: Graph, pattern: Str, depth: Int) -> List<Int> {

@@ -1,11 +1,8 @@
-import lookalike { DuplicateKey, Edge, Graph, Index, Match, arrow, edge }
+import lookalike { DuplicateKey, Edge, Graph, Index, Match, Measure, arrow, edge }
 import random
+import ./examples { ring }
 import ./model
 import ./samples { Depth, Library, Sample, index_of, random_graph, shuffled }
-
-fn ring(size: Size) -> Graph {
-  Graph(List.filled(size, "C"), List.filled_by(size, at => edge(at, (at + 1) % size)))
-}
 
 fn chain(size: Size) -> Graph {
   Graph(List.filled(size, "C"), List.filled_by(size - 1, at => edge(at, at + 1)))
@@ -102,8 +99,11 @@ test "no order of nodes, edges or graphs changes a score" (
   var reordered = Index(depth)
   for at, graph in reverse graphs { reordered.add("{at}", shuffled(graph, seed + at + 1).0) }
 
-  expect reordered.search(shuffled(sample.graph(), seed).0)
-    == index_of(graphs, depth).search(sample.graph())
+  index = index_of(graphs, depth)
+  for measure in Measure.all {
+    expect reordered.search(shuffled(sample.graph(), seed).0, measure: measure)
+      == index.search(sample.graph(), measure: measure)
+  }
 }
 
 // Generated samples are small, but a long list of links is sorted by a different method.

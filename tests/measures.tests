@@ -1,0 +1,103 @@
+// Searches by overlap and coverage.
+import lookalike { Graph, Index, Match, Measure }
+import random
+import ./examples { molecules, propanol, publishing, ring, sealing, workflows }
+import ./model
+import ./samples { Depth, Library, Sample, index_of, random_graph }
+
+fn found(index: Index, query: Graph, measure: Measure) -> List<(Text, F64, Int)> {
+  index.search(query, measure: measure).map(it => (it.key, it.score, it.raw_score))
+}
+
+test "one index serves all three measures, and the cosine is the default" {
+  index = molecules()
+  expect found(index, propanol(), :overlap) == [("ethanol", 0.75, 6), ("ethanal", 0.4, 4)]
+  expect found(index, propanol(), :coverage) == [("ethanol", 0.75, 6), ("ethanal", 0.5, 4)]
+  expect index.search(propanol()).map(it => "{it.key} {it.score.to_fixed(2)} {it.raw_score}")
+    == ["ethanol 0.94 10", "ethanal 0.76 8"]
+}
+
+test "the new measures tell rings apart, and of equal coverages the smaller graph comes first" {
+  var index = Index(depth: 2)
+  for (key, size) in [("penta", 5), ("hexa", 6), ("hepta", 7), ("dodeca", 12)] {
+    index.add(key, ring(size))
+  }
+
+  expect index.search(ring(6)).map(it => it.score) == [1.0, 1.0, 1.0, 1.0]
+  expect found(index, ring(6), :overlap)
+    == [("hexa", 1.0, 18), ("hepta", 6.0 / 7.0, 18), ("penta", 5.0 / 6.0, 15), ("dodeca", 0.5, 18)]
+  expect found(index, ring(6), :coverage)
+    == [("hexa", 1.0, 18), ("hepta", 1.0, 18), ("dodeca", 1.0, 18), ("penta", 5.0 / 6.0, 15)]
+}
+
+fn letters(text: Str) -> Graph { Graph(text.chars.map(it => "{it}"), []) }
+
+test "equal overlaps go by key, whatever their raw scores" {
+  var index = Index(depth: 0)
+  for (key, labels) in [("r", "aa"), ("q", "aabbcccc"), ("p", "aabcc"), ("s", "c")] {
+    index.add(key, letters(labels))
+  }
+
+  query = letters("aabb")
+  expect found(index, query, :overlap) == [("p", 0.5, 3), ("q", 0.5, 4), ("r", 0.5, 2)]
+  expect index.search(query, 2, :overlap).map(it => it.key) == ["p", "q"]
+  expect found(index, query, :coverage) == [("q", 1.0, 4), ("p", 0.75, 3), ("r", 0.5, 2)]
+}
+
+test "even a true fragment can have a coverage under 1" {
+  index = workflows()
+  expect found(index, publishing(), :coverage) == [("long", 5.0 / 6.0, 5), ("back", 0.5, 3)]
+  expect found(index, publishing(), :overlap) == [("long", 5.0 / 9.0, 5), ("back", 1.0 / 3.0, 3)]
+}
+
+test "an empty query finds nothing, and nor does one that shares nothing" {
+  var index = workflows()
+  index.add("none", Graph([], []))
+  expect found(index, each(Graph([], []), sealing()), each(:overlap, :coverage)) == []
+}
+
+fn expect_model_ranking(measure: Measure, graphs: [Graph], query: Graph, depth: Size) {
+  var expected = List<(Int, Match)>()
+  for at, graph in graphs {
+    (raw_score, whole) = model.fraction(measure, query, graph, depth)
+    if raw_score == 0 { continue }
+
+    size = if measure == :coverage { graph.labels.size } else { 0 }
+    expected.push((size, Match { key: "{at}", score: F64(raw_score) / F64(whole), raw_score }))
+  }
+
+  // Fractions this small are equal just when their floats are.
+  expected.sort_by(((size, it)) => (-it.score, size, it.key[..]))
+  index = index_of(graphs, depth)
+  for limit in 0..=graphs.size + 1 {
+    expect index.search(query, limit, measure) == expected.first_items(limit).map(it => it.1)
+  }
+}
+
+test "a search agrees with the model" (library: Library, sample: Sample, depth: Depth) {
+  for measure in [Measure.overlap, :coverage] {
+    expect_model_ranking(measure, library.map(it => it.graph()), sample.graph(), depth)
+  }
+}
+
+test "a search of a large library agrees with the model" (seed: u16) {
+  var rng = random.new(seed)
+  graphs = List.filled_by(60, _ => random_graph(edit rng))
+  for measure in [Measure.overlap, :coverage] {
+    expect_model_ranking(measure, graphs, random_graph(edit rng), 1)
+  }
+}
+
+test "an overlap of 1 means equal counts, and a coverage of 1 that none falls short" (
+  stored: Sample,
+  sample: Sample,
+  depth: Depth,
+) {
+  mine = model.counts(sample.graph(), depth)
+  theirs = model.counts(stored.graph(), depth)
+  index = index_of([stored.graph()], depth)
+  expect found(index, sample.graph(), :overlap).any(it => it.1 == 1.0)
+    == (not mine.is_empty() and mine == theirs)
+  expect found(index, sample.graph(), :coverage).any(it => it.1 == 1.0)
+    == (not mine.is_empty() and mine.all((pattern, count) => (theirs.get(pattern) else 0) >= count))
+}
