@@ -14,7 +14,7 @@ import ./core/measures
 import ./core/namings { is_naming, naming_lasts }
 import ./core/neighborhoods { raw_score, raw_score_by, self_score_by }
 import ./core/parts { can_be_explained, namings_can_be_explained }
-import ./core/patterns
+import ./core/patterns { have_contributions }
 import ./core/postings { Postings }
 import ./core/rankings { Candidate, Order, Rank, Shortlist }
 import ./core/relabeling { relabel }
@@ -30,6 +30,8 @@ pub type UnknownNode = graphs.UnknownNode
 pub type Measure = measures.Measure
 pub type Explanation = explanations.Explanation
 pub type NodeShare = explanations.NodeShare
+pub type MeasuredExplanation = explanations.MeasuredExplanation
+pub type MeasuredShare = explanations.MeasuredShare
 pub type SharedPattern = patterns.SharedPattern
 pub type LineLimit = expansions.LineLimit
 
@@ -357,7 +359,8 @@ spec fn Index.is_candidate(self, it: Candidate, raw_scores: [Int], measure: Meas
     and it.self_score == @entries.value_at(graph).self_score_by(measure)
 }
 
-// Shows what the query shares with the graph under `key`. Its scores are those that a search gives.
+// Shows what the query shares with the graph under `key`. Its scores are those that a search by the
+// cosine gives.
 pub fn Index.explain(self, query: Graph, key: Str) -> Explanation fails UnknownKey {
   claim terminates
   claim never panics except [score_is_too_large]
@@ -366,10 +369,30 @@ pub fn Index.explain(self, query: Graph, key: Str) -> Explanation fails UnknownK
     result.adds_up() and are_scores(result.score, result.raw_score, query, graph, @depth)
   }
 
+  claim if succeeds { have_contributions(:cosine, result.patterns) }
+
   entry = @entries.get(key) else fail UnknownKey { key }
   prove every name in entry.names { @postings.has(name) }
 
   explanations.explain(@names_of(query), entry.names, @depth, @vocabulary, @postings)
+}
+
+// The same for any measure, whose scores are those that a search by that measure gives.
+pub fn Index.explain_by(self, query: Graph, key: Str, measure: Measure) -> MeasuredExplanation
+    fails UnknownKey {
+  claim terminates
+  claim never panics except [score_is_too_large]
+  claim succeeds == @has(key)
+  claim if succeeds and @graph(key) is some(graph) {
+    are_scores_by(measure, result.score, result.raw_score, query, graph, @depth)
+      and result.patterns.sum(it => it.contribution) == result.raw_score
+      and have_contributions(measure, result.patterns)
+  }
+
+  entry = @entries.get(key) else fail UnknownKey { key }
+  prove every name in entry.names { @postings.has(name) }
+
+  explanations.explain_by(measure, @names_of(query), entry.names, @depth, @vocabulary, @postings)
 }
 
 // The patterns that only the query has still need names, since they count toward its self score.

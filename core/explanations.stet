@@ -1,12 +1,13 @@
 // Divides the raw score of two graphs among their nodes, and among their patterns.
 
+import ./measures { Measure }
 import ./parts { can_be_explained }
-import ./patterns { SharedPattern, shared_patterns }
+import ./patterns { SharedPattern, have_contributions, shared_patterns }
 import ./postings { Postings }
 import ./relabeling { count_nodes }
 import ./scores {
   cosine, is_score, is_tally, matching_pairs, pairs_can_be_scores, plus_product, score_is_too_large,
-  raw_score_is_symmetric, self_score, tally,
+  raw_of_names, raw_score_is_symmetric, score, self_of_names, self_score, tally,
 }
 import ./vocabularies { Name, Vocabulary }
 
@@ -37,6 +38,28 @@ pub data NodeShare {
   contribution: Int = 0,
 }
 
+// An explanation under any measure. It's a type of its own because an Explanation's nodes have
+// whole contributions, and because a new field there would break callers that take one apart or
+// print it.
+pub data MeasuredExplanation {
+  score: F64,
+  raw_score: Int,
+  // These are indexed by node, and the contributions in each add up to the raw score within
+  // rounding.
+  query_nodes: List<MeasuredShare>,
+  graph_nodes: List<MeasuredShare>,
+  // Every shared pattern, the most telling first, as in an Explanation. They add up to the raw
+  // score.
+  patterns: List<SharedPattern>,
+}
+
+pub data MeasuredShare {
+  // As in a NodeShare, whatever the measure.
+  shared_depth: Size? = none,
+  // Each pattern's contribution is divided equally among the nodes of this graph that have it.
+  contribution: F64 = 0.0,
+}
+
 // Takes each graph's names as `relabel` returns them.
 pub fn explain(
   query: [Name],
@@ -57,7 +80,7 @@ pub fn explain(
     matching_pairs(query, query),
     matching_pairs(graph, graph),
   )
-  claim result.adds_up()
+  claim result.adds_up() and have_contributions(:cosine, result.patterns)
 
   proof raw_score_is_symmetric(query, graph)
   proof pairs_can_be_scores(query, graph)
@@ -79,7 +102,7 @@ pub fn explain(
     raw_score,
     query_nodes: node_shares(query, graph_counts, depth),
     graph_nodes: node_shares(graph, query_counts, depth),
-    patterns: shared_patterns(query, graph, depth, vocabulary, postings),
+    patterns: shared_patterns(:cosine, query, graph, depth, vocabulary, postings),
   }
 }
 
@@ -99,4 +122,81 @@ fn node_shares(names: [Name], other_counts: Map<Name, Int>, depth: Size) -> List
   }
 
   shares
+}
+
+// Takes each graph's names as `relabel` returns them.
+pub fn explain_by(
+  measure: Measure,
+  query: [Name],
+  graph: [Name],
+  depth: Size,
+  vocabulary: Vocabulary,
+  postings: Postings,
+) -> MeasuredExplanation {
+  proved require can_be_explained(query, graph, depth, vocabulary.list())
+  proved require every name in graph { postings.has(name) }
+
+  claim never panics except [score_is_too_large]
+  claim result.raw_score == raw_of_names(measure, query, graph)
+  claim is_score(
+    measure,
+    result.score,
+    result.raw_score,
+    self_of_names(measure, query),
+    self_of_names(measure, graph),
+  )
+  claim result.patterns.sum(it => it.contribution) == result.raw_score
+  claim have_contributions(measure, result.patterns)
+
+  query_counts = tally(query)
+  graph_counts = tally(graph)
+  patterns = shared_patterns(measure, query, graph, depth, vocabulary, postings)
+  var raw_score = 0
+  for pattern in patterns { raw_score = plus_product(raw_score, 1, pattern.contribution) }
+
+  MeasuredExplanation {
+    score: score(
+      measure,
+      raw_score,
+      self_score(measure, query_counts, query),
+      self_score(measure, graph_counts, graph),
+    ),
+    raw_score,
+    query_nodes: measured_shares(measure, query, query_counts, graph_counts, depth),
+    graph_nodes: measured_shares(measure, graph, graph_counts, query_counts, depth),
+    patterns,
+  }
+}
+
+// A node's parts are added up in the order of their depths, so its number can't affect the
+// rounding.
+fn measured_shares(
+  measure: Measure,
+  names: [Name],
+  counts: Map<Name, Int>,
+  other_counts: Map<Name, Int>,
+  depth: Size,
+) -> List<MeasuredShare> {
+  proved require names.size % (depth + 1) == 0, is_tally(counts, names)
+
+  claim never panics
+
+  node_count = count_nodes(names, depth)
+  var shares = List.filled(node_count, MeasuredShare {})
+  for at, name in names {
+    theirs = other_counts.get(name) else continue
+    edit share = shares[at % node_count]
+    share.shared_depth = at / node_count
+    share.contribution += part_of_each_node(measure, counts[name], theirs)
+  }
+
+  shares
+}
+
+// A pattern's contribution, divided by its count in this graph.
+fn part_of_each_node(measure: Measure, mine: Int, theirs: Int) -> F64 {
+  match measure {
+    :cosine => F64(theirs)
+    :overlap | :coverage => F64(min(mine, theirs)) / F64(mine)
+  }
 }

@@ -1,11 +1,12 @@
 // Divides the raw score of two graphs among the patterns that they share.
 
 import ./expansions { LineLimit }
+import ./measures { Measure, contribution }
 import ./namings { chunk }
 import ./parts { can_be_explained }
 import ./postings { Postings }
 import ./relabeling { count_nodes }
-import ./scores { matching_pairs, pairs_by_pattern, plus_product, score_is_too_large }
+import ./scores { pairs_by_pattern, plus_contribution, raw_of_names, score_is_too_large }
 import ./shapes { Shape, are_same, has_all_parts, leads_within, shapes_of }
 import ./vocabularies { Name, Vocabulary }
 
@@ -18,7 +19,8 @@ pub type SharedPattern {
   // The nodes that it's centered on in each graph, in ascending order.
   pub readonly query_nodes: List<Int>,
   pub readonly graph_nodes: List<Int>,
-  // Its part of the raw score, which is the product of those two lists' sizes.
+  // Its part of the raw score, which is the product of those two lists' sizes under the cosine,
+  // and the smaller of them under overlap and coverage.
   pub readonly contribution: Int,
   // How many of the indexed graphs have it.
   pub readonly graph_count: Size,
@@ -26,8 +28,14 @@ pub type SharedPattern {
   shapes: Frozen<List<Shape>>,
   shape: Size,
 }
-  claim @contribution == @query_nodes.size * @graph_nodes.size
   claim @shape < @shapes.size and every it in @shapes.value { leads_within(it, @shapes.size) }
+
+// Whether each pattern contributes what the measure says, for its two lists of nodes.
+pub spec fn have_contributions(measure: Measure, patterns: [SharedPattern]) -> Bool {
+  every it in patterns {
+    it.contribution == contribution(measure, it.query_nodes.size, it.graph_nodes.size)
+  }
+}
 
 // The list of shapes also has the explanation's other patterns, which mustn't count.
 pub SharedPattern is Equal {
@@ -38,6 +46,7 @@ pub SharedPattern is Equal {
     @depth == other.depth
       and @query_nodes == other.query_nodes
       and @graph_nodes == other.graph_nodes
+      and @contribution == other.contribution
       and @graph_count == other.graph_count
       and are_same(@shapes.value, @shape, other.shapes.value, other.shape)
   }
@@ -56,6 +65,7 @@ pub fn SharedPattern.expand(self, max_lines: LineLimit = 40) -> Text {
 // Takes each graph's names as `relabel` returns them, and returns every pattern that they share,
 // the most telling first.
 pub fn shared_patterns(
+  measure: Measure,
   query: [Name],
   graph: [Name],
   depth: Size,
@@ -66,7 +76,8 @@ pub fn shared_patterns(
   proved require every name in graph { postings.has(name) }
 
   claim never panics except [score_is_too_large]
-  claim result.sum(it => it.contribution) == matching_pairs(query, graph)
+  claim result.sum(it => it.contribution) == raw_of_names(measure, query, graph)
+  claim have_contributions(measure, result)
 
   in_query = nodes_by_name(query, depth)
   in_graph = nodes_by_name(graph, depth)
@@ -91,15 +102,15 @@ pub fn shared_patterns(
       label: shapes.value_at(shape).label,
       query_nodes,
       graph_nodes,
-      contribution: plus_product(0, query_nodes.size, graph_nodes.size),
+      contribution: plus_contribution(0, measure, query_nodes.size, graph_nodes.size),
       graph_count: postings.graphs_with(name),
       shapes: shape_list,
       shape,
     })
   }
 
-  prove patterns.sum(it => it.contribution)
-    == in_query.keys().sum(name => query.count_of(name) * graph.count_of(name))
+  prove patterns.sum(it => it.contribution) == in_query.keys()
+    .sum(name => contribution(measure, query.count_of(name), graph.count_of(name)))
   proof pairs_by_pattern(query, graph, in_query.keys())
 
   // A bare label contributes the most, but what few graphs have says more about these two.

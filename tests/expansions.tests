@@ -1,4 +1,4 @@
-import lookalike { Edge, Graph, Index, SharedPattern, arrow, edge }
+import lookalike { Edge, Graph, Index, Measure, SharedPattern, arrow, edge }
 import random
 import ./model
 import ./samples { Depth, Library, Sample, index_of, random_graph, shuffled }
@@ -176,5 +176,16 @@ fn expect_no_order_matters(graphs: [Graph], graph: Graph, depth: Size, seed: Int
     expect numbers.map(node => after.query_nodes[node]) == before.query_nodes
     expect after.patterns.map(it => (it.expand(), it.depth, it.contribution))
       == before.patterns.map(it => (it.expand(), it.depth, it.contribution))
+
+    stored_numbers = shuffled(graphs[at], seed + at + 1).1
+    for measure in Measure.all {
+      mine = index.explain_by(graph, "{at}", measure)
+      theirs = reordered.explain_by(query, "{at}", measure)
+      expect (theirs.score, theirs.raw_score) == (mine.score, mine.raw_score)
+      expect numbers.map(node => theirs.query_nodes[node]) == mine.query_nodes
+      expect stored_numbers.map(node => theirs.graph_nodes[node]) == mine.graph_nodes
+      expect theirs.patterns.map(it => (it.expand(), it.depth, it.contribution))
+        == mine.patterns.map(it => (it.expand(), it.depth, it.contribution))
+    }
   }
 }
