@@ -13,7 +13,7 @@ import ./core/likeness { names_are_exact, names_give_raw_score, namings_are_exac
 import ./core/measures
 import ./core/namings { is_naming, naming_lasts }
 import ./core/neighborhoods { raw_score, raw_score_by, self_score_by }
-import ./core/parts { can_be_explained, namings_can_be_explained }
+import ./core/parts { can_be_explained, can_be_spelled, namings_can_be_explained }
 import ./core/patterns { have_contributions }
 import ./core/postings { Postings }
 import ./core/rankings { Candidate, Order, Rank, Shortlist }
@@ -22,6 +22,7 @@ import ./core/scores {
   can_be_scores_by, is_score, matching_pairs, pairs_by_tally, pairs_can_be_scores, raw_of_names,
   rounded_score, score_is_too_large, self_score, tally,
 }
+import ./core/shortfalls
 import ./core/vocabularies { Name, Vocabulary }
 
 pub type Graph = graphs.Graph
@@ -33,6 +34,7 @@ pub type NodeShare = explanations.NodeShare
 pub type MeasuredExplanation = explanations.MeasuredExplanation
 pub type MeasuredShare = explanations.MeasuredShare
 pub type SharedPattern = patterns.SharedPattern
+pub type MissingPattern = shortfalls.MissingPattern
 pub type LineLimit = expansions.LineLimit
 
 // An edge with no direction, such as a chemical bond.
@@ -264,7 +266,7 @@ pub fn Index.search(
     }
   }
 
-  names = @names_of(query)
+  names = @names_of(query).names
   counts = tally(names)
   raw_scores = @postings.raw_scores(measure, counts)
   query_self_score = self_score(measure, counts, names)
@@ -374,10 +376,11 @@ pub fn Index.explain(self, query: Graph, key: Str) -> Explanation fails UnknownK
   entry = @entries.get(key) else fail UnknownKey { key }
   prove every name in entry.names { @postings.has(name) }
 
-  explanations.explain(@names_of(query), entry.names, @depth, @vocabulary, @postings)
+  explanations.explain(@names_of(query).names, entry.names, @depth, @vocabulary, @postings)
 }
 
-// The same for any measure, whose scores are those that a search by that measure gives.
+// The same for any measure, whose scores are those that a search by that measure gives. Under
+// overlap and coverage, it also shows what the graph lacks.
 pub fn Index.explain_by(self, query: Graph, key: Str, measure: Measure) -> MeasuredExplanation
     fails UnknownKey {
   claim terminates
@@ -389,25 +392,33 @@ pub fn Index.explain_by(self, query: Graph, key: Str, measure: Measure) -> Measu
       and have_contributions(measure, result.patterns)
   }
 
+  claim if succeeds and measure != :cosine {
+    result.raw_score + result.missing.sum(it => it.shortfall) == query.labels.size * (@depth + 1)
+  }
+
   entry = @entries.get(key) else fail UnknownKey { key }
   prove every name in entry.names { @postings.has(name) }
 
-  explanations.explain_by(measure, @names_of(query), entry.names, @depth, @vocabulary, @postings)
+  QueryNames { names, unseen } = @names_of(query)
+  explanations.explain_by(measure, names, entry.names, @depth, @vocabulary, unseen, @postings)
 }
 
-// The patterns that only the query has still need names, since they count toward its self score.
-// Those names are forgotten afterward.
-fn Index.names_of(self, query: Graph) -> List<Name> {
+// The patterns that only the query has still need names, since they count toward its self score and
+// can be missing. Those are in `unseen`, and are forgotten afterward.
+data QueryNames { names: List<Name>, unseen: Vocabulary }
+
+fn Index.names_of(self, query: Graph) -> QueryNames {
   claim every _, entry in @entries {
-    names_are_exact(result, query, entry.names, entry.graph, @depth)
-      and matching_pairs(result, entry.names) == raw_score(query, entry.graph, @depth)
+    names_are_exact(result.names, query, entry.names, entry.graph, @depth)
+      and matching_pairs(result.names, entry.names) == raw_score(query, entry.graph, @depth)
   }
 
   claim every _, entry in @entries {
-    can_be_explained(result, entry.names, @depth, @vocabulary.list())
+    can_be_explained(result.names, entry.names, @depth, @vocabulary.list())
   }
 
-  claim matching_pairs(result, result) == raw_score(query, query, @depth)
+  claim can_be_spelled(result.names, @depth, @vocabulary.list() + result.unseen.list())
+  claim matching_pairs(result.names, result.names) == raw_score(query, query, @depth)
 
   var unseen = Vocabulary()
   names = relabel(query, @depth, @vocabulary, edit unseen)
@@ -436,5 +447,5 @@ fn Index.names_of(self, query: Graph) -> List<Name> {
   }
 
   proof names_give_raw_score(names, query, names, query, @depth, all)
-  names
+  QueryNames { names, unseen }
 }

@@ -12,6 +12,10 @@ test "querying never alters the index" (library: Library, queries: Library, dept
   index = index_of(graphs, depth)
   for query in queries {
     for found in index.search(query.graph()) { _ = index.explain(query.graph(), found.key) }
+    for measure in Measure.all {
+      _ = index.search(query.graph(), measure: measure)
+      for at in 0..graphs.size { _ = index.explain_by(query.graph(), "{at}", measure) }
+    }
   }
 
   expect index.contents() == index_of(graphs, depth).contents()
@@ -29,6 +33,13 @@ test "queries at the same time don't affect each other" (library: Library, queri
   index = index_of(library.map(it => it.graph()), 2)
   graphs = queries.map(it => it.graph())
   expect cores.map(graphs, query => index.search(query)) == graphs.map(it => index.search(it))
+}
+
+test "nor do explanations that name new patterns" (stored: Sample, queries: Library) {
+  index = index_of([stored.graph()], 2)
+  graphs = queries.map(it => it.graph())
+  expect cores.map(graphs, query => index.explain_by(query, "0", :coverage))
+    == graphs.map(it => index.explain_by(it, "0", :coverage))
 }
 
 expect "{DuplicateKey { key: "a" }}" == `the index already has a graph under the key "a"`

@@ -1,7 +1,7 @@
 // Divides the raw score of two graphs among their nodes, and among their patterns.
 
 import ./measures { Measure }
-import ./parts { can_be_explained }
+import ./parts { can_be_explained, can_be_spelled }
 import ./patterns { SharedPattern, have_contributions, shared_patterns }
 import ./postings { Postings }
 import ./relabeling { count_nodes }
@@ -9,6 +9,7 @@ import ./scores {
   cosine, is_score, is_tally, matching_pairs, pairs_can_be_scores, plus_product, score_is_too_large,
   raw_of_names, raw_score_is_symmetric, score, self_of_names, self_score, tally,
 }
+import ./shortfalls { MissingPattern, missing_patterns }
 import ./vocabularies { Name, Vocabulary }
 
 // Why a query and an indexed graph have the score that they do.
@@ -51,6 +52,10 @@ pub data MeasuredExplanation {
   // Every shared pattern, the most telling first, as in an Explanation. They add up to the raw
   // score.
   patterns: List<SharedPattern>,
+  // Under overlap and coverage, every pattern that the query has more often than the graph. Their
+  // shortfalls and the raw score add up to the query's total. The shallowest come first, and then
+  // the largest shortfalls. It's empty under the cosine.
+  missing: List<MissingPattern>,
 }
 
 pub data MeasuredShare {
@@ -124,15 +129,17 @@ fn node_shares(names: [Name], other_counts: Map<Name, Int>, depth: Size) -> List
   shares
 }
 
-// Takes each graph's names as `relabel` returns them.
+// Takes each graph's names as `relabel` returns them. `unseen` has those that only the query has.
 pub fn explain_by(
   measure: Measure,
   query: [Name],
   graph: [Name],
   depth: Size,
   vocabulary: Vocabulary,
+  unseen: Vocabulary,
   postings: Postings,
 ) -> MeasuredExplanation {
+  proved require can_be_spelled(query, depth, vocabulary.list() + unseen.list())
   proved require can_be_explained(query, graph, depth, vocabulary.list())
   proved require every name in graph { postings.has(name) }
 
@@ -147,6 +154,8 @@ pub fn explain_by(
   )
   claim result.patterns.sum(it => it.contribution) == result.raw_score
   claim have_contributions(measure, result.patterns)
+  claim measure == :cosine
+    or result.raw_score + result.missing.sum(it => it.shortfall) == query.size
 
   query_counts = tally(query)
   graph_counts = tally(graph)
@@ -165,6 +174,12 @@ pub fn explain_by(
     query_nodes: measured_shares(measure, query, query_counts, graph_counts, depth),
     graph_nodes: measured_shares(measure, graph, graph_counts, query_counts, depth),
     patterns,
+    missing: match measure {
+      :cosine => []
+      :overlap | :coverage => {
+        missing_patterns(query, proof_only(graph), graph_counts, depth, vocabulary, unseen)
+      }
+    },
   }
 }
 

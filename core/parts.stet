@@ -46,6 +46,18 @@ pub spec fn can_be_explained(
   }
 }
 
+// What it takes to spell out any of a graph's patterns, shared or not.
+pub spec fn can_be_spelled(names: [Name], depth: Size, patterns: [Pattern]) -> Bool {
+  node_count = names.size / (depth + 1)
+  names.size % (depth + 1) == 0 and every at in 0..depth + 1 {
+    every name in chunk(names, node_count, at) {
+      is_known(name, patterns) and every part in parts_of(name, patterns) {
+        at > 0 and chunk(names, node_count, at - 1).has(part)
+      }
+    }
+  }
+}
+
 // The query's own patterns are only in `all`.
 pub proof fn namings_can_be_explained(
   mine: [Name],

@@ -82,9 +82,9 @@ pub fn shared_patterns(
   in_query = nodes_by_name(query, depth)
   in_graph = nodes_by_name(graph, depth)
   prove every name: Name { in_graph.has(name) == graph.has(name) }
-  levels = shared_levels(query, in_graph, depth)
+  levels = levels_of(query, depth, name => in_graph.has(name))
   proof shared_levels_have_all_parts(levels, query, graph, depth, vocabulary)
-  shapes = shapes_of(levels, vocabulary)
+  shapes = shapes_of(levels, vocabulary, Vocabulary())
   prove every at, name in query {
     if graph.has(name) { shapes.has(name) }
   } by {
@@ -118,7 +118,7 @@ pub fn shared_patterns(
   patterns
 }
 
-fn nodes_by_name(names: [Name], depth: Size) -> Map<Name, List<Int>> {
+pub fn nodes_by_name(names: [Name], depth: Size) -> Map<Name, List<Int>> {
   proved require names.size % (depth + 1) == 0
 
   claim never panics
@@ -140,16 +140,15 @@ fn nodes_by_name(names: [Name], depth: Size) -> Map<Name, List<Int>> {
   nodes
 }
 
-// Returns the names at each depth that the graph has too.
-fn shared_levels(query: [Name], in_graph: Map<Name, List<Int>>, depth: Size) -> List<Set<Name>> {
+// Returns the names at each depth that are wanted.
+pub fn levels_of(query: [Name], depth: Size, is_wanted: pure fn(Name) -> Bool) -> List<Set<Name>> {
   proved require query.size % (depth + 1) == 0
 
   claim never panics
   claim result.size == if query.is_empty() { 0 } else { depth + 1 }
   claim every at, names in result {
     every name: Name {
-      names.has(name)
-        == (chunk(query, query.size / (depth + 1), at).has(name) and in_graph.has(name))
+      names.has(name) == (chunk(query, query.size / (depth + 1), at).has(name) and is_wanted(name))
     }
   }
 
@@ -159,16 +158,16 @@ fn shared_levels(query: [Name], in_graph: Map<Name, List<Int>>, depth: Size) -> 
   var levels = List<Set<Name>>()
   for at in 0..depth + 1 {
     level = query[at * node_count..at * node_count + node_count]
-    levels.push(shared_names(level, in_graph))
+    levels.push(wanted_names(level, is_wanted))
   }
 
   levels
 }
 
-fn shared_names(names: [Name], in_graph: Map<Name, List<Int>>) -> Set<Name> {
-  claim every name: Name { result.has(name) == (names.has(name) and in_graph.has(name)) }
+fn wanted_names(names: [Name], is_wanted: pure fn(Name) -> Bool) -> Set<Name> {
+  claim every name: Name { result.has(name) == (names.has(name) and is_wanted(name)) }
 
-  Set.of(names.filter(name => in_graph.has(name)))
+  Set.of(names.filter(is_wanted))
 }
 
 proof fn shared_levels_have_all_parts(
@@ -185,10 +184,10 @@ proof fn shared_levels_have_all_parts(
     }
   }
 
-  claim has_all_parts(levels, vocabulary)
+  claim has_all_parts(levels, vocabulary.list())
 }
 
-proof fn is_in_a_chunk(names: [Name], depth: Size, position: Int) {
+pub proof fn is_in_a_chunk(names: [Name], depth: Size, position: Int) {
   require names.size % (depth + 1) == 0, 0 <= position < names.size
 
   spec size = names.size / (depth + 1)

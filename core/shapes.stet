@@ -4,7 +4,7 @@
 import ./graphs { Direction }
 import ./namings { label_of }
 import ./parts { is_known, parts_of }
-import ./vocabularies { Link, Name, Vocabulary }
+import ./vocabularies { Link, Name, Pattern, Vocabulary, pattern_of }
 
 pub data Shape { depth: Size, label: Text, branches: List<Branch> }
 
@@ -17,19 +17,19 @@ pub spec fn leads_within(shape: Shape, count: Int) -> Bool {
 }
 
 // Whether the patterns at each depth are made from those at the depth before.
-pub spec fn has_all_parts(levels: [Set<Name>], vocabulary: Vocabulary) -> Bool {
+pub spec fn has_all_parts(levels: [Set<Name>], patterns: [Pattern]) -> Bool {
   every at, names in levels {
     every name in names {
-      is_known(name, vocabulary.list())
-        and every part in parts_of(name, vocabulary.list()) { at > 0 and levels[at - 1].has(part) }
+      is_known(name, patterns)
+        and every part in parts_of(name, patterns) { at > 0 and levels[at - 1].has(part) }
     }
   }
 }
 
 // Returns the shapes of some patterns, in an order that depends only on their structure. `levels`
 // has the names at each depth, and has to include every pattern that one of them is made from.
-pub fn shapes_of(levels: [Set<Name>], vocabulary: Vocabulary) -> Map<Name, Shape> {
-  proved require has_all_parts(levels, vocabulary)
+pub fn shapes_of(levels: [Set<Name>], known: Vocabulary, added: Vocabulary) -> Map<Name, Shape> {
+  proved require has_all_parts(levels, known.list() + added.list())
 
   claim every names in levels {
     every name in names { result.has(name) }
@@ -43,7 +43,7 @@ pub fn shapes_of(levels: [Set<Name>], vocabulary: Vocabulary) -> Map<Name, Shape
       every name in done { shapes.has(name) }
     }
 
-    var level = shapes_of_level(names, shapes, vocabulary, proof_only(depth))
+    var level = shapes_of_level(names, shapes, known, added, proof_only(depth))
     level.sort_by(((_, shape)) => (shape.label[..], shape.branches.map(it => it.sort_key())))
     add_shapes(edit shapes, level, proof_only(depth))
   }
@@ -55,11 +55,12 @@ pub fn shapes_of(levels: [Set<Name>], vocabulary: Vocabulary) -> Map<Name, Shape
 fn shapes_of_level(
   names: Set<Name>,
   shallower: Map<Name, Shape>,
-  vocabulary: Vocabulary,
+  known: Vocabulary,
+  added: Vocabulary,
   depth: ProofOnly<Size>,
 ) -> List<(Name, Shape)> {
   proved require depth < 1 << 48, every _, shape in shallower { shape.depth < depth }
-  proved require every name in names { can_be_shaped(name, shallower, vocabulary) }
+  proved require every name in names { can_be_shaped(name, shallower, known.list() + added.list()) }
 
   claim every name in names {
     any (it, _) in result { it == name }
@@ -67,7 +68,7 @@ fn shapes_of_level(
 
   claim every (_, shape) in result { shape.depth <= depth and leads_within(shape, shallower.size) }
 
-  names.map(name => (name, shape_of(name, shallower, vocabulary, depth)))
+  names.map(name => (name, shape_of(name, shallower, known, added, depth)))
 }
 
 fn add_shapes(
@@ -97,29 +98,29 @@ fn add_shapes(
   }
 }
 
-spec fn can_be_shaped(name: Name, shallower: Map<Name, Shape>, vocabulary: Vocabulary) -> Bool {
-  is_known(name, vocabulary.list())
-    and every part in parts_of(name, vocabulary.list()) { shallower.has(part) }
+spec fn can_be_shaped(name: Name, shallower: Map<Name, Shape>, patterns: [Pattern]) -> Bool {
+  is_known(name, patterns) and every part in parts_of(name, patterns) { shallower.has(part) }
 }
 
 fn shape_of(
   name: Name,
   shallower: Map<Name, Shape>,
-  vocabulary: Vocabulary,
+  known: Vocabulary,
+  added: Vocabulary,
   depth: ProofOnly<Size>,
 ) -> Shape {
   proved require depth < 1 << 48, every _, shape in shallower { shape.depth < depth }
-  proved require can_be_shaped(name, shallower, vocabulary)
+  proved require can_be_shaped(name, shallower, known.list() + added.list())
 
   claim never panics
   claim result.depth <= depth and leads_within(result, shallower.size)
 
-  match vocabulary.pattern(name) {
+  match pattern_of(name, known, added) {
     :label(label) => Shape { depth: 0, label, branches: [] }
     :neighborhood(center, links) => {
       prove every link in links { shallower.has(link.neighbor) }
       runs = links.chunks_by(link => link)
-      var branches = runs.map(run => branch_of(run[0], run.size, shallower, vocabulary))
+      var branches = runs.map(run => branch_of(run[0], run.size, shallower, known, added))
       branches.sort_by(it => it.sort_key())
       Shape { depth: shallower[center].depth + 1, label: shallower[center].label, branches }
     }
@@ -130,14 +131,16 @@ fn branch_of(
   link: Link,
   count: Size,
   shallower: Map<Name, Shape>,
-  vocabulary: Vocabulary,
+  known: Vocabulary,
+  added: Vocabulary,
 ) -> Branch {
-  proved require label_of(link.label, vocabulary.list()) is not none, shallower.has(link.neighbor)
+  proved require label_of(link.label, known.list() + added.list()) is not none,
+    shallower.has(link.neighbor)
 
   claim never panics
   claim result.neighbor < shallower.size
 
-  :label(label) = vocabulary.pattern(link.label) else never
+  :label(label) = pattern_of(link.label, known, added) else never
   neighbor = shallower.position(link.neighbor) else never
   Branch { direction: link.direction, label, neighbor, count }
 }

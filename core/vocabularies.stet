@@ -51,11 +51,13 @@ pub spec fn has_no_repeats(patterns: [Pattern]) -> Bool { patterns.all_distinct(
 
 pub fn Vocabulary.size(self) -> Size { @patterns.size }
 
-pub fn Vocabulary.pattern(self, name: Name) -> read Pattern {
-  require name < @size()
-  claim result == @list()[name]
+// What a name stands for, where the names in `added` follow on from those of `known`.
+pub fn pattern_of(name: Name, known: Vocabulary, added: Vocabulary) -> read Pattern {
+  require name < known.size() + added.size()
+  claim result == (known.list() + added.list())[name]
 
-  @patterns.key_at(name)
+  if name < known.size() { return known.patterns.key_at(name) }
+  added.patterns.key_at(name - known.size())
 }
 
 // Returns the pattern's name in `known` if it has one. Otherwise the pattern is named in `added`,

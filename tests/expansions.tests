@@ -117,6 +117,24 @@ test "an expansion is a neighborhood that two different graphs both have" (
   }
 }
 
+test "a missing pattern's expansion is a neighborhood that the query has" (
+  seed: u16,
+  depth: Depth,
+) {
+  var rng = random.new(seed)
+  common = random_graph(edit rng)
+  index = index_of([joined(common, random_graph(edit rng)), random_graph(edit rng)], depth)
+  query = shuffled(joined(common, random_graph(edit rng)), seed).0
+  for pattern in index.explain_by(query, "0", :coverage).missing {
+    text = pattern.expand(Int.max_value())
+    lines = text.lines()
+    for node in pattern.query_nodes {
+      expect lines[0] == query.labels[node]
+      expect read_branches(lines[1..], "  ") == model.branches(query, node, pattern.depth)
+    }
+  }
+}
+
 // Both graphs, with an edge from the first node of one to the first of the other.
 fn joined(one: Graph, other: Graph) -> Graph {
   offset = one.labels.size
@@ -186,6 +204,8 @@ fn expect_no_order_matters(graphs: [Graph], graph: Graph, depth: Size, seed: Int
       expect stored_numbers.map(node => theirs.graph_nodes[node]) == mine.graph_nodes
       expect theirs.patterns.map(it => (it.expand(), it.depth, it.contribution))
         == mine.patterns.map(it => (it.expand(), it.depth, it.contribution))
+      expect theirs.missing.map(it => (it.expand(), it.depth, it.shortfall))
+        == mine.missing.map(it => (it.expand(), it.depth, it.shortfall))
     }
   }
 }

@@ -1,0 +1,85 @@
+// Finds the patterns that a query has more often than a graph does.
+
+import ./expansions { LineLimit }
+import ./parts { can_be_spelled }
+import ./patterns { levels_of, nodes_by_name }
+import ./scores { common_names, is_tally }
+import ./shapes { Shape, are_same, leads_within, shapes_of }
+import ./vocabularies { Name, Vocabulary }
+
+// A neighborhood that the query has, and that the graph has less often or not at all.
+pub type MissingPattern {
+  // How many edges it reaches from its center.
+  pub readonly depth: Size,
+  // The label at its center.
+  pub readonly label: Text,
+  // All of the query's nodes that it's centered on, in ascending order.
+  pub readonly query_nodes: List<Int>,
+  // The query's count less the graph's.
+  pub readonly shortfall: Int,
+  // All that one explanation misses share this list, and `shape` is this one's position in it.
+  shapes: Frozen<List<Shape>>,
+  shape: Size,
+}
+  claim 0 < @shortfall <= @query_nodes.size
+  claim @shape < @shapes.size and every it in @shapes.value { leads_within(it, @shapes.size) }
+
+// The list of shapes also has the query's other patterns, which mustn't count.
+pub MissingPattern is Equal {
+  fn equals(self, other: Self) -> Bool {
+    claim terminates
+    claim never panics
+
+    @depth == other.depth
+      and @query_nodes == other.query_nodes
+      and @shortfall == other.shortfall
+      and are_same(@shapes.value, @shape, other.shapes.value, other.shape)
+  }
+}
+
+// Writes the query's neighborhood as an indented tree, just as a shared pattern's is written.
+pub fn MissingPattern.expand(self, max_lines: LineLimit = 40) -> Text {
+  claim terminates
+  claim never panics
+
+  expansions.expand(@shapes.value, @shape, max_lines)
+}
+
+// Takes the query's names as `relabel` returns them, and those that it had to add in `unseen`. The
+// shallowest patterns come first, and of those the ones that fall shortest.
+pub fn missing_patterns(
+  query: [Name],
+  graph: ProofOnly<List<Name>>,
+  graph_counts: Map<Name, Int>,
+  depth: Size,
+  known: Vocabulary,
+  unseen: Vocabulary,
+) -> List<MissingPattern> {
+  proved require can_be_spelled(query, depth, known.list() + unseen.list())
+  proved require is_tally(graph_counts, graph)
+
+  claim never panics
+  claim common_names(query, graph) + result.sum(it => it.shortfall) == query.size
+
+  // A missing pattern may be made from some that aren't missing, so they all need shapes.
+  shapes = shapes_of(levels_of(query, depth, _ => true), known, unseen)
+  shape_list = Frozen.of(shapes.values())
+  var missing = List<MissingPattern>()
+  for name, query_nodes in nodes_by_name(query, depth) {
+    shortfall = query_nodes.size - (graph_counts.get(name) else 0)
+    if shortfall <= 0 { continue }
+
+    shape = shapes.position(name) else never
+    missing.push(MissingPattern {
+      depth: shapes.value_at(shape).depth,
+      label: shapes.value_at(shape).label,
+      query_nodes,
+      shortfall,
+      shapes: shape_list,
+      shape,
+    })
+  }
+
+  missing.sort_by(it => (it.depth, -it.shortfall, it.shape))
+  missing
+}
