@@ -1,5 +1,5 @@
 // Times the package on many small graphs and on a few huge ones, and checks that the scores agree.
-import lookalike { Edge, Graph, Index, edge }
+import lookalike { Edge, Graph, Index, Measure, edge }
 import random
 
 const atoms: List<Text> = ["C", "C", "C", "C", "C", "C", "N", "O", "O", "S"]
@@ -21,8 +21,8 @@ fn star(size: Size) -> Graph {
   Graph(List.filled_by(size, node => "n{node}"), List.filled_by(size - 1, at => edge(0, at + 1)))
 }
 
-fn measure<E>(title: Str, graph_count: Size, make: fn(Int) -> Graph fails E) {
-  var index = Index(depth: 3), adding = 0s, searching = 0s, explaining = 0s
+fn time<E>(title: Str, graph_count: Size, make: fn(Int) -> Graph fails E) {
+  var index = Index(depth: 3), adding = 0s
   for at in 0..graph_count {
     graph = make(at)
     start = Clock.monotonic()
@@ -30,27 +30,46 @@ fn measure<E>(title: Str, graph_count: Size, make: fn(Int) -> Graph fails E) {
     adding += Clock.monotonic() - start
   }
 
-  query_count = min(graph_count, 100)
-  for at in 0..query_count {
-    query = make(at)
+  Console.print("{title}: added in {adding}")
+  queries = List.filled_by(min(graph_count, 100), at => make(at))
+  for measure in Measure.all { time_queries(index, queries, measure) }
+
+  // A graph of the same kind that isn't in the index has patterns that are missing.
+  stranger = make(graph_count)
+  start = Clock.monotonic()
+  why = index.explain_by(stranger, "0", :coverage)
+  Console.print("  {why.missing.size} missing patterns in {Clock.monotonic() - start}")
+  if why.raw_score + why.missing.sum(it => it.shortfall) != stranger.labels.size * 4 {
+    panic("the shortfalls don't make up the total")
+  }
+}
+
+fn time_queries(index: Index, queries: [Graph], measure: Measure) {
+  var searching = 0s, explaining = 0s
+  for query in queries {
     start = Clock.monotonic()
-    best = index.search(query)[0]
+    best = index.search(query, measure: measure)[0]
     searched = Clock.monotonic()
-    why = index.explain(query, best.key)
-    expansion = why.patterns[0].expand()
+    patterns = if measure == :cosine {
+      index.explain(query, best.key).patterns
+    } else {
+      index.explain_by(query, best.key, measure).patterns
+    }
+
+    expansion = patterns[0].expand()
     searching += searched - start
     explaining += Clock.monotonic() - searched
 
     if best.score != 1.0 or expansion.is_empty() { panic("a graph should match itself") }
-    if why.patterns.sum(it => it.contribution) != best.raw_score { panic("the scores differ") }
+    if patterns.sum(it => it.contribution) != best.raw_score { panic("the scores differ") }
   }
 
-  Console.print("{title}: added in {adding}")
-  Console.print("  search {searching / query_count}, explain {explaining / query_count}")
+  count = queries.size
+  Console.print("  {measure.name}: search {searching / count}, explain {explaining / count}")
 }
 
 fn main() {
-  measure("100,000 graphs of 25 nodes", 100_000, seed => molecule(25, seed))
-  measure("a graph of 1,000,000 nodes", 1, seed => molecule(1_000_000, seed))
-  measure("a star of 200,000 nodes", 1, _ => star(200_000))
+  time("100,000 graphs of 25 nodes", 100_000, seed => molecule(25, seed))
+  time("a graph of 1,000,000 nodes", 1, seed => molecule(1_000_000, seed))
+  time("a star of 200,000 nodes", 1, seed => star(200_000 + seed))
 }
