@@ -1,0 +1,21 @@
+// What programs could write before there was a choice of measure.
+import lookalike { Explanation, Graph, Index, Match, NodeShare }
+import ./examples { molecules, propanol }
+
+test "results can be taken apart by all of their fields, and print as they did" {
+  index = molecules()
+  Match { key, score, raw_score } = index.search(propanol(), 1)[0]
+  Explanation { score: explained, raw_score: total, query_nodes, graph_nodes: _, patterns: _ } =
+    index.explain(propanol(), key)
+  expect (explained, total) == (score, raw_score)
+
+  NodeShare { shared_depth, contribution } = query_nodes[0]
+  expect shared_depth == 1 and contribution / 2 == 1
+  expect "{query_nodes[0]}" == "NodeShare \{ shared_depth: some(1), contribution: 3 }"
+}
+
+fn best_by(search: fn(Index, Graph, Size) -> List<Match>, index: Index, query: Graph) -> Text {
+  search(index, query, 1)[0].key
+}
+
+expect best_by(Index.search, molecules(), propanol()) == "ethanol"
