@@ -9,18 +9,22 @@ must terminate
 import ./core/expansions
 import ./core/explanations
 import ./core/graphs
-import ./core/likeness { names_are_exact, names_give_raw_score, namings_are_exact }
+import ./core/likeness {
+  names_are_exact, names_give_raw_score, names_give_common_total, namings_are_exact,
+}
 import ./core/measures
 import ./core/namings { is_naming, naming_lasts }
-import ./core/neighborhoods { raw_score, raw_score_by, self_score_by }
-import ./core/parts { can_be_explained, can_be_spelled, namings_can_be_explained }
+import ./core/neighborhoods { common_total, raw_score, raw_score_by, self_score_by }
+import ./core/parts {
+  can_be_explained, can_be_spelled, naming_can_be_spelled, namings_can_be_explained,
+}
 import ./core/patterns { have_contributions }
 import ./core/postings { Postings }
 import ./core/rankings { Candidate, Order, Rank, Shortlist }
 import ./core/relabeling { relabel }
 import ./core/scores {
-  can_be_scores_by, is_score, matching_pairs, pairs_by_tally, pairs_can_be_scores, raw_of_names,
-  rounded_score, score_is_too_large, self_score, tally,
+  can_be_scores_by, is_score, matching_pairs, raw_by_tally, names_can_be_scores, common_names,
+  raw_of_names, rounded_score, score_is_too_large, self_score, tally,
 }
 import ./core/shortfalls
 import ./core/vocabularies { Name, Vocabulary }
@@ -273,7 +277,8 @@ pub fn Index.search(
   prove every graph, total in raw_scores {
     total == raw_of_names(measure, names, @entries.value_at(graph).names)
   } by {
-    pairs_by_tally(
+    raw_by_tally(
+      measure,
       counts,
       names,
       @entries.value_at(graph).names,
@@ -289,7 +294,7 @@ pub fn Index.search(
       @entries.value_at(graph).self_score_by(measure),
     )
   } by {
-    pairs_can_be_scores(names, @entries.value_at(graph).names)
+    names_can_be_scores(measure, names, @entries.value_at(graph).names)
   }
 
   best = @best_candidates(raw_scores, limit, Order { measure, query_total: names.size })
@@ -411,6 +416,7 @@ fn Index.names_of(self, query: Graph) -> QueryNames {
   claim every _, entry in @entries {
     names_are_exact(result.names, query, entry.names, entry.graph, @depth)
       and matching_pairs(result.names, entry.names) == raw_score(query, entry.graph, @depth)
+      and common_names(result.names, entry.names) == common_total(query, entry.graph, @depth)
   }
 
   claim every _, entry in @entries {
@@ -418,6 +424,7 @@ fn Index.names_of(self, query: Graph) -> QueryNames {
   }
 
   claim can_be_spelled(result.names, @depth, @vocabulary.list() + result.unseen.list())
+  claim result.names.size == query.labels.size * (@depth + 1)
   claim matching_pairs(result.names, result.names) == raw_score(query, query, @depth)
 
   var unseen = Vocabulary()
@@ -426,10 +433,12 @@ fn Index.names_of(self, query: Graph) -> QueryNames {
   prove every _, entry in @entries {
     names_are_exact(names, query, entry.names, entry.graph, @depth)
       and matching_pairs(names, entry.names) == raw_score(query, entry.graph, @depth)
+      and common_names(names, entry.names) == common_total(query, entry.graph, @depth)
   } by {
     naming_lasts(entry.names, entry.graph, @depth, @vocabulary.list(), all)
     namings_are_exact(names, query, entry.names, entry.graph, @depth, all)
     names_give_raw_score(names, query, entry.names, entry.graph, @depth, all)
+    names_give_common_total(names, query, entry.names, entry.graph, @depth, all)
   }
 
   prove every _, entry in @entries {
@@ -447,5 +456,6 @@ fn Index.names_of(self, query: Graph) -> QueryNames {
   }
 
   proof names_give_raw_score(names, query, names, query, @depth, all)
+  proof naming_can_be_spelled(names, query, @depth, all)
   QueryNames { names, unseen }
 }

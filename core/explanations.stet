@@ -6,8 +6,9 @@ import ./patterns { SharedPattern, have_contributions, shared_patterns }
 import ./postings { Postings }
 import ./relabeling { count_nodes }
 import ./scores {
-  cosine, is_score, is_tally, matching_pairs, pairs_can_be_scores, plus_product, score_is_too_large,
-  raw_of_names, raw_score_is_symmetric, score, self_of_names, self_score, tally,
+  cosine, is_score, is_tally, matching_pairs, names_can_be_scores, pairs_can_be_scores,
+  plus_product, score_is_too_large, raw_of_names, raw_score_is_symmetric, score, self_of_names,
+  self_score, tally,
 }
 import ./shortfalls { MissingPattern, missing_patterns }
 import ./vocabularies { Name, Vocabulary }
@@ -161,8 +162,13 @@ pub fn explain_by(
   graph_counts = tally(graph)
   patterns = shared_patterns(measure, query, graph, depth, vocabulary, postings)
   var raw_score = 0
-  for pattern in patterns { raw_score = plus_product(raw_score, 1, pattern.contribution) }
+  for at, pattern in patterns {
+    invariant raw_score == patterns[..at].sum(it => it.contribution)
 
+    raw_score = plus_product(raw_score, 1, pattern.contribution)
+  }
+
+  proof names_can_be_scores(measure, query, graph)
   MeasuredExplanation {
     score: score(
       measure,

@@ -4,9 +4,10 @@
 import ./graphs { Graph }
 import ./namings { are_links, end_of, is_naming, is_neighborhood, label_of, level, named_ends }
 import ./neighborhoods {
-  End, alike_pairs, are_alike, ends_at, ends_like, has_ends_of, nodes, raw_score, renumbered,
+  End, alike_pairs, are_alike, common_at, common_at_node, count_alike, common_total, ends_at,
+  ends_like, has_ends_of, nodes, raw_score, renumbered,
 }
-import ./scores { matching_pairs }
+import ./scores { common_names, matching_pairs, once_each }
 import ./vocabularies { Link, Name, Pattern, has_no_repeats, is_in_order, precedes }
 
 // Whether two graphs' names at one depth are equal just where their nodes are alike.
@@ -326,4 +327,125 @@ proof fn sum_by_levels(names: [Name], graph: Graph, count: Int, weight: fn(Name)
 
   if count == 0 { return }
   sum_by_levels(names, graph, count - 1, weight)
+}
+
+pub proof fn names_give_common_total(
+  mine: [Name],
+  one: Graph,
+  theirs: [Name],
+  other: Graph,
+  depth: Int,
+  patterns: [Pattern],
+) {
+  require has_no_repeats(patterns), depth >= 0
+  require is_naming(mine, one, depth, patterns), is_naming(theirs, other, depth, patterns)
+
+  claim common_names(mine, theirs) == common_total(one, other, depth)
+
+  levels_give_common_total(mine, one, theirs, other, depth, patterns, depth + 1)
+}
+
+// By induction on the number of levels, no two of which share a name.
+proof fn levels_give_common_total(
+  mine: [Name],
+  one: Graph,
+  theirs: [Name],
+  other: Graph,
+  depth: Int,
+  patterns: [Pattern],
+  count: Int,
+) {
+  require has_no_repeats(patterns), 0 <= count <= depth + 1
+  require 0 <= count * one.labels.size <= mine.size
+  require is_naming(mine, one, depth, patterns), is_naming(theirs, other, depth, patterns)
+  decreases count
+
+  claim once_each(mine[..count * one.labels.size])
+      .sum(name => min(mine.count_of(name), theirs.count_of(name)))
+    == range_list(0, count).sum(at => common_at(one, other, at))
+
+  if count == 0 { return }
+
+  at = count - 1
+  before = mine[..at * one.labels.size]
+  names = level(mine, one, at)
+  levels_give_common_total(mine, one, theirs, other, depth, patterns, at)
+  prove mine[..count * one.labels.size] == before + names
+  prove every name in names { not before.has(name) } by {
+    is_new_at_its_level(name, mine, one, depth, patterns, at)
+  }
+
+  once_each_joins(before, names)
+  names_show_likeness(mine, one, mine, one, depth, patterns, at)
+  prove every a, name in names {
+    mine.count_of(name) == count_alike(one, a, one, at)
+      and theirs.count_of(name) == count_alike(one, a, other, at)
+  } by {
+    name_counts_alike_nodes(name, mine, one, a, mine, one, depth, patterns, at)
+    name_counts_alike_nodes(name, mine, one, a, theirs, other, depth, patterns, at)
+  }
+
+  level_gives_common(names, one, other, at, name => min(mine.count_of(name), theirs.count_of(name)))
+}
+
+proof fn is_new_at_its_level(
+  name: Name,
+  names: [Name],
+  graph: Graph,
+  depth: Int,
+  patterns: [Pattern],
+  at: Int,
+) {
+  require is_naming(names, graph, depth, patterns), 0 <= at <= depth
+  require level(names, graph, at).has(name), 0 <= at * graph.labels.size <= names.size
+
+  claim not names[..at * graph.labels.size].has(name)
+
+  sum_by_levels(names, graph, at, it => Int(it == name))
+  prove every earlier in 0..at { level(names, graph, earlier).sum(it => Int(it == name)) == 0 } by {
+    depths_share_no_name(names, graph, at, names, graph, earlier, depth, patterns)
+  }
+
+  prove names[..at * graph.labels.size].count_of(name) == 0
+}
+
+proof fn once_each_joins(before: [Name], after: [Name]) {
+  require every name in after { not before.has(name) }
+  decreases after.size
+
+  claim once_each(before + after) == once_each(before) + once_each(after)
+
+  if after.is_empty() { return }
+  once_each_joins(before, after[..after.size - 1])
+}
+
+// `smaller` gives the smaller of a name's counts in the two graphs.
+pub proof fn level_gives_common(
+  names: [Name],
+  one: Graph,
+  other: Graph,
+  depth: Int,
+  smaller: fn(Name) -> Int,
+) {
+  require show_likeness(names, one, names, one, depth)
+  require every a, name in names {
+    smaller(name) == min(count_alike(one, a, one, depth), count_alike(one, a, other, depth))
+  }
+
+  claim once_each(names).sum(smaller) == common_at(one, other, depth)
+
+  sum_at_firsts(names, smaller, a => common_at_node(one, a, other, depth))
+}
+
+proof fn sum_at_firsts(names: [Name], by_name: fn(Name) -> Int, by_node: fn(Int) -> Int) {
+  require every a, name in names {
+    by_node(a) == if names[..a].has(name) { 0 } else { by_name(name) }
+  }
+
+  decreases names.size
+
+  claim once_each(names).sum(by_name) == range_list(0, names.size).sum(by_node)
+
+  if names.is_empty() { return }
+  sum_at_firsts(names[..names.size - 1], by_name, by_node)
 }

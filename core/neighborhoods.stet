@@ -81,13 +81,15 @@ pub spec fn common_total(one: Graph, other: Graph, depth: Int) -> Int {
   range_list(0, depth + 1).sum(level => common_at(one, other, level))
 }
 
-// Each pattern is counted at the first node that has it.
 pub spec fn common_at(one: Graph, other: Graph, depth: Int) -> Int {
-  nodes(one).sum(a => if any earlier in 0..a { are_alike(one, a, one, earlier, depth) } {
-    0
-  } else {
-    min(count_alike(one, a, one, depth), count_alike(one, a, other, depth))
-  })
+  nodes(one).sum(a => common_at_node(one, a, other, depth))
+}
+
+// Each pattern is counted at the first node that has it.
+pub spec fn common_at_node(one: Graph, a: Int, other: Graph, depth: Int) -> Int {
+  if any earlier in 0..a { are_alike(one, a, one, earlier, depth) } { return 0 }
+
+  min(count_alike(one, a, one, depth), count_alike(one, a, other, depth))
 }
 
 // How many of the other graph's nodes have the pattern of node `a`.

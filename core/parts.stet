@@ -89,6 +89,22 @@ pub proof fn namings_can_be_explained(
   }
 }
 
+pub proof fn naming_can_be_spelled(names: [Name], graph: Graph, depth: Size, patterns: [Pattern]) {
+  require is_naming(names, graph, depth, patterns)
+
+  claim can_be_spelled(names, depth, patterns)
+
+  prove every at in 0..depth + 1 {
+    every name in level(names, graph, at) {
+      is_known(name, patterns) and every part in parts_of(name, patterns) {
+        at > 0 and level(names, graph, at - 1).has(part)
+      }
+    }
+  } by {
+    level_has_parts(names, graph, depth, patterns, at)
+  }
+}
+
 proof fn naming_has_parts(
   names: [Name],
   graph: Graph,

@@ -6,7 +6,9 @@ import ./namings { chunk }
 import ./parts { can_be_explained }
 import ./postings { Postings }
 import ./relabeling { count_nodes }
-import ./scores { pairs_by_pattern, plus_contribution, raw_of_names, score_is_too_large }
+import ./scores {
+  keys_are_once_each, raw_by_pattern, plus_contribution, raw_of_names, score_is_too_large,
+}
 import ./shapes { Shape, are_same, has_all_parts, leads_within, shapes_of }
 import ./vocabularies { Name, Vocabulary }
 
@@ -28,6 +30,7 @@ pub type SharedPattern {
   shapes: Frozen<List<Shape>>,
   shape: Size,
 }
+  claim @contribution >= 0
   claim @shape < @shapes.size and every it in @shapes.value { leads_within(it, @shapes.size) }
 
 // Whether each pattern contributes what the measure says, for its two lists of nodes.
@@ -111,7 +114,8 @@ pub fn shared_patterns(
 
   prove patterns.sum(it => it.contribution) == in_query.keys()
     .sum(name => contribution(measure, query.count_of(name), graph.count_of(name)))
-  proof pairs_by_pattern(query, graph, in_query.keys())
+  proof keys_are_once_each(in_query, query)
+  proof raw_by_pattern(measure, query, graph, in_query.keys())
 
   // A bare label contributes the most, but what few graphs have says more about these two.
   patterns.sort_by(it => (it.graph_count, -it.depth, -it.contribution, it.shape))

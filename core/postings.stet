@@ -42,6 +42,13 @@ pub fn Postings.add(edit self, counts: Map<Name, Int>) {
       every posting in list { posting.graph <= @graph_count }
     }
 
+    invariant every list in @lists { list.all_distinct(it => it.graph) }
+    invariant every other, list in @lists {
+      if _rest.has(other) {
+        every posting in list { posting.graph < @graph_count }
+      }
+    }
+
     invariant every other: Name {
       @count(other, @graph_count) == if _rest.has(other) { 0 } else { counts.get(other) else 0 }
     }

@@ -15,6 +15,8 @@ pub data Order { measure: Measure, query_total: Size }
 // The higher score comes first, with no rounding, and equal ones are in the order of their keys.
 // But of equal coverages, the graph with the smaller total, and so with fewer nodes, comes first.
 pub spec fn Rank.is_above(self, other: Rank, measure: Measure, query_total: Int) -> Bool {
+  opaque
+
   lead = @lead_over(other, measure, query_total)
   if lead != 0 { return lead > 0 }
   if measure == :coverage and @self_score != other.self_score {
@@ -123,12 +125,22 @@ pub fn Shortlist.offer(edit self, take candidate: Candidate) {
   // Whatever doesn't outrank the top of the heap outranks none of it.
   proof heap_root_is_minimum(before, (a, b) => outranks(b, a, order))
   if @best.size < @limit {
+    proof ranking_is_an_order(before + [candidate], order)
     @best.push(candidate, (a, b) => outranks(b, a, order))
     proof order_is_free(before + [candidate], @best.items(), @offered + [candidate], @limit, order)
   } else if @best.peek() is some(worst) and outranks(candidate, worst, order) {
     proof ranking_is_an_order(before.with_item_at(0, candidate), order)
     proof the_worst_makes_way(before, @offered, candidate, @limit, order)
     _ = @best.replace_first(candidate, (a, b) => outranks(b, a, order))
+    proof order_is_free(
+      before.with_item_at(0, candidate),
+      @best.items(),
+      @offered + [candidate],
+      @limit,
+      order,
+    )
+  } else {
+    proof the_candidate_is_left_out(before, @offered, candidate, @limit, order)
   }
 
   @offered = proof_only(@offered + [candidate])
@@ -229,4 +241,38 @@ proof fn the_worst_makes_way(
       order.query_total,
     )
   }
+}
+
+proof fn the_candidate_is_left_out(
+  kept: [Candidate],
+  offered: [Candidate],
+  candidate: Candidate,
+  limit: Int,
+  order: Order,
+) {
+  require are_best(kept, offered, limit, order), kept.size == limit
+  require every it in kept { it.key != candidate.key }
+  require every it in kept {
+    not outranks(kept[0], it, order) and not outranks(candidate, kept[0], order)
+  }
+
+  claim are_best(kept, offered + [candidate], limit, order)
+
+  prove every it in kept { it.comes_before(candidate.rank(), order) } by {
+    ranks_are_transitive(
+      candidate.rank(),
+      kept[0].rank(),
+      it.rank(),
+      order.measure,
+      order.query_total,
+    )
+    one_is_above(it.rank(), candidate.rank(), order.measure, order.query_total)
+  }
+}
+
+pub proof fn one_is_above(a: Rank, b: Rank, measure: Measure, total: Int) {
+  claim Int(a.is_above(b, measure, total)) + Int(b.is_above(a, measure, total)) <= 1
+  claim a.key == b.key or a.is_above(b, measure, total) or b.is_above(a, measure, total)
+
+  prove a.lead_over(b, measure, total) == -b.lead_over(a, measure, total)
 }

@@ -17,6 +17,11 @@ pub spec fn is_root_of_ratio(root: F64, part: Int, whole: Int) -> Bool {
   }
 }
 
+// Whether `value` is `part / whole` to 14 digits.
+pub spec fn is_near_fraction(value: F64, part: Positive, whole: Positive) -> Bool {
+  (value * F64(whole) - F64(part)).abs() <= 2e-15 * F64(part)
+}
+
 // A fraction from 1/8 to 1, times 2^60. It has a few more bits than a float holds.
 type LongFraction = Int where 1 << 57 <= it <= 1 << 60
 
@@ -38,6 +43,26 @@ pub fn imperfect_cosine(raw: Positive, one: Positive, other: Positive) -> F64 {
 
   square = nearest_float(i128(raw) * i128(raw), i128(one) * i128(other))
   min(square.sqrt(), nearly_perfect)
+}
+
+// The same, for `raw / whole`. That's never close enough to 1 to be rounded up to it.
+pub fn imperfect_fraction(raw: Positive, whole: Positive) -> F64 {
+  proved require raw < whole <= 1 << 49
+
+  claim 0.0 < result < 1.0 and is_near_fraction(result, raw, whole)
+
+  proof {
+    scale = 1 << quadruplings(raw, whole)
+    unscaled_is_near(fraction_bits(raw * scale * scale, whole), scale, raw, whole)
+  }
+
+  nearest_float(raw, whole)
+}
+
+proof fn unscaled_is_near(bits: LongFraction, scale: Positive, part: Positive, whole: Positive) {
+  require is_fraction(bits, part * scale * scale, whole), part < whole <= 1 << 49, scale <= 1 << 25
+
+  claim is_near_fraction(unscaled(bits, scale), part, whole), 0.0 < unscaled(bits, scale) < 1.0
 }
 
 // Returns the float that's nearest to `part / whole`.

@@ -1,7 +1,7 @@
 // How alike two graphs are, given the names of their nodes at every depth.
 
 import ./measures { Measure, contribution }
-import ./rounding { imperfect_cosine, is_root_of_ratio, nearest_float }
+import ./rounding { imperfect_cosine, imperfect_fraction, is_near_fraction, is_root_of_ratio }
 import ./vocabularies { Name }
 
 // A cosine's raw score is the number of ways to pick one name from each graph so that they're
@@ -32,7 +32,8 @@ pub spec fn self_of_names(measure: Measure, names: [Name]) -> Int {
 }
 
 pub spec fn is_tally(counts: Map<Name, Int>, names: [Name]) -> Bool {
-  every name: Name { (counts.get(name) else 0) == names.count_of(name) }
+  (every name: Name { (counts.get(name) else 0) == names.count_of(name) })
+    and every name: Name { counts.has(name) == names.has(name) }
 }
 
 // How many times each name occurs.
@@ -77,7 +78,7 @@ pub fn self_score(measure: Measure, counts: Map<Name, Int>, names: [Name]) -> In
   var total = 0
   for _, count in counts { total = plus_product(total, count, count) }
   prove total == counts.entry_list().sum(it => it.value * it.value)
-  proof pairs_by_tally(counts, names, names, name => counts.get(name) else 0)
+  proof raw_by_tally(:cosine, counts, names, names, name => counts.get(name) else 0)
   total
 }
 
@@ -99,7 +100,7 @@ fn fraction(raw: Int, whole: Int) -> F64 {
 
   claim is_quotient(result, raw, whole)
 
-  if raw == 0 { 0.0 } else if raw == whole { 1.0 } else { nearest_float(raw, whole) }
+  if raw == 0 { 0.0 } else if raw == whole { 1.0 } else { imperfect_fraction(raw, whole) }
 }
 
 pub fn cosine(raw_score: Int, one_self_score: Int, other_self_score: Int) -> F64 {
@@ -133,13 +134,13 @@ spec fn is_accurate(measure: Measure, value: F64, raw: Int, one: Int, other: Int
   }
 }
 
-// Whether `value` is `raw / whole` to 15 digits, and is 0 or 1 just where that is.
+// Whether `value` is `raw / whole` to 14 digits, and is 0 or 1 just where that is.
 spec fn is_quotient(value: F64, raw: Int, whole: Int) -> Bool {
   if not 0 <= raw <= whole <= 2 * max_names { return false }
   if raw == 0 { return value == 0.0 }
   if raw == whole { return value == 1.0 }
 
-  0.0 < value < 1.0 and (value * F64(whole) - F64(raw)).abs() <= 1e-15 * F64(raw)
+  0.0 < value < 1.0 and is_near_fraction(value, raw, whole)
 }
 
 // Whether `value` is `raw / sqrt(one * other)` to 14 digits, and is 0 or 1 just where that is.
@@ -174,6 +175,53 @@ pub spec fn can_be_scores_by(measure: Measure, raw: Int, one: Int, other: Int) -
 
 spec fn can_be_scores(raw: Int, one: Int, other: Int) -> Bool {
   raw >= 0 and one >= 0 and other >= 0 and raw * raw <= one * other
+}
+
+pub proof fn names_can_be_scores(measure: Measure, one: [Name], other: [Name]) {
+  require one.size <= max_names, other.size <= max_names
+
+  claim can_be_scores_by(
+    measure,
+    raw_of_names(measure, one, other),
+    self_of_names(measure, one),
+    self_of_names(measure, other),
+  )
+
+  pairs_can_be_scores(one, other)
+  common_names_are_in_both(one, other)
+}
+
+proof fn common_names_are_in_both(one: [Name], other: [Name]) {
+  claim 0 <= common_names(one, other) <= min(one.size, other.size)
+
+  distinct = once_each(one)
+  sum_le(
+    distinct,
+    name => min(one.count_of(name), other.count_of(name)),
+    name => one.count_of(name),
+  )
+  sum_le(
+    distinct,
+    name => min(one.count_of(name), other.count_of(name)),
+    name => other.count_of(name),
+  )
+  counts_add_up(one, distinct)
+  counts_add_up(other, distinct)
+}
+
+// Going through a list that has no name twice counts each of `names` at most once.
+pub proof fn counts_add_up(names: [Name], distinct: [Name]) {
+  require every name: Name { distinct.count_of(name) <= 1 }
+
+  claim distinct.sum(name => names.count_of(name)) == names.count(name => distinct.has(name))
+
+  sum_by_rows_or_columns(
+    names,
+    distinct,
+    (name, key) => Int(name == key),
+    name => Int(distinct.has(name)),
+    key => names.count_of(key),
+  )
 }
 
 pub proof fn pairs_can_be_scores(one: [Name], other: [Name]) {
@@ -221,8 +269,22 @@ proof fn pairs_of_one_name(one: [Name], other: [Name], name: Name) {
   prove last == name or all_but(other, name).count_of(last) == other.count_of(last)
 }
 
-// The pairs can be counted a pattern at a time, by going through any list that has each name once.
-pub proof fn pairs_by_pattern(one: [Name], other: [Name], distinct: [Name]) {
+// A raw score can be added up a pattern at a time, by going through any list that has each of one
+// graph's names once.
+pub proof fn raw_by_pattern(measure: Measure, one: [Name], other: [Name], distinct: [Name]) {
+  require every name: Name { distinct.count_of(name) == Int(one.has(name)) }
+
+  claim distinct.sum(name => contribution(measure, one.count_of(name), other.count_of(name)))
+    == raw_of_names(measure, one, other)
+
+  if measure == :cosine {
+    pairs_by_pattern(one, other, distinct)
+  } else {
+    permutation_sum(distinct, once_each(one), name => min(one.count_of(name), other.count_of(name)))
+  }
+}
+
+proof fn pairs_by_pattern(one: [Name], other: [Name], distinct: [Name]) {
   require every name in one { distinct.count_of(name) == 1 }
 
   claim distinct.sum(name => one.count_of(name) * other.count_of(name))
@@ -251,7 +313,8 @@ pub proof fn pairs_by_pattern(one: [Name], other: [Name], distinct: [Name]) {
 }
 
 // The same, going through a tally of one graph and looking up each count in the other.
-pub proof fn pairs_by_tally(
+pub proof fn raw_by_tally(
+  measure: Measure,
   counts: Map<Name, Int>,
   one: [Name],
   other: [Name],
@@ -259,16 +322,24 @@ pub proof fn pairs_by_tally(
 ) {
   require is_tally(counts, one), every name: Name { other_count(name) == other.count_of(name) }
 
-  claim counts.entry_list().sum(it => it.value * other_count(it.key)) == matching_pairs(one, other)
+  claim counts.entry_list().sum(it => contribution(measure, it.value, other_count(it.key)))
+    == raw_of_names(measure, one, other)
 
-  pairs_by_pattern(one, other, counts.keys())
+  keys_are_once_each(counts, one)
+  raw_by_pattern(measure, one, other, counts.keys())
   prove every it in counts.entry_list() { it.value == one.count_of(it.key) }
   prove every it in counts.entry_list() { other_count(it.key) == other.count_of(it.key) }
   sum_same(
     counts.entry_list(),
-    it => it.value * other_count(it.key),
-    it => one.count_of(it.key) * other.count_of(it.key),
+    it => contribution(measure, it.value, other_count(it.key)),
+    it => contribution(measure, one.count_of(it.key), other.count_of(it.key)),
   )
+}
+
+pub proof fn keys_are_once_each<V>(map: Map<Name, V>, names: [Name]) {
+  require every name: Name { map.has(name) == names.has(name) }
+
+  claim every name: Name { map.keys().count_of(name) == Int(names.has(name)) }
 }
 
 proof fn sum_of_matches(names: [Name], wanted: Name, weight: Int) {

@@ -2,8 +2,8 @@
 
 import ./expansions { LineLimit }
 import ./parts { can_be_spelled }
-import ./patterns { levels_of, nodes_by_name }
-import ./scores { common_names, is_tally }
+import ./patterns { is_in_a_chunk, levels_of, nodes_by_name }
+import ./scores { common_names, counts_add_up, is_tally, keys_are_once_each, raw_by_pattern }
 import ./shapes { Shape, are_same, leads_within, shapes_of }
 import ./vocabularies { Name, Vocabulary }
 
@@ -62,10 +62,17 @@ pub fn missing_patterns(
   claim common_names(query, graph) + result.sum(it => it.shortfall) == query.size
 
   // A missing pattern may be made from some that aren't missing, so they all need shapes.
-  shapes = shapes_of(levels_of(query, depth, _ => true), known, unseen)
+  levels = levels_of(query, depth, _ => true)
+  shapes = shapes_of(levels, known, unseen)
+  prove every at, name in query { shapes.has(name) } by {
+    is_in_a_chunk(query, depth, at)
+    prove levels[at / (query.size / (depth + 1))].has(name)
+  }
+
+  in_query = nodes_by_name(query, depth)
   shape_list = Frozen.of(shapes.values())
   var missing = List<MissingPattern>()
-  for name, query_nodes in nodes_by_name(query, depth) {
+  for name, query_nodes in in_query {
     shortfall = query_nodes.size - (graph_counts.get(name) else 0)
     if shortfall <= 0 { continue }
 
@@ -80,6 +87,27 @@ pub fn missing_patterns(
     })
   }
 
+  prove missing.sum(it => it.shortfall)
+    == in_query.keys().sum(name => max(query.count_of(name) - graph.count_of(name), 0))
+  proof keys_are_once_each(in_query, query)
+  proof shortfalls_make_up_the_total(query, graph, in_query.keys())
   missing.sort_by(it => (it.depth, -it.shortfall, it.shape))
   missing
+}
+
+proof fn shortfalls_make_up_the_total(query: [Name], graph: [Name], distinct: [Name]) {
+  require every name: Name { distinct.count_of(name) == Int(query.has(name)) }
+
+  claim common_names(query, graph)
+      + distinct.sum(name => max(query.count_of(name) - graph.count_of(name), 0))
+    == query.size
+
+  raw_by_pattern(:coverage, query, graph, distinct)
+  counts_add_up(query, distinct)
+  prove query.count(name => distinct.has(name)) == query.size
+  prove distinct.sum(name => min(query.count_of(name), graph.count_of(name)))
+    == common_names(query, graph)
+  prove distinct.sum(name => min(query.count_of(name), graph.count_of(name)))
+      + distinct.sum(name => max(query.count_of(name) - graph.count_of(name), 0))
+    == distinct.sum(name => query.count_of(name))
 }
