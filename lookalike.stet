@@ -22,9 +22,11 @@ import ./core/patterns { have_contributions }
 import ./core/postings { Postings }
 import ./core/rankings { Candidate, Order, Rank, Shortlist }
 import ./core/relabeling { relabel }
+import ./core/rounding { roots_keep_order }
 import ./core/scores {
-  can_be_scores_by, is_score, matching_pairs, raw_by_tally, names_can_be_scores, common_names,
-  raw_of_names, rounded_score, score_is_too_large, self_score, tally,
+  scores_follow_ranks, can_be_scores_by, is_score, matching_pairs, raw_by_tally,
+  names_can_be_scores, common_names, raw_of_names, rounded_score, score_is_too_large, self_score,
+  tally,
 }
 import ./core/shortfalls
 import ./core/vocabularies { Name, Vocabulary }
@@ -261,6 +263,9 @@ pub fn Index.search(
     every found in result[..at] { @ranks_above_by(measure, query, found.key, later.key) }
   }
 
+  // Scores never rise down the matches. For the cosine, that rests on one fact about square roots.
+  claim if measure != :cosine or roots_keep_order() { never_rise(result) }
+
   // A graph that shares something is only left out if the limit is taken up by better ones.
   claim every key: Text {
     if @graph(key) is some(graph) and raw_score_by(measure, query, graph, @depth) != 0 {
@@ -297,13 +302,56 @@ pub fn Index.search(
     names_can_be_scores(measure, names, @entries.value_at(graph).names)
   }
 
-  best = @best_candidates(raw_scores, limit, Order { measure, query_total: names.size })
+  order = Order { measure, query_total: names.size }
+  best = @best_candidates(raw_scores, limit, order)
   prove every it in best { it.rank() == @rank(measure, query, it.key) }
-  best.map(it => Match {
+  matches = best.map(it => Match {
     key: it.key,
     score: scores.score(measure, it.raw_score, query_self_score, it.self_score),
     raw_score: it.raw_score,
   })
+
+  proof if measure != :cosine or roots_keep_order() {
+    matches_never_rise(matches, best, order, query_self_score)
+  }
+
+  matches
+}
+
+pub spec fn never_rise(matches: [Match]) -> Bool {
+  every at, later in matches {
+    every found in matches[..at] { found.score >= later.score }
+  }
+}
+
+proof fn matches_never_rise(
+  matches: [Match],
+  best: [Candidate],
+  order: Order,
+  query_self_score: Int,
+) {
+  require if order.measure == :cosine {
+    roots_keep_order()
+  } else {
+    order.query_total == query_self_score
+  }
+
+  require matches.size == best.size
+  require every at, it in best {
+    is_score(order.measure, matches[at].score, it.raw_score, query_self_score, it.self_score)
+  }
+
+  require every at, later in best {
+    every it in best[..at] { it.comes_before(later.rank(), order) }
+  }
+
+  claim never_rise(matches)
+
+  prove every at, later in best {
+    every earlier, it in best[..at] { matches[earlier].score >= matches[at].score }
+  } by {
+    scores_follow_ranks(order.measure, it.rank(), later.rank(), query_self_score, order.query_total)
+  }
 }
 
 fn Index.best_candidates(self, raw_scores: [Int], limit: Size, order: Order) -> List<Candidate> {

@@ -2,6 +2,8 @@
 // higher fraction never gets a lower score, and equal ones get the same. Products of floats would
 // break both rules for a cosine, once graphs have a few thousand nodes.
 
+part rounding_order
+
 pub type Positive = Int where 1 <= it <= Int.max_value()
 
 // The float just below 1.
@@ -24,6 +26,8 @@ pub spec fn is_near_fraction(value: F64, part: Positive, whole: Positive) -> Boo
 
 // A fraction from 1/8 to 1, times 2^60. It has a few more bits than a float holds.
 type LongFraction = Int where 1 << 57 <= it <= 1 << 60
+
+type Shift = Int where 0 <= it <= 62
 
 // Whether `bits / 2^60` is `part / whole`, give or take its last bit.
 spec fn is_fraction(bits: Int, part: Int, whole: Int) -> Bool {
@@ -52,8 +56,8 @@ pub fn imperfect_fraction(raw: Positive, whole: Positive) -> F64 {
   claim 0.0 < result < 1.0 and is_near_fraction(result, raw, whole)
 
   proof {
-    scale = 1 << quadruplings(raw, whole)
-    unscaled_is_near(fraction_bits(raw * scale * scale, whole), scale, raw, whole)
+    (bits, shift) = scaled_bits(raw, whole)
+    unscaled_is_near(bits, 1 << shift, raw, whole)
   }
 
   nearest_float(raw, whole)
@@ -69,17 +73,36 @@ proof fn unscaled_is_near(bits: LongFraction, scale: Positive, part: Positive, w
 pub fn nearest_float(part: i128, whole: i128) -> F64 {
   proved require 0 < part < whole <= 1 << 126
 
-  // A small fraction is scaled up, so that it has bits enough. A power of 2 is undone exactly.
+  (bits, shift) = scaled_bits(part, whole)
+  unscaled(bits, 1 << shift)
+}
+
+// A small fraction is scaled up, so that it has bits enough. A power of 2 is undone exactly.
+fn scaled_bits(part: i128, whole: i128) -> (LongFraction, Shift) {
+  proved require 0 < part < whole <= 1 << 126
+
+  claim is_scaled(result.0, result.1, part, whole)
+
   shift = quadruplings(part, whole)
   scale = 1 << shift
-  unscaled(fraction_bits(part * scale * scale, whole), scale)
+  (fraction_bits(part * scale * scale, whole), shift)
+}
+
+// Whether `bits` stands for `part / whole`, multiplied by 4 `shift` times to lie from 1/4 to 1.
+spec fn is_scaled(bits: LongFraction, shift: Shift, part: Int, whole: Int) -> Bool {
+  opaque
+
+  scaled = part * (1 << shift) * (1 << shift)
+  scaled < whole <= 4 * scaled
+    and bits >= 1 << 58
+    and is_fraction(bits, scaled, whole)
+    and is_divided_out(bits, scaled, whole)
 }
 
 // How many times `part` can be multiplied by 4 and still be less than `whole`.
-fn quadruplings(part: i128, whole: i128) -> Int {
+fn quadruplings(part: i128, whole: i128) -> Shift {
   proved require 0 < part < whole <= 1 << 126
 
-  claim 0 <= result <= 62
   claim part * (1 << result) * (1 << result) < whole <= 4 * part * (1 << result) * (1 << result)
 
   var count = 0, scaled = part
@@ -100,6 +123,7 @@ fn fraction_bits(part: i128, whole: i128) -> Int {
   proved require 0 <= part < whole <= 1 << 126
 
   claim 0 <= result <= 1 << 60 and is_fraction(result, part, whole)
+  claim is_divided_out(result, part, whole)
 
   var bits = 0, rest = part
   for done in 0..59 {
@@ -117,6 +141,23 @@ fn fraction_bits(part: i128, whole: i128) -> Int {
   2 * bits + Int(rest != 0)
 }
 
+// Whether `bits` is even and exactly `part / whole` times 2^60, or else is the nearest odd number.
+spec fn is_divided_out(bits: Int, part: Int, whole: Int) -> Bool {
+  if bits % 2 == 0 { return bits * whole == part * (1 << 60) }
+
+  (bits - 1) * whole < part * (1 << 60) < (bits + 1) * whole
+}
+
 fn unscaled(bits: LongFraction, scale: Positive) -> F64 {
   F64(bits) / F64(1 << 60) / F64(scale) / F64(scale)
+}
+
+// The square root of a larger float is never smaller. IEEE 754 guarantees that, since it rounds
+// each root to the nearest float, but the prover only knows how far a root can be off.
+pub spec fn roots_keep_order() -> Bool {
+  every low: F64 {
+    every high: F64 {
+      if 0.0 < low <= high { low.sqrt() <= high.sqrt() }
+    }
+  }
 }

@@ -1,7 +1,11 @@
 // How alike two graphs are, given the names of their nodes at every depth.
 
 import ./measures { Measure, contribution }
-import ./rounding { imperfect_cosine, imperfect_fraction, is_near_fraction, is_root_of_ratio }
+import ./rankings { Rank }
+import ./rounding {
+  imperfect_cosines_keep_order, imperfect_fractions_keep_order, roots_keep_order, imperfect_cosine,
+  imperfect_fraction, is_near_fraction, is_root_of_ratio,
+}
 import ./vocabularies { Name }
 
 // A cosine's raw score is the number of ways to pick one name from each graph so that they're
@@ -161,6 +165,57 @@ spec fn fits_int(raw: Int) -> Bool { 0 <= raw <= Int.max_value() }
 // Whether `value` is the score for these raw scores, and is rounded as it is wherever they occur.
 pub spec fn is_score(measure: Measure, value: F64, raw: Int, one: Int, other: Int) -> Bool {
   is_accurate(measure, value, raw, one, other) and value == rounded_score(measure, raw, one, other)
+}
+
+// A graph that ranks above another never gets a lower score.
+pub proof fn scores_follow_ranks(measure: Measure, high: Rank, low: Rank, query: Int, total: Int) {
+  require has_score(measure, high.raw_score, query, high.self_score), high.raw_score > 0
+  require has_score(measure, low.raw_score, query, low.self_score), low.raw_score > 0
+  require high.is_above(low, measure, total)
+  require if measure == :cosine { roots_keep_order() } else { total == query }
+
+  claim rounded_score(measure, low.raw_score, query, low.self_score)
+    <= rounded_score(measure, high.raw_score, query, high.self_score)
+
+  prove high.lead_over(low, measure, total) >= 0
+
+  match measure {
+    :cosine =>
+      cosines_keep_order(low.raw_score, high.raw_score, query, low.self_score, high.self_score)
+    :overlap => fractions_keep_order(
+      low.raw_score,
+      query + low.self_score - low.raw_score,
+      high.raw_score,
+      query + high.self_score - high.raw_score,
+    )
+    :coverage => fractions_keep_order(low.raw_score, query, high.raw_score, query)
+  }
+}
+
+proof fn cosines_keep_order(raw: Int, high_raw: Int, query: Int, graph: Int, high_graph: Int) {
+  require roots_keep_order(), raw > 0, high_raw > 0
+  require has_score(:cosine, raw, query, graph), has_score(:cosine, high_raw, query, high_graph)
+  require raw * raw * high_graph <= high_raw * high_raw * graph
+
+  claim cosine(raw, query, graph) <= cosine(high_raw, query, high_graph)
+
+  if high_raw * high_raw == query * high_graph { return }
+
+  prove query > 0 and graph > 0 and high_graph > 0
+  prove raw * raw < query * graph
+  imperfect_cosines_keep_order(raw, high_raw, query, graph, high_graph)
+}
+
+proof fn fractions_keep_order(raw: Int, whole: Int, high_raw: Int, high_whole: Int) {
+  require 0 < raw <= whole <= 2 * max_names, 0 < high_raw <= high_whole <= 2 * max_names
+  require raw * high_whole <= high_raw * whole
+
+  claim fraction(raw, whole) <= fraction(high_raw, high_whole)
+
+  if high_raw == high_whole { return }
+
+  prove raw < whole
+  imperfect_fractions_keep_order(raw, whole, high_raw, high_whole)
 }
 
 // No list has room for more.

@@ -58,3 +58,13 @@ test "so is each fraction of small numbers" {
   whole = each(2..300)
   for part in 1..whole { expect nearest_float(part, whole) == F64(part) / F64(whole) }
 }
+
+// The proof that cosines never rise down the matches takes this for granted.
+test "the square root of the next float is never smaller" (bits: u64) {
+  var low = F64.from_bits(bits % (1.0).bits())
+  for _ in 0..100 {
+    high = low.nextafter(2.0)
+    expect low.sqrt() <= high.sqrt()
+    low = high
+  }
+}
