@@ -1,7 +1,9 @@
 // Laws about several calls. This file is only here for its proofs, and users can't import it.
-import ./core/neighborhoods { raw_score }
-import ./core/reorderings { is_reordering, reordering_keeps_raw_score }
-import ./lookalike { Graph, Index, Match, are_scores, score_of }
+import ./core/neighborhoods { raw_score_by, self_score_by }
+import ./core/reorderings {
+  is_reordering, reordering_keeps_common_total, reordering_keeps_raw_score,
+}
+import ./lookalike { Graph, Index, Match, Measure, are_scores_by, score_by }
 
 // Whichever match a search returns, it can be explained, and the contributions of the listed
 // patterns add up to the raw score that the search reported.
@@ -13,6 +15,29 @@ pub fn search_then_explain(index: Index, query: Graph, limit: Size, rank: Size) 
   index.explain(query, found.key).patterns.sum(it => it.contribution) == found.raw_score
 }
 
+// The same under every measure. Under overlap and coverage, that raw score plus the shortfalls is
+// the query's total.
+pub fn search_then_explain_by(
+  measure: Measure,
+  index: Index,
+  query: Graph,
+  limit: Size,
+  rank: Size,
+) -> ProofOnly<Bool> {
+  claim succeeds and result
+
+  matches = index.search(query, limit, measure)
+  found = matches.get(rank) else return proof_only(true)
+  why = index.explain_by(query, found.key, measure)
+  proof_only(
+    why.score == found.score
+      and why.patterns.sum(it => it.contribution) == found.raw_score
+      and (measure == :cosine
+        or found.raw_score + why.missing.sum(it => it.shortfall)
+          == query.labels.size * (index.depth + 1))
+  )
+}
+
 // Whether the graphs differ at most in how their nodes are numbered and their edges are ordered.
 spec fn is_reordered(graph: Graph, other: Graph) -> Bool {
   any numbers: List<Int> { is_reordering(graph, other, numbers) }
@@ -21,6 +46,7 @@ spec fn is_reordered(graph: Graph, other: Graph) -> Bool {
 // Renumbering nodes or reordering edges, in the query or the indexed graph, never changes a score.
 // Nor does the graph's key, or whatever else the index has.
 pub proof fn reordering_keeps_an_explained_score(
+  measure: Measure,
   index: Index,
   key: Str,
   query: Graph,
@@ -38,14 +64,21 @@ pub proof fn reordering_keeps_an_explained_score(
     after.raw_score == before.raw_score and after.score == before.score
   }
 
+  claim if index.explain_by(query, key, measure) returns before
+      and new_index.explain_by(new_query, new_key, measure) returns after {
+    after.raw_score == before.raw_score and after.score == before.score
+  }
+
   if index.graph(key) is some(graph) and new_index.graph(new_key) is some(new_graph) {
-    reordering_keeps_scores(query, new_query, graph, new_graph, index.depth)
+    reordering_keeps_scores(:cosine, query, new_query, graph, new_graph, index.depth)
+    reordering_keeps_scores(measure, query, new_query, graph, new_graph, index.depth)
   }
 }
 
 // Nor does it change a search's matches, their scores or their order, in whatever order the graphs
 // were added.
 pub fn reordering_keeps_a_search(
+  measure: Measure,
   index: Index,
   query: Graph,
   new_index: Index,
@@ -54,10 +87,10 @@ pub fn reordering_keeps_a_search(
 ) -> Bool {
   claim if is_reordered_index(index, new_index) and is_reordered(query, new_query) { result }
 
-  before = index.search(query, limit)
-  after = new_index.search(new_query, limit)
+  before = index.search(query, limit, measure)
+  after = new_index.search(new_query, limit, measure)
   proof if is_reordered_index(index, new_index) and is_reordered(query, new_query) {
-    searches_agree(before, index, query, after, new_index, new_query, limit)
+    searches_agree(measure, before, index, query, after, new_index, new_query, limit)
   }
 
   after == before
@@ -74,24 +107,31 @@ spec fn is_reordered_index(index: Index, other: Index) -> Bool {
 }
 
 // What `search` claims of its matches.
-spec fn is_search(matches: [Match], index: Index, query: Graph, limit: Int) -> Bool {
+spec fn is_search(
+  measure: Measure,
+  matches: [Match],
+  index: Index,
+  query: Graph,
+  limit: Int,
+) -> Bool {
   matches.size <= limit
-    and is_ranked(matches, index, query)
+    and is_ranked(measure, matches, index, query)
     and (every found in matches {
       index.graph(found.key) is some(graph)
-        and are_scores(found.score, found.raw_score, query, graph, index.depth)
+        and are_scores_by(measure, found.score, found.raw_score, query, graph, index.depth)
         and found.raw_score > 0
     })
     and every key: Text {
-      if index.graph(key) is some(graph) and raw_score(query, graph, index.depth) != 0 {
+      if index.graph(key) is some(graph) and raw_score_by(measure, query, graph, index.depth) != 0 {
         matches.any(found => found.key == key)
           or (matches.size == limit
-            and every found in matches { index.ranks_above(query, found.key, key) })
+            and every found in matches { index.ranks_above_by(measure, query, found.key, key) })
       }
     }
 }
 
 proof fn searches_agree(
+  measure: Measure,
   before: [Match],
   index: Index,
   query: Graph,
@@ -100,51 +140,59 @@ proof fn searches_agree(
   new_query: Graph,
   limit: Int,
 ) {
-  require is_search(before, index, query, limit), is_search(after, new_index, new_query, limit)
+  require is_search(measure, before, index, query, limit),
+    is_search(measure, after, new_index, new_query, limit)
   require is_reordered_index(index, new_index), is_reordered(query, new_query)
 
   claim after == before
 
+  prove new_query.labels.size == query.labels.size
   prove every key: Text {
     if index.graph(key) is some(graph) and new_index.graph(key) is some(new_graph) {
-      score_alike(query, new_query, graph, new_graph, index.depth)
+      score_alike(measure, query, new_query, graph, new_graph, index.depth)
     }
   } by {
     if index.graph(key) is some(graph) and new_index.graph(key) is some(new_graph) {
-      reordering_keeps_scores(query, new_query, graph, new_graph, index.depth)
+      reordering_keeps_scores(measure, query, new_query, graph, new_graph, index.depth)
     }
   }
 
   prove every key: Text {
     every other: Text {
-      new_index.ranks_above(new_query, key, other) == index.ranks_above(query, key, other)
+      new_index.ranks_above_by(measure, new_query, key, other)
+        == index.ranks_above_by(measure, query, key, other)
     }
   }
 
-  prove every other in after { accounts_for(before, index, query, limit, other) }
+  prove every other in after { accounts_for(measure, before, index, query, limit, other) }
 
-  prove every other in before { accounts_for(after, index, query, limit, other) } by {
+  prove every other in before { accounts_for(measure, after, index, query, limit, other) } by {
     prove new_index.graph(other.key) is some(graph)
-      and other.raw_score == raw_score(new_query, graph, index.depth)
-      and other.score == score_of(new_query, graph, index.depth)
+      and other.raw_score == raw_score_by(measure, new_query, graph, index.depth)
+      and other.score == score_by(measure, new_query, graph, index.depth)
   }
 
-  only_one_ranking(before, after, index, query, limit, min(before.size, after.size))
+  only_one_ranking(measure, before, after, index, query, limit, min(before.size, after.size))
 }
 
 spec fn score_alike(
+  measure: Measure,
   query: Graph,
   new_query: Graph,
   graph: Graph,
   new_graph: Graph,
   depth: Int,
 ) -> Bool {
-  raw_score(new_query, new_graph, depth) == raw_score(query, graph, depth)
-    and raw_score(new_graph, new_graph, depth) == raw_score(graph, graph, depth)
-    and identical(score_of(new_query, new_graph, depth), score_of(query, graph, depth))
+  raw_score_by(measure, new_query, new_graph, depth) == raw_score_by(measure, query, graph, depth)
+    and self_score_by(measure, new_graph, depth) == self_score_by(measure, graph, depth)
+    and identical(
+      score_by(measure, new_query, new_graph, depth),
+      score_by(measure, query, graph, depth),
+    )
 }
 
 proof fn reordering_keeps_scores(
+  measure: Measure,
   query: Graph,
   new_query: Graph,
   graph: Graph,
@@ -153,41 +201,52 @@ proof fn reordering_keeps_scores(
 ) {
   require is_reordered(query, new_query), is_reordered(graph, new_graph)
 
-  claim score_alike(query, new_query, graph, new_graph, depth)
+  claim score_alike(measure, query, new_query, graph, new_graph, depth)
 
-  keeps_raw_score(query, new_query, graph, new_graph, depth)
+  keeps_raw_score(measure, query, new_query, graph, new_graph, depth)
 
   // A score also depends on each graph's raw score against itself.
   proof {
-    keeps_raw_score(query, new_query, query, new_query, depth)
-    keeps_raw_score(graph, new_graph, graph, new_graph, depth)
+    keeps_raw_score(measure, query, new_query, query, new_query, depth)
+    keeps_raw_score(measure, graph, new_graph, graph, new_graph, depth)
   }
 }
 
-proof fn keeps_raw_score(one: Graph, new_one: Graph, other: Graph, new_other: Graph, depth: Int) {
+proof fn keeps_raw_score(
+  measure: Measure,
+  one: Graph,
+  new_one: Graph,
+  other: Graph,
+  new_other: Graph,
+  depth: Int,
+) {
   require is_reordered(one, new_one), is_reordered(other, new_other)
 
-  claim raw_score(new_one, new_other, depth) == raw_score(one, other, depth)
+  claim raw_score_by(measure, new_one, new_other, depth) == raw_score_by(measure, one, other, depth)
 
   prove every mine: List<Int> {
     every theirs: List<Int> {
       if is_reordering(one, new_one, mine) and is_reordering(other, new_other, theirs) {
-        raw_score(new_one, new_other, depth) == raw_score(one, other, depth)
+        raw_score_by(measure, new_one, new_other, depth) == raw_score_by(measure, one, other, depth)
       }
     }
   } by {
     reordering_keeps_raw_score(one, new_one, mine, other, new_other, theirs, depth)
+    reordering_keeps_common_total(one, new_one, mine, other, new_other, theirs, depth)
   }
 }
 
-spec fn is_ranked(matches: [Match], index: Index, query: Graph) -> Bool {
+spec fn is_ranked(measure: Measure, matches: [Match], index: Index, query: Graph) -> Bool {
   every j in 0..matches.size {
-    every i in 0..j { index.ranks_above(query, matches[i].key, matches[j].key) }
+    every i in 0..j {
+      index.ranks_above_by(measure, query, matches[i].key, matches[j].key)
+    }
   }
 }
 
 // Whether `matches` has this one, or else is full of better ones.
 spec fn accounts_for(
+  measure: Measure,
   matches: [Match],
   index: Index,
   query: Graph,
@@ -196,10 +255,11 @@ spec fn accounts_for(
 ) -> Bool {
   (any found in matches { found == other })
     or (matches.size == limit
-      and every found in matches { index.ranks_above(query, found.key, other.key) })
+      and every found in matches { index.ranks_above_by(measure, query, found.key, other.key) })
 }
 
 proof fn only_one_ranking(
+  measure: Measure,
   one: [Match],
   other: [Match],
   index: Index,
@@ -207,15 +267,17 @@ proof fn only_one_ranking(
   limit: Int,
   count: Int,
 ) {
-  require is_ranked(one, index, query), is_ranked(other, index, query)
+  require is_ranked(measure, one, index, query), is_ranked(measure, other, index, query)
   require one.size <= limit, other.size <= limit
-  require every it in other { accounts_for(one, index, query, limit, it) }
-  require every it in one { accounts_for(other, index, query, limit, it) }
+  require every it in other { accounts_for(measure, one, index, query, limit, it) }
+  require every it in one { accounts_for(measure, other, index, query, limit, it) }
   require 0 <= count <= min(one.size, other.size)
   decreases count
 
   claim every at in 0..count { one[at] == other[at] }
   claim (count == one.size) == (count == other.size)
 
-  if count > 0 { only_one_ranking(one, other, index, query, limit, count - 1) }
+  if count > 0 {
+    only_one_ranking(measure, one, other, index, query, limit, count - 1)
+  }
 }

@@ -11,7 +11,13 @@ import ./scores { common_names, matching_pairs, once_each }
 import ./vocabularies { Link, Name, Pattern, has_no_repeats, is_in_order, precedes }
 
 // Whether two graphs' names at one depth are equal just where their nodes are alike.
-spec fn show_likeness(mine: [Name], one: Graph, theirs: [Name], other: Graph, depth: Int) -> Bool {
+pub spec fn show_likeness(
+  mine: [Name],
+  one: Graph,
+  theirs: [Name],
+  other: Graph,
+  depth: Int,
+) -> Bool {
   mine.size == one.labels.size and theirs.size == other.labels.size and every a in 0..mine.size {
     every b in 0..theirs.size { (mine[a] == theirs[b]) == are_alike(one, a, other, b, depth) }
   }

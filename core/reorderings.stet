@@ -1,10 +1,16 @@
 // Proves that renumbering a graph's nodes or reordering its edges changes none of its raw scores.
 
-import ./graphs { Direction, Edge, Graph }
-import ./neighborhoods {
-  End, alike_pairs, are_alike, ends_at, ends_like, ends_of, has_ends_of, nodes, number, raw_score,
-  renumbered,
+import ./equivalence {
+  alike_nodes_count_alike, class_names, class_names_show_likeness, common_by_classes, smaller_count,
 }
+import ./graphs { Direction, Edge, Graph }
+import ./likeness { level_gives_common, show_likeness }
+import ./neighborhoods {
+  common_at, common_total, count_alike, End, alike_pairs, are_alike, ends_at, ends_like, ends_of,
+  has_ends_of, nodes, number, raw_score, renumbered,
+}
+import ./scores { once_each }
+import ./vocabularies { Name }
 
 // Whether `other` is `graph` with each node `n` renumbered to `numbers[n]`, its edges in any order,
 // and each undirected edge written from either end.
@@ -80,17 +86,11 @@ proof fn reordering_keeps_pairs(
 
   claim alike_pairs(new_one, new_other, depth) == alike_pairs(one, other, depth)
 
-  reordering_keeps_likeness(one, new_one, one_numbers, other, new_other, other_numbers, depth)
   prove every a in nodes(one) {
     nodes(new_other).count(b => are_alike(new_one, number(one_numbers, a), new_other, b, depth))
       == nodes(other).count(b => are_alike(one, a, other, b, depth))
   } by {
-    sum_renumbered(
-      other,
-      other_numbers,
-      b => Int(are_alike(one, a, other, b, depth)),
-      b => Int(are_alike(new_one, number(one_numbers, a), new_other, b, depth)),
-    )
+    reordering_keeps_a_count(one, new_one, one_numbers, a, other, new_other, other_numbers, depth)
   }
 
   sum_renumbered(
@@ -98,6 +98,125 @@ proof fn reordering_keeps_pairs(
     one_numbers,
     a => nodes(other).count(b => are_alike(one, a, other, b, depth)),
     a => nodes(new_other).count(b => are_alike(new_one, a, new_other, b, depth)),
+  )
+}
+
+pub proof fn reordering_keeps_common_total(
+  one: Graph,
+  new_one: Graph,
+  one_numbers: [Int],
+  other: Graph,
+  new_other: Graph,
+  other_numbers: [Int],
+  depth: Int,
+) {
+  require is_reordering(one, new_one, one_numbers), is_reordering(other, new_other, other_numbers)
+
+  claim common_total(new_one, new_other, depth) == common_total(one, other, depth)
+
+  prove every level in range_list(0, depth + 1) {
+    common_at(new_one, new_other, level) == common_at(one, other, level)
+  } by {
+    reordering_keeps_common(one, new_one, one_numbers, other, new_other, other_numbers, level)
+  }
+
+  sum_same(
+    range_list(0, depth + 1),
+    level => common_at(new_one, new_other, level),
+    level => common_at(one, other, level),
+  )
+}
+
+// Which node of a pattern comes first may change. So both numberings are given the same names,
+// those of the new one's classes, and each pattern is counted by its name.
+proof fn reordering_keeps_common(
+  one: Graph,
+  new_one: Graph,
+  one_numbers: [Int],
+  other: Graph,
+  new_other: Graph,
+  other_numbers: [Int],
+  depth: Int,
+) {
+  require is_reordering(one, new_one, one_numbers), is_reordering(other, new_other, other_numbers)
+
+  claim common_at(new_one, new_other, depth) == common_at(one, other, depth)
+
+  new_names = class_names(new_one, depth)
+  names = one_numbers.map(node => name_at(new_names, node))
+  class_names_show_likeness(new_one, depth)
+  numbers_are_nodes(one, one_numbers)
+  reordering_keeps_likeness(one, new_one, one_numbers, one, new_one, one_numbers, depth)
+  prove show_likeness(names, one, names, one, depth)
+  prove every a, name in names {
+    smaller_count(new_one, name, new_other, depth) == smaller_count(one, a, other, depth)
+  } by {
+    alike_nodes_count_alike(new_one, number(one_numbers, a), name, new_one, depth)
+    alike_nodes_count_alike(new_one, number(one_numbers, a), name, new_other, depth)
+    reordering_keeps_a_count(one, new_one, one_numbers, a, one, new_one, one_numbers, depth)
+    reordering_keeps_a_count(one, new_one, one_numbers, a, other, new_other, other_numbers, depth)
+  }
+
+  level_gives_common(
+    names,
+    one,
+    other,
+    depth,
+    node => smaller_count(new_one, node, new_other, depth),
+  )
+  common_by_classes(new_one, new_other, depth)
+  renumbering_keeps_names(new_names, one_numbers)
+  permutation_sum(
+    once_each(names),
+    once_each(new_names),
+    node => smaller_count(new_one, node, new_other, depth),
+  )
+}
+
+spec fn name_at(names: [Name], node: Int) -> Name { names.get(node) else 0 }
+
+proof fn numbers_are_nodes(graph: Graph, numbers: [Int]) {
+  require is_permutation(numbers, nodes(graph))
+
+  claim numbers.size == graph.labels.size and every it in numbers { 0 <= it < graph.labels.size }
+
+  permutation_size(numbers, nodes(graph))
+}
+
+proof fn renumbering_keeps_names(names: [Name], numbers: [Int]) {
+  require is_permutation(numbers, range_list(0, names.size))
+
+  claim is_permutation(once_each(numbers.map(node => name_at(names, node))), once_each(names))
+
+  permutation_map(numbers, range_list(0, names.size), node => name_at(names, node))
+  prove range_list(0, names.size).map(node => name_at(names, node)) == names
+  prove every name: Name {
+    numbers.map(node => name_at(names, node)).has(name) == names.has(name)
+  }
+}
+
+pub proof fn reordering_keeps_a_count(
+  one: Graph,
+  new_one: Graph,
+  one_numbers: [Int],
+  a: Int,
+  other: Graph,
+  new_other: Graph,
+  other_numbers: [Int],
+  depth: Int,
+) {
+  require is_reordering(one, new_one, one_numbers), is_reordering(other, new_other, other_numbers)
+  require 0 <= a < one.labels.size
+
+  claim count_alike(new_one, number(one_numbers, a), new_other, depth)
+    == count_alike(one, a, other, depth)
+
+  reordering_keeps_likeness(one, new_one, one_numbers, other, new_other, other_numbers, depth)
+  sum_renumbered(
+    other,
+    other_numbers,
+    b => Int(are_alike(one, a, other, b, depth)),
+    b => Int(are_alike(new_one, number(one_numbers, a), new_other, b, depth)),
   )
 }
 
