@@ -14,10 +14,10 @@ import ./core/likeness {
 }
 import ./core/measures
 import ./core/namings { is_naming, naming_lasts }
-import ./core/neighborhoods { common_total, raw_score, raw_score_by, self_score_by }
-import ./core/parts {
-  can_be_explained, can_be_spelled, naming_can_be_spelled, namings_can_be_explained,
+import ./core/neighborhoods {
+  common_total, node_contribution, node_pairs, raw_score, raw_score_by, self_score_by,
 }
+import ./core/parts { can_be_explained, naming_can_be_spelled, namings_can_be_explained }
 import ./core/patterns { have_contributions }
 import ./core/postings { Postings }
 import ./core/rankings { Candidate, Order, Rank, Shortlist }
@@ -28,8 +28,9 @@ import ./core/scores {
   names_can_be_scores, common_names, raw_of_names, rounded_score, score_is_too_large, self_score,
   tally,
 }
+import ./core/shares { names_give_shares }
 import ./core/shortfalls
-import ./core/vocabularies { Name, Vocabulary }
+import ./core/vocabularies { Name, Vocabulary, has_no_repeats }
 
 pub type Graph = graphs.Graph
 pub type Edge = graphs.Edge
@@ -425,11 +426,37 @@ pub fn Index.explain(self, query: Graph, key: Str) -> Explanation fails UnknownK
   }
 
   claim if succeeds { have_contributions(:cosine, result.patterns) }
+  claim if succeeds and @graph(key) is some(graph) {
+    are_shares(result.query_nodes, query, graph, @depth)
+      and are_shares(result.graph_nodes, graph, query, @depth)
+  }
 
   entry = @entries.get(key) else fail UnknownKey { key }
   prove every name in entry.names { @postings.has(name) }
 
-  explanations.explain(@names_of(query).names, entry.names, @depth, @vocabulary, @postings)
+  QueryNames { names, unseen } = @names_of(query)
+  spec all = @vocabulary.list() + unseen.list()
+  proof names_give_shares(:cosine, names, query, entry.names, entry.graph, @depth, all)
+  proof names_give_shares(:cosine, entry.names, entry.graph, names, query, @depth, all)
+  explanations.explain(names, entry.names, @depth, @vocabulary, @postings)
+}
+
+// Whether each of a graph's nodes has its contribution. Nothing in this depends on an index.
+pub spec fn are_shares(shares: [NodeShare], graph: Graph, other: Graph, depth: Int) -> Bool {
+  shares.size == graph.labels.size
+    and every node, share in shares { share.contribution == node_pairs(graph, node, other, depth) }
+}
+
+pub spec fn are_shares_by(
+  measure: Measure,
+  shares: [MeasuredShare],
+  graph: Graph,
+  other: Graph,
+  depth: Int,
+) -> Bool {
+  shares.size == graph.labels.size and every node, share in shares {
+    identical(share.contribution, node_contribution(measure, graph, node, other, depth))
+  }
 }
 
 // The same for any measure, whose scores are those that a search by that measure gives. Under
@@ -445,6 +472,11 @@ pub fn Index.explain_by(self, query: Graph, key: Str, measure: Measure) -> Measu
       and have_contributions(measure, result.patterns)
   }
 
+  claim if succeeds and @graph(key) is some(graph) {
+    are_shares_by(measure, result.query_nodes, query, graph, @depth)
+      and are_shares_by(measure, result.graph_nodes, graph, query, @depth)
+  }
+
   claim if succeeds and measure != :cosine {
     result.raw_score + result.missing.sum(it => it.shortfall) == query.labels.size * (@depth + 1)
   }
@@ -453,6 +485,10 @@ pub fn Index.explain_by(self, query: Graph, key: Str, measure: Measure) -> Measu
   prove every name in entry.names { @postings.has(name) }
 
   QueryNames { names, unseen } = @names_of(query)
+  spec all = @vocabulary.list() + unseen.list()
+  proof naming_can_be_spelled(names, query, @depth, all)
+  proof names_give_shares(measure, names, query, entry.names, entry.graph, @depth, all)
+  proof names_give_shares(measure, entry.names, entry.graph, names, query, @depth, all)
   explanations.explain_by(measure, names, entry.names, @depth, @vocabulary, unseen, @postings)
 }
 
@@ -471,7 +507,12 @@ fn Index.names_of(self, query: Graph) -> QueryNames {
     can_be_explained(result.names, entry.names, @depth, @vocabulary.list())
   }
 
-  claim can_be_spelled(result.names, @depth, @vocabulary.list() + result.unseen.list())
+  claim is_naming(result.names, query, @depth, @vocabulary.list() + result.unseen.list())
+  claim has_no_repeats(@vocabulary.list() + result.unseen.list())
+  claim every _, entry in @entries {
+    is_naming(entry.names, entry.graph, @depth, @vocabulary.list() + result.unseen.list())
+  }
+
   claim result.names.size == query.labels.size * (@depth + 1)
   claim matching_pairs(result.names, result.names) == raw_score(query, query, @depth)
 
@@ -479,7 +520,8 @@ fn Index.names_of(self, query: Graph) -> QueryNames {
   names = relabel(query, @depth, @vocabulary, edit unseen)
   spec all = @vocabulary.list() + unseen.list()
   prove every _, entry in @entries {
-    names_are_exact(names, query, entry.names, entry.graph, @depth)
+    is_naming(entry.names, entry.graph, @depth, all)
+      and names_are_exact(names, query, entry.names, entry.graph, @depth)
       and matching_pairs(names, entry.names) == raw_score(query, entry.graph, @depth)
       and common_names(names, entry.names) == common_total(query, entry.graph, @depth)
   } by {
@@ -504,6 +546,5 @@ fn Index.names_of(self, query: Graph) -> QueryNames {
   }
 
   proof names_give_raw_score(names, query, names, query, @depth, all)
-  proof naming_can_be_spelled(names, query, @depth, all)
   QueryNames { names, unseen }
 }

@@ -1,7 +1,8 @@
 // Laws about several calls. This file is only here for its proofs, and users can't import it.
-import ./core/neighborhoods { raw_score_by, self_score_by }
+import ./core/neighborhoods { node_contribution, node_pairs, number, raw_score_by, self_score_by }
 import ./core/reorderings {
-  is_reordering, reordering_keeps_common_total, reordering_keeps_raw_score,
+  is_reordering, reordering_keeps_a_share, reordering_keeps_common_total,
+  reordering_keeps_raw_score,
 }
 import ./lookalike { Graph, Index, Match, Measure, are_scores_by, score_by }
 
@@ -72,6 +73,85 @@ pub proof fn reordering_keeps_an_explained_score(
   if index.graph(key) is some(graph) and new_index.graph(new_key) is some(new_graph) {
     reordering_keeps_scores(:cosine, query, new_query, graph, new_graph, index.depth)
     reordering_keeps_scores(measure, query, new_query, graph, new_graph, index.depth)
+  }
+}
+
+// Nor does it change the contribution that a node gets, down to a float's last bit. `query_numbers`
+// and `graph_numbers` have each node's new number.
+pub proof fn reordering_keeps_contributions(
+  measure: Measure,
+  index: Index,
+  key: Str,
+  query: Graph,
+  new_index: Index,
+  new_key: Str,
+  new_query: Graph,
+  query_numbers: List<Int>,
+  graph_numbers: List<Int>,
+) {
+  require new_index.depth == index.depth, is_reordering(query, new_query, query_numbers)
+  require index.graph(key) is some(graph)
+    and new_index.graph(new_key) is some(new_graph)
+    and is_reordering(graph, new_graph, graph_numbers)
+
+  claim if index.explain(query, key) returns before
+      and new_index.explain(new_query, new_key) returns after {
+    (every node, share in before.query_nodes {
+      after.query_nodes.get(number(query_numbers, node)) is some(it)
+        and it.contribution == share.contribution
+    })
+      and every node, share in before.graph_nodes {
+        after.graph_nodes.get(number(graph_numbers, node)) is some(it)
+          and it.contribution == share.contribution
+      }
+  }
+
+  claim if index.explain_by(query, key, measure) returns before
+      and new_index.explain_by(new_query, new_key, measure) returns after {
+    (every node, share in before.query_nodes {
+      after.query_nodes.get(number(query_numbers, node)) is some(it)
+        and identical(it.contribution, share.contribution)
+    })
+      and every node, share in before.graph_nodes {
+        after.graph_nodes.get(number(graph_numbers, node)) is some(it)
+          and identical(it.contribution, share.contribution)
+      }
+  }
+
+  if index.graph(key) is some(graph) and new_index.graph(new_key) is some(new_graph) {
+    keeps_shares(
+      measure, query, new_query, query_numbers, graph, new_graph, graph_numbers, index.depth,
+    )
+    keeps_shares(
+      measure, graph, new_graph, graph_numbers, query, new_query, query_numbers, index.depth,
+    )
+  }
+}
+
+proof fn keeps_shares(
+  measure: Measure,
+  one: Graph,
+  new_one: Graph,
+  numbers: [Int],
+  other: Graph,
+  new_other: Graph,
+  other_numbers: [Int],
+  depth: Int,
+) {
+  require is_reordering(one, new_one, numbers), is_reordering(other, new_other, other_numbers)
+
+  claim every a in 0..one.labels.size {
+    0 <= number(numbers, a) < new_one.labels.size
+      and node_pairs(new_one, number(numbers, a), new_other, depth)
+        == node_pairs(one, a, other, depth)
+      and identical(
+        node_contribution(measure, new_one, number(numbers, a), new_other, depth),
+        node_contribution(measure, one, a, other, depth),
+      )
+  } by {
+    reordering_keeps_a_share(
+      measure, one, new_one, numbers, a, other, new_other, other_numbers, depth,
+    )
   }
 }
 

@@ -10,6 +10,7 @@ import ./scores {
   plus_product, score_is_too_large, raw_of_names, raw_score_is_symmetric, score, self_of_names,
   self_score, tally,
 }
+import ./shares { names_before, one_more_name, pairs_of_names, share_of_names }
 import ./shortfalls { MissingPattern, missing_patterns }
 import ./vocabularies { Name, Vocabulary }
 
@@ -87,6 +88,8 @@ pub fn explain(
     matching_pairs(graph, graph),
   )
   claim result.adds_up() and have_contributions(:cosine, result.patterns)
+  claim are_node_shares(result.query_nodes, query, graph, depth)
+  claim are_node_shares(result.graph_nodes, graph, query, depth)
 
   proof raw_score_is_symmetric(query, graph)
   proof pairs_can_be_scores(query, graph)
@@ -106,21 +109,44 @@ pub fn explain(
       self_score(:cosine, graph_counts, graph),
     ),
     raw_score,
-    query_nodes: node_shares(query, graph_counts, depth),
-    graph_nodes: node_shares(graph, query_counts, depth),
+    query_nodes: node_shares(query, proof_only(graph), graph_counts, depth),
+    graph_nodes: node_shares(graph, proof_only(query), query_counts, depth),
     patterns: shared_patterns(:cosine, query, graph, depth, vocabulary, postings),
   }
 }
 
-fn node_shares(names: [Name], other_counts: Map<Name, Int>, depth: Size) -> List<NodeShare> {
-  proved require names.size % (depth + 1) == 0
+pub spec fn are_node_shares(
+  shares: [NodeShare],
+  names: [Name],
+  other: [Name],
+  depth: Size,
+) -> Bool {
+  shares.size == names.size / (depth + 1) and every node, share in shares {
+    share.contribution == pairs_of_names(names, shares.size, node, other, depth + 1)
+  }
+}
+
+fn node_shares(
+  names: [Name],
+  other: ProofOnly<List<Name>>,
+  other_counts: Map<Name, Int>,
+  depth: Size,
+) -> List<NodeShare> {
+  proved require names.size % (depth + 1) == 0, is_tally(other_counts, other)
 
   claim never panics except [score_is_too_large]
   claim result.sum(it => it.contribution) == names.sum(name => other_counts.get(name) else 0)
+  claim are_node_shares(result, names, other, depth)
 
   node_count = count_nodes(names, depth)
   var shares = List.filled(node_count, NodeShare {})
   for at, name in names {
+    invariant shares.size == node_count and every node, it in shares {
+      it.contribution
+        == pairs_of_names(names, node_count, node, other, names_before(at, node_count, node))
+    }
+
+    proof one_more_name(at, node_count)
     count = other_counts.get(name) else continue
     edit share = shares[at % node_count]
     share.shared_depth = at / node_count
@@ -155,6 +181,8 @@ pub fn explain_by(
   )
   claim result.patterns.sum(it => it.contribution) == result.raw_score
   claim have_contributions(measure, result.patterns)
+  claim are_measured_shares(measure, result.query_nodes, query, graph, depth)
+  claim are_measured_shares(measure, result.graph_nodes, graph, query, depth)
   claim measure == :cosine
     or result.raw_score + result.missing.sum(it => it.shortfall) == query.size
 
@@ -177,8 +205,22 @@ pub fn explain_by(
       self_score(measure, graph_counts, graph),
     ),
     raw_score,
-    query_nodes: measured_shares(measure, query, query_counts, graph_counts, depth),
-    graph_nodes: measured_shares(measure, graph, graph_counts, query_counts, depth),
+    query_nodes: measured_shares(
+      measure,
+      query,
+      query_counts,
+      proof_only(graph),
+      graph_counts,
+      depth,
+    ),
+    graph_nodes: measured_shares(
+      measure,
+      graph,
+      graph_counts,
+      proof_only(query),
+      query_counts,
+      depth,
+    ),
     patterns,
     missing: match measure {
       :cosine => []
@@ -189,22 +231,48 @@ pub fn explain_by(
   }
 }
 
+pub spec fn are_measured_shares(
+  measure: Measure,
+  shares: [MeasuredShare],
+  names: [Name],
+  other: [Name],
+  depth: Size,
+) -> Bool {
+  shares.size == names.size / (depth + 1) and every node, share in shares {
+    identical(
+      share.contribution,
+      share_of_names(measure, names, shares.size, node, other, depth + 1),
+    )
+  }
+}
+
 // A node's parts are added up in the order of their depths, so its number can't affect the
 // rounding.
 fn measured_shares(
   measure: Measure,
   names: [Name],
   counts: Map<Name, Int>,
+  other: ProofOnly<List<Name>>,
   other_counts: Map<Name, Int>,
   depth: Size,
 ) -> List<MeasuredShare> {
   proved require names.size % (depth + 1) == 0, is_tally(counts, names)
+  proved require is_tally(other_counts, other)
 
   claim never panics
+  claim are_measured_shares(measure, result, names, other, depth)
 
   node_count = count_nodes(names, depth)
   var shares = List.filled(node_count, MeasuredShare {})
   for at, name in names {
+    invariant shares.size == node_count and every node, it in shares {
+      identical(
+        it.contribution,
+        share_of_names(measure, names, node_count, node, other, names_before(at, node_count, node)),
+      )
+    }
+
+    proof one_more_name(at, node_count)
     theirs = other_counts.get(name) else continue
     edit share = shares[at % node_count]
     share.shared_depth = at / node_count

@@ -288,7 +288,7 @@ proof fn level_gives_pairs(
 }
 
 // A node's name occurs in another graph once for each node there that's like it.
-proof fn name_counts_alike_nodes(
+pub proof fn name_counts_alike_nodes(
   name: Name,
   mine: [Name],
   one: Graph,

@@ -106,6 +106,38 @@ pub spec fn self_score_by(measure: Measure, graph: Graph, depth: Int) -> Int {
   if measure == :cosine { raw_score(graph, graph, depth) } else { graph.labels.size * (depth + 1) }
 }
 
+// A node's part of the cosine's raw score.
+pub spec fn node_pairs(one: Graph, a: Int, other: Graph, depth: Int) -> Int {
+  range_list(0, depth + 1).sum(level => count_alike(one, a, other, level))
+}
+
+// A node's part of any raw score. It's added up in floats, from the shallowest pattern on.
+pub spec fn node_contribution(
+  measure: Measure,
+  one: Graph,
+  a: Int,
+  other: Graph,
+  depth: Int,
+) -> F64 {
+  decreases depth + 1
+
+  if depth < 0 { return 0.0 }
+
+  plus_part(
+    node_contribution(measure, one, a, other, depth - 1),
+    measure,
+    count_alike(one, a, one, depth),
+    count_alike(one, a, other, depth),
+  )
+}
+
+// A pattern's contribution is divided equally among the `mine` nodes that have it.
+pub spec fn plus_part(total: F64, measure: Measure, mine: Int, theirs: Int) -> F64 {
+  if not (0 < mine <= Int.max_value() and 0 < theirs <= Int.max_value()) { return total }
+
+  total + if measure == :cosine { F64(theirs) } else { F64(min(mine, theirs)) / F64(mine) }
+}
+
 pub spec fn nodes(graph: Graph) -> [Int] { range_list(0, graph.labels.size) }
 
 pub spec fn number(numbers: [Int], node: Int) -> Int { numbers.get(node) else -1 }

@@ -5,9 +5,10 @@ import ./equivalence {
 }
 import ./graphs { Direction, Edge, Graph }
 import ./likeness { level_gives_common, show_likeness }
+import ./measures { Measure }
 import ./neighborhoods {
-  common_at, common_total, count_alike, End, alike_pairs, are_alike, ends_at, ends_like, ends_of,
-  has_ends_of, nodes, number, raw_score, renumbered,
+  node_contribution, node_pairs, common_at, common_total, count_alike, End, alike_pairs, are_alike,
+  ends_at, ends_like, ends_of, has_ends_of, nodes, number, raw_score, renumbered,
 }
 import ./scores { once_each }
 import ./vocabularies { Name }
@@ -195,7 +196,7 @@ proof fn renumbering_keeps_names(names: [Name], numbers: [Int]) {
   }
 }
 
-pub proof fn reordering_keeps_a_count(
+proof fn reordering_keeps_a_count(
   one: Graph,
   new_one: Graph,
   one_numbers: [Int],
@@ -218,6 +219,45 @@ pub proof fn reordering_keeps_a_count(
     b => Int(are_alike(one, a, other, b, depth)),
     b => Int(are_alike(new_one, number(one_numbers, a), new_other, b, depth)),
   )
+}
+
+pub proof fn reordering_keeps_a_share(
+  measure: Measure,
+  one: Graph,
+  new_one: Graph,
+  one_numbers: [Int],
+  a: Int,
+  other: Graph,
+  new_other: Graph,
+  other_numbers: [Int],
+  depth: Int,
+) {
+  require is_reordering(one, new_one, one_numbers), is_reordering(other, new_other, other_numbers)
+  require 0 <= a < one.labels.size
+  decreases depth + 1
+
+  spec new_a = number(one_numbers, a)
+  claim node_pairs(new_one, new_a, new_other, depth) == node_pairs(one, a, other, depth)
+  claim identical(
+    node_contribution(measure, new_one, new_a, new_other, depth),
+    node_contribution(measure, one, a, other, depth),
+  )
+
+  if depth < 0 { return }
+
+  reordering_keeps_a_share(
+    measure,
+    one,
+    new_one,
+    one_numbers,
+    a,
+    other,
+    new_other,
+    other_numbers,
+    depth - 1,
+  )
+  reordering_keeps_a_count(one, new_one, one_numbers, a, one, new_one, one_numbers, depth)
+  reordering_keeps_a_count(one, new_one, one_numbers, a, other, new_other, other_numbers, depth)
 }
 
 proof fn sum_renumbered(
