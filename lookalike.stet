@@ -15,7 +15,7 @@ import ./core/likeness {
 import ./core/measures
 import ./core/namings { is_naming, naming_lasts }
 import ./core/neighborhoods {
-  common_total, node_contribution, node_pairs, raw_score, raw_score_by, self_score_by,
+  common_total, covers, node_contribution, node_pairs, raw_score, raw_score_by, self_score_by,
 }
 import ./core/parts { can_be_explained, naming_can_be_spelled, namings_can_be_explained }
 import ./core/patterns { have_contributions }
@@ -28,7 +28,7 @@ import ./core/scores {
   names_can_be_scores, common_names, raw_of_names, rounded_score, score_is_too_large, self_score,
   tally,
 }
-import ./core/shares { names_give_shares }
+import ./core/shares { names_give_shares, names_show_covering }
 import ./core/shortfalls
 import ./core/vocabularies { Name, Vocabulary, has_no_repeats }
 
@@ -477,6 +477,11 @@ pub fn Index.explain_by(self, query: Graph, key: Str, measure: Measure) -> Measu
       and are_shares_by(measure, result.graph_nodes, graph, query, @depth)
   }
 
+  // Only a graph with all of the query's patterns scores 1, and for an overlap, with no others.
+  claim if succeeds and measure != :cosine and result.score == 1.0 and @graph(key) is some(graph) {
+    covers(graph, query, @depth) and (measure == :coverage or covers(query, graph, @depth))
+  }
+
   claim if succeeds and measure != :cosine {
     result.raw_score + result.missing.sum(it => it.shortfall) == query.labels.size * (@depth + 1)
   }
@@ -489,6 +494,7 @@ pub fn Index.explain_by(self, query: Graph, key: Str, measure: Measure) -> Measu
   proof naming_can_be_spelled(names, query, @depth, all)
   proof names_give_shares(measure, names, query, entry.names, entry.graph, @depth, all)
   proof names_give_shares(measure, entry.names, entry.graph, names, query, @depth, all)
+  proof names_show_covering(names, query, entry.names, entry.graph, @depth, all)
   explanations.explain_by(measure, names, entry.names, @depth, @vocabulary, unseen, @postings)
 }
 

@@ -106,6 +106,15 @@ pub spec fn self_score_by(measure: Measure, graph: Graph, depth: Int) -> Int {
   if measure == :cosine { raw_score(graph, graph, depth) } else { graph.labels.size * (depth + 1) }
 }
 
+// Whether `graph` has each of the other's patterns at least as often.
+pub spec fn covers(graph: Graph, other: Graph, depth: Int) -> Bool {
+  every level in 0..depth + 1 {
+    every a in 0..other.labels.size {
+      count_alike(other, a, graph, level) >= count_alike(other, a, other, level)
+    }
+  }
+}
+
 // A node's part of the cosine's raw score.
 pub spec fn node_pairs(one: Graph, a: Int, other: Graph, depth: Int) -> Int {
   range_list(0, depth + 1).sum(level => count_alike(one, a, other, level))

@@ -264,6 +264,24 @@ proof fn common_names_are_in_both(one: [Name], other: [Name]) {
   counts_add_up(other, distinct)
 }
 
+// All of one list's names are in common only if the other has each at least as often.
+pub proof fn all_in_common(one: [Name], other: [Name], name: Name) {
+  claim common_names(one, other) < one.size or one.count_of(name) <= other.count_of(name)
+  claim common_names(one, other) < other.size or other.count_of(name) <= one.count_of(name)
+
+  distinct = once_each(one)
+  counts_add_up(one, distinct)
+  counts_add_up(other, distinct)
+  spare_names(one, other, distinct, name)
+  spare_names(other, one, distinct, name)
+}
+
+proof fn spare_names(one: [Name], other: [Name], distinct: [Name], name: Name) {
+  claim distinct.sum(it => min(one.count_of(it), other.count_of(it)))
+      + Int(distinct.has(name) and one.count_of(name) > other.count_of(name))
+    <= distinct.sum(it => one.count_of(it))
+}
+
 // Going through a list that has no name twice counts each of `names` at most once.
 pub proof fn counts_add_up(names: [Name], distinct: [Name]) {
   require every name: Name { distinct.count_of(name) <= 1 }

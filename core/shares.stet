@@ -1,10 +1,12 @@
-// Proves that what a node gets from its names is what core/neighborhoods.stet gives it.
+// Proves that the counts of a node's names give it the contribution that core/neighborhoods.stet
+// does, and show whether one graph covers another.
 
 import ./graphs { Graph }
 import ./likeness { name_counts_alike_nodes }
 import ./measures { Measure }
 import ./namings { is_naming, level }
-import ./neighborhoods { count_alike, node_contribution, node_pairs, plus_part }
+import ./neighborhoods { count_alike, covers, node_contribution, node_pairs, plus_part }
+import ./scores { all_in_common, common_names }
 import ./vocabularies { Name, Pattern, has_no_repeats }
 
 // How many times `other` has a node's name at one depth. `size` is the number of nodes.
@@ -168,4 +170,31 @@ proof fn names_give_a_share(
   if at >= 0 {
     names_give_a_share(measure, mine, one, a, theirs, other, depth, at - 1)
   }
+}
+
+pub proof fn names_show_covering(
+  mine: [Name],
+  one: Graph,
+  theirs: [Name],
+  other: Graph,
+  depth: Int,
+  patterns: [Pattern],
+) {
+  require has_no_repeats(patterns)
+  require is_naming(mine, one, depth, patterns), is_naming(theirs, other, depth, patterns)
+
+  claim common_names(mine, theirs) < mine.size or covers(other, one, depth)
+  claim common_names(mine, theirs) < theirs.size or covers(one, other, depth)
+
+  prove every name: Name {
+    (common_names(mine, theirs) < mine.size or mine.count_of(name) <= theirs.count_of(name))
+      and (common_names(mine, theirs) < theirs.size or theirs.count_of(name) <= mine.count_of(name))
+  } by {
+    all_in_common(mine, theirs, name)
+  }
+
+  namings_count_alike(mine, one, mine, one, depth, patterns)
+  namings_count_alike(mine, one, theirs, other, depth, patterns)
+  namings_count_alike(theirs, other, mine, one, depth, patterns)
+  namings_count_alike(theirs, other, theirs, other, depth, patterns)
 }
