@@ -10,7 +10,7 @@ import ./core/expansions
 import ./core/explanations
 import ./core/graphs
 import ./core/likeness {
-  names_are_exact, names_give_raw_score, names_give_common_total, namings_are_exact,
+  names_are_exact, names_give_common_total, names_give_raw_score, namings_are_exact,
 }
 import ./core/measures
 import ./core/namings { is_naming, naming_lasts }
@@ -24,9 +24,8 @@ import ./core/rankings { Candidate, Order, Rank, Shortlist }
 import ./core/relabeling { relabel }
 import ./core/rounding { roots_keep_order }
 import ./core/scores {
-  scores_follow_ranks, can_be_scores_by, is_score, matching_pairs, raw_by_tally,
-  names_can_be_scores, common_names, raw_of_names, rounded_score, score_is_too_large, self_score,
-  tally,
+  can_be_scores_by, common_names, is_score, matching_pairs, names_can_be_scores, raw_by_tally,
+  raw_of_names, rounded_score, score_is_too_large, scores_follow_ranks, self_score, tally,
 }
 import ./core/shares { names_give_shares, names_show_covering }
 import ./core/shortfalls
@@ -386,7 +385,6 @@ fn Index.best_candidates(self, raw_scores: [Int], limit: Size, order: Order) -> 
 
   var shortlist = Shortlist(limit, order)
   for position, raw in raw_scores {
-    invariant shortlist.limit == limit and shortlist.order == order
     invariant shortlist.offered.size
       == range_list(0, position).count(graph => raw_scores[graph] != 0)
     invariant every it in shortlist.offered {

@@ -226,7 +226,6 @@ proof fn searches_agree(
 
   claim after == before
 
-  prove new_query.labels.size == query.labels.size
   prove every key: Text {
     if index.graph(key) is some(graph) and new_index.graph(key) is some(new_graph) {
       score_alike(measure, query, new_query, graph, new_graph, index.depth)

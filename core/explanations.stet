@@ -7,10 +7,10 @@ import ./postings { Postings }
 import ./relabeling { count_nodes }
 import ./scores {
   cosine, is_score, is_tally, matching_pairs, names_can_be_scores, pairs_can_be_scores,
-  plus_product, score_is_too_large, raw_of_names, raw_score_is_symmetric, score, self_of_names,
+  plus_product, raw_of_names, raw_score_is_symmetric, score, score_is_too_large, self_of_names,
   self_score, tally,
 }
-import ./shares { names_before, one_more_name, pairs_of_names, share_of_names }
+import ./shares { names_before, pairs_of_names, share_of_names }
 import ./shortfalls { MissingPattern, missing_patterns }
 import ./vocabularies { Name, Vocabulary }
 
@@ -146,7 +146,6 @@ fn node_shares(
         == pairs_of_names(names, node_count, node, other, names_before(at, node_count, node))
     }
 
-    proof one_more_name(at, node_count)
     count = other_counts.get(name) else continue
     edit share = shares[at % node_count]
     share.shared_depth = at / node_count
@@ -190,11 +189,7 @@ pub fn explain_by(
   graph_counts = tally(graph)
   patterns = shared_patterns(measure, query, graph, depth, vocabulary, postings)
   var raw_score = 0
-  for at, pattern in patterns {
-    invariant raw_score == patterns[..at].sum(it => it.contribution)
-
-    raw_score = plus_product(raw_score, 1, pattern.contribution)
-  }
+  for pattern in patterns { raw_score = plus_product(raw_score, 1, pattern.contribution) }
 
   proof names_can_be_scores(measure, query, graph)
   MeasuredExplanation {
@@ -272,7 +267,6 @@ fn measured_shares(
       )
     }
 
-    proof one_more_name(at, node_count)
     theirs = other_counts.get(name) else continue
     edit share = shares[at % node_count]
     share.shared_depth = at / node_count

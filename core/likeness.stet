@@ -4,7 +4,7 @@
 import ./graphs { Graph }
 import ./namings { are_links, end_of, is_naming, is_neighborhood, label_of, level, named_ends }
 import ./neighborhoods {
-  End, alike_pairs, are_alike, common_at, common_at_node, count_alike, common_total, ends_at,
+  End, alike_pairs, are_alike, common_at, common_at_node, common_total, count_alike, ends_at,
   ends_like, has_ends_of, nodes, raw_score, renumbered,
 }
 import ./scores { common_names, matching_pairs, once_each }
@@ -320,7 +320,6 @@ pub proof fn name_counts_alike_nodes(
     their_depth => level(theirs, other, their_depth).sum(it => Int(it == name)),
     _ => 0,
   )
-  prove theirs.count_of(name) == level(theirs, other, at).sum(it => Int(it == name))
   names_show_likeness(mine, one, theirs, other, depth, patterns, at)
 }
 
@@ -376,7 +375,6 @@ proof fn levels_give_common_total(
   before = mine[..at * one.labels.size]
   names = level(mine, one, at)
   levels_give_common_total(mine, one, theirs, other, depth, patterns, at)
-  prove mine[..count * one.labels.size] == before + names
   prove every name in names { not before.has(name) } by {
     is_new_at_its_level(name, mine, one, depth, patterns, at)
   }
@@ -411,8 +409,6 @@ proof fn is_new_at_its_level(
   prove every earlier in 0..at { level(names, graph, earlier).sum(it => Int(it == name)) == 0 } by {
     depths_share_no_name(names, graph, at, names, graph, earlier, depth, patterns)
   }
-
-  prove names[..at * graph.labels.size].count_of(name) == 0
 }
 
 proof fn once_each_joins(before: [Name], after: [Name]) {

@@ -7,7 +7,7 @@ import ./parts { can_be_explained }
 import ./postings { Postings }
 import ./relabeling { count_nodes }
 import ./scores {
-  keys_are_once_each, raw_by_pattern, plus_contribution, raw_of_names, score_is_too_large,
+  keys_are_once_each, plus_contribution, raw_by_pattern, raw_of_names, score_is_too_large,
 }
 import ./shapes { Shape, are_same, has_all_parts, leads_within, shapes_of }
 import ./vocabularies { Name, Vocabulary }

@@ -119,7 +119,6 @@ pub fn Shortlist.offer(edit self, take candidate: Candidate) {
 
   order = @order
   spec before = @best.items()
-  prove every it in before { it.key != candidate.key }
   proof ranking_is_an_order(before, order)
 
   // Whatever doesn't outrank the top of the heap outranks none of it.
@@ -132,13 +131,6 @@ pub fn Shortlist.offer(edit self, take candidate: Candidate) {
     proof ranking_is_an_order(before.with_item_at(0, candidate), order)
     proof the_worst_makes_way(before, @offered, candidate, @limit, order)
     _ = @best.replace_first(candidate, (a, b) => outranks(b, a, order))
-    proof order_is_free(
-      before.with_item_at(0, candidate),
-      @best.items(),
-      @offered + [candidate],
-      @limit,
-      order,
-    )
   } else {
     proof the_candidate_is_left_out(before, @offered, candidate, @limit, order)
   }
@@ -266,13 +258,5 @@ proof fn the_candidate_is_left_out(
       order.measure,
       order.query_total,
     )
-    one_is_above(it.rank(), candidate.rank(), order.measure, order.query_total)
   }
-}
-
-pub proof fn one_is_above(a: Rank, b: Rank, measure: Measure, total: Int) {
-  claim Int(a.is_above(b, measure, total)) + Int(b.is_above(a, measure, total)) <= 1
-  claim a.key == b.key or a.is_above(b, measure, total) or b.is_above(a, measure, total)
-
-  prove a.lead_over(b, measure, total) == -b.lead_over(a, measure, total)
 }

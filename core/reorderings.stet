@@ -1,4 +1,5 @@
-// Proves that renumbering a graph's nodes or reordering its edges changes none of its raw scores.
+// Proves that renumbering a graph's nodes or reordering its edges changes none of its raw scores,
+// nor any node's part of one.
 
 import ./equivalence {
   alike_nodes_count_alike, class_names, class_names_show_likeness, common_by_classes, smaller_count,
@@ -7,8 +8,8 @@ import ./graphs { Direction, Edge, Graph }
 import ./likeness { level_gives_common, show_likeness }
 import ./measures { Measure }
 import ./neighborhoods {
-  node_contribution, node_pairs, common_at, common_total, count_alike, End, alike_pairs, are_alike,
-  ends_at, ends_like, ends_of, has_ends_of, nodes, number, raw_score, renumbered,
+  End, alike_pairs, are_alike, common_at, common_total, count_alike, ends_at, ends_like, ends_of,
+  has_ends_of, node_contribution, node_pairs, nodes, number, raw_score, renumbered,
 }
 import ./scores { once_each }
 import ./vocabularies { Name }

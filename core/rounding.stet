@@ -49,7 +49,8 @@ pub fn imperfect_cosine(raw: Positive, one: Positive, other: Positive) -> F64 {
   min(square.sqrt(), nearly_perfect)
 }
 
-// The same, for `raw / whole`. That's never close enough to 1 to be rounded up to it.
+// Returns `raw / whole`, which is never close enough to 1 to be rounded up to it. Dividing floats
+// would give the same, but the prover doesn't know that it keeps two fractions in order.
 pub fn imperfect_fraction(raw: Positive, whole: Positive) -> F64 {
   proved require raw < whole <= 1 << 49
 

@@ -15,7 +15,6 @@ pub proof fn imperfect_cosines_keep_order(
 
   claim imperfect_cosine(raw, query, graph) <= imperfect_cosine(high_raw, query, high_graph)
 
-  mul_monotonic(raw * raw * high_graph, high_raw * high_raw * graph, query)
   rounding_keeps_order(raw * raw, query * graph, high_raw * high_raw, query * high_graph)
 }
 
@@ -94,12 +93,9 @@ proof fn bits_keep_order(
 
   claim bits <= high_bits
 
-  // Otherwise this even number would lie between the two fractions, the wrong way round.
+  // The lower fraction reaches this even number, so the higher one does too.
   even = bits - bits % 2
-  over = part * (1 << 60) - even * whole
   high_over = high_part * (1 << 60) - even * high_whole
-  prove over * high_whole <= high_over * whole
-  prove over >= 0 and (bits == even or over > 0)
   prove high_over >= 0 and (bits == even or high_over > 0)
 }
 
@@ -140,5 +136,6 @@ proof fn unscaling_keeps_order(
 proof fn scales_meet(shift: Int) {
   require 0 <= shift <= 61
 
+  // Dividing by a power of 2 is exact, which the prover sees by working out each case.
   claim unscaled(1 << 60, 1 << (shift + 1)) == unscaled(1 << 58, 1 << shift) by { cases shift }
 }

@@ -3,8 +3,8 @@
 import ./measures { Measure, contribution }
 import ./rankings { Rank }
 import ./rounding {
-  imperfect_cosines_keep_order, imperfect_fractions_keep_order, roots_keep_order, imperfect_cosine,
-  imperfect_fraction, is_near_fraction, is_root_of_ratio,
+  imperfect_cosine, imperfect_cosines_keep_order, imperfect_fraction,
+  imperfect_fractions_keep_order, is_near_fraction, is_root_of_ratio, roots_keep_order,
 }
 import ./vocabularies { Name }
 
@@ -177,8 +177,6 @@ pub proof fn scores_follow_ranks(measure: Measure, high: Rank, low: Rank, query:
   claim rounded_score(measure, low.raw_score, query, low.self_score)
     <= rounded_score(measure, high.raw_score, query, high.self_score)
 
-  prove high.lead_over(low, measure, total) >= 0
-
   match measure {
     :cosine =>
       cosines_keep_order(low.raw_score, high.raw_score, query, low.self_score, high.self_score)
@@ -201,8 +199,6 @@ proof fn cosines_keep_order(raw: Int, high_raw: Int, query: Int, graph: Int, hig
 
   if high_raw * high_raw == query * high_graph { return }
 
-  prove query > 0 and graph > 0 and high_graph > 0
-  prove raw * raw < query * graph
   imperfect_cosines_keep_order(raw, high_raw, query, graph, high_graph)
 }
 
@@ -214,7 +210,6 @@ proof fn fractions_keep_order(raw: Int, whole: Int, high_raw: Int, high_whole: I
 
   if high_raw == high_whole { return }
 
-  prove raw < whole
   imperfect_fractions_keep_order(raw, whole, high_raw, high_whole)
 }
 
@@ -254,11 +249,6 @@ proof fn common_names_are_in_both(one: [Name], other: [Name]) {
     distinct,
     name => min(one.count_of(name), other.count_of(name)),
     name => one.count_of(name),
-  )
-  sum_le(
-    distinct,
-    name => min(one.count_of(name), other.count_of(name)),
-    name => other.count_of(name),
   )
   counts_add_up(one, distinct)
   counts_add_up(other, distinct)
@@ -401,12 +391,6 @@ pub proof fn raw_by_tally(
   keys_are_once_each(counts, one)
   raw_by_pattern(measure, one, other, counts.keys())
   prove every it in counts.entry_list() { it.value == one.count_of(it.key) }
-  prove every it in counts.entry_list() { other_count(it.key) == other.count_of(it.key) }
-  sum_same(
-    counts.entry_list(),
-    it => contribution(measure, it.value, other_count(it.key)),
-    it => contribution(measure, one.count_of(it.key), other.count_of(it.key)),
-  )
 }
 
 pub proof fn keys_are_once_each<V>(map: Map<Name, V>, names: [Name]) {

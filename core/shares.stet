@@ -49,16 +49,6 @@ pub spec fn names_before(at: Int, size: Int, node: Int) -> Int {
   if size <= 0 { 0 } else { at / size + Int(node < at % size) }
 }
 
-pub proof fn one_more_name(at: Int, size: Int) {
-  require at >= 0, size > 0
-
-  claim every node in 0..size {
-    names_before(at + 1, size, node) == names_before(at, size, node) + Int(node == at % size)
-  }
-
-  claim names_before(at, size, at % size) == at / size and at / size * size + at % size == at
-}
-
 // Whether each of one graph's names occurs in `theirs` once for each node there that's alike.
 pub spec fn counts_show_likeness(
   mine: [Name],
@@ -92,7 +82,6 @@ pub proof fn namings_count_alike(
       count_at(mine, one.labels.size, a, at, theirs) == count_alike(one, a, other, at)
     }
   } by {
-    prove mine.get(at * one.labels.size + a) == level(mine, one, at)[a]
     name_counts_alike_nodes(
       level(mine, one, at)[a],
       mine,

@@ -105,9 +105,4 @@ proof fn shortfalls_make_up_the_total(query: [Name], graph: [Name], distinct: [N
   raw_by_pattern(:coverage, query, graph, distinct)
   counts_add_up(query, distinct)
   prove query.count(name => distinct.has(name)) == query.size
-  prove distinct.sum(name => min(query.count_of(name), graph.count_of(name)))
-    == common_names(query, graph)
-  prove distinct.sum(name => min(query.count_of(name), graph.count_of(name)))
-      + distinct.sum(name => max(query.count_of(name) - graph.count_of(name), 0))
-    == distinct.sum(name => query.count_of(name))
 }
