@@ -42,8 +42,7 @@ pub data NodeShare {
 }
 
 // An explanation under any measure. It's a type of its own because an Explanation's nodes have
-// whole contributions, and because a new field there would break callers that take one apart or
-// print it.
+// whole contributions, and because a new field there would break callers that take one apart.
 pub data MeasuredExplanation {
   score: F64,
   raw_score: Int,

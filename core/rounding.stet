@@ -106,16 +106,15 @@ fn quadruplings(part: i128, whole: i128) -> Shift {
 
   claim part * (1 << result) * (1 << result) < whole <= 4 * part * (1 << result) * (1 << result)
 
-  var count = 0, scaled = part
-  while scaled <= (whole - 1) / 4 {
-    invariant 0 <= count <= 62 and scaled == part * (1 << count) * (1 << count) and scaled < whole
-    decreases 62 - count
+  var scaled = part
+  for count in 0..62 {
+    invariant scaled == part * (1 << count) * (1 << count) and 0 < scaled < whole
 
-    count += 1
+    if scaled > (whole - 1) / 4 { return count }
     scaled *= 4
   }
 
-  count
+  62
 }
 
 // Returns `part / whole` times 2^60, by long division. The last bit is set if anything is left
