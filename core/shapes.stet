@@ -68,7 +68,14 @@ fn shapes_of_level(
 
   claim every (_, shape) in result { shape.depth <= depth and leads_within(shape, shallower.size) }
 
-  names.map(name => (name, shape_of(name, shallower, known, added, depth)))
+  // With `map`, a program that adds this package can't prove what `shape_of` requires.
+  var level = List<(Name, Shape)>()
+  level.reserve(names.size)
+  for name in names {
+    level.push((name, shape_of(name, shallower, known, added, depth)))
+  }
+
+  level
 }
 
 fn add_shapes(
