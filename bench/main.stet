@@ -31,8 +31,6 @@ fn time<E>(title: Str, graph_count: Size, make: fn(Int) -> Graph fails E) {
   }
 
   Console.print("{title}: added in {adding}")
-  queries = List.filled_by(min(graph_count, 100), at => make(at))
-  for measure in Measure.all { time_queries(index, queries, measure) }
 
   // A graph of the same kind that isn't in the index has patterns that are missing.
   stranger = make(graph_count)
@@ -42,6 +40,9 @@ fn time<E>(title: Str, graph_count: Size, make: fn(Int) -> Graph fails E) {
   if why.raw_score + why.missing.sum(it => it.shortfall) != stranger.labels.size * 4 {
     panic("the shortfalls don't make up the total")
   }
+
+  queries = List.filled_by(min(graph_count, 100), at => make(at))
+  for measure in Measure.all { time_queries(index, queries, measure) }
 }
 
 fn time_queries(index: Index, queries: [Graph], measure: Measure) {
