@@ -37,4 +37,3 @@ None. The owner has settled the four that there were, and their answers are unde
 - Shared patterns that are equally telling, missing ones of the same depth and shortfall, and the
   branches of an expansion are ordered by their labels and structure, never by how nodes were
   numbered or when graphs were added.
-- Under the cosine, an explanation lists nothing as missing.

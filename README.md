@@ -46,27 +46,74 @@ demo/main.stet does the same with directed workflows, and reports on each node.
 | `Index(depth = 2)` | An empty index whose patterns reach up to `depth` edges from a node |
 | `index.add(key, graph)` | Adds a graph. Fails with `DuplicateKey` if the key is in use |
 | `index.size()`, `index.has(key)` | The number of graphs, and whether a key is in use |
-| `index.search(query, limit = 10)` | The best matches, each with a `key`, a `score` and a `raw_score`. Equally alike graphs are in the order of their keys, and graphs that share nothing are left out |
-| `index.explain(query, key)` | An `Explanation` of one graph's score. Fails with `UnknownKey` |
-| `pattern.expand(max_lines = 40)` | A shared pattern as an indented tree |
+| `index.search(query, limit = 10, measure = :cosine)` | The best matches by `:cosine`, `:overlap` or `:coverage`, each with a `key`, a `score` and a `raw_score`. Graphs that share nothing are left out |
+| `index.explain(query, key)` | An `Explanation` of one graph's cosine. Fails with `UnknownKey` |
+| `index.explain_by(query, key, measure)` | A `MeasuredExplanation` of its score by any measure, with what it's missing. Fails with `UnknownKey` |
+| `pattern.expand(max_lines = 40)` | A shared or missing pattern as an indented tree |
 
 The index lives in memory, and only grows.
 
-## Scores
-Each pattern contributes its count in the query times its count in the other graph, and the
-**raw score** is the sum over all depths. The **score** is `raw(a, b) / sqrt(raw(a, a) * raw(b, b))`,
-which runs from 0 to 1. A score of 1 means the same patterns in the same proportions, and not the
-same graph: a ring of five carbons and a ring of six look alike from every node.
+## Measures
+One index serves all three.
 
-A search ranks by exact cosines. So of two large graphs whose scores round to the same float, the
-more alike still comes first.
+| Measure | Use it to find | A score of 1 means |
+|-|-|-|
+| `:cosine`, the default | Graphs with the same mix of patterns, whatever their size. A common label can swamp the rest | The same patterns in the same proportions |
+| `:overlap` | Graphs that are nearly the same as the query, in size too. A common label only counts once for each node | The same patterns, equally often |
+| `:coverage` | Graphs that have most of a small fragment, whatever else they have | Each of the query's patterns, at least as often |
 
+**Coverage is no test for a subgraph.** A fragment's outer nodes have other neighbors in the larger
+graph, so even a true fragment can score under 1. At depth 1, draft → review → publish gets 5/6
+against draft → review → publish → notify. And a graph that lacks the fragment can score 1: a
+ring of twelve carbons covers a ring of six, since they look alike from every node. For the same
+reason, a score of 1 by any measure doesn't mean the same graph.
+
+The **raw score** is the sum of what each pattern contributes, over all depths, and the **score**
+scales it to run from 0 to 1. It's 0 if the raw score is. A graph's **total** is its number of nodes
+times `depth + 1`.
+
+| Measure | A pattern contributes | The score is | Equal scores go by |
+|-|-|-|-|
+| `:cosine` | Its count in the query times its count in the graph | `raw(a, b) / sqrt(raw(a, a) * raw(b, b))` | Key |
+| `:overlap` | The smaller of those counts | `raw / (query's total + graph's total - raw)` | Key |
+| `:coverage` | The smaller of those counts | `raw / query's total` | Fewer nodes, and then key |
+
+An overlap or a coverage is the float that's nearest to its fraction. A search ranks by exact
+scores, so of two large graphs whose scores round to the same float, the better still comes first.
+
+## Explanations
 An `Explanation` has both scores, and divides the raw one in three ways:
 - `query_nodes` and `graph_nodes` give each node's `contribution`, and its `shared_depth`, which is
-  the greatest depth at which the other graph has its pattern, or none if that lacks its label.
+  the greatest depth at which the other graph has its pattern, or none if that lacks its label. A
+  pattern's contribution is divided equally among a graph's nodes that have it.
 - `patterns` lists every shared pattern, with its `depth`, center `label` and `contribution`, the
   `query_nodes` and `graph_nodes` that it's centered on, and the `graph_count` of indexed graphs that
   have it. The most telling come first: the rarest, then the deepest, then the largest contribution.
+
+A `MeasuredExplanation` has the same fields, but a node's `contribution` is a float, so a graph's
+nodes add up to the raw score within rounding. It also has `missing`, which is empty under the
+cosine. Under overlap and coverage, that lists each pattern that the query has more often than the
+graph, even if it's shared too, or no indexed graph has it. Each has its `depth`, `label`, all of its
+`query_nodes`, and its `shortfall`, which is the query's count less the graph's. The shallowest come
+first, and then the largest shortfall. To go on with the example above:
+
+```stet
+for found in index.search(propanol, measure: :overlap) { Console.print("{found.key} {found.score}") }
+
+for pattern in index.explain_by(propanol, "ethanol", :overlap).missing {
+  Console.print("short by {pattern.shortfall} of nodes {pattern.query_nodes}")
+  Console.print(pattern.expand())
+}
+```
+```text
+ethanol 0.75
+ethanal 0.4
+short by 1 of nodes [0, 1, 2]
+C
+short by 1 of nodes [1]
+C
+  2 x -single- C
+```
 
 Two patterns are `==` if they have the same fields and the same whole expansion.
 
@@ -76,22 +123,32 @@ line that ends in `...` has neighbors that didn't fit in `max_lines`.
 
 ## What's proved
 The proofs judge the code by core/neighborhoods.stet, which says when two nodes have the same
-pattern and what a raw score is. It speaks only of the graphs, and has no internal names.
+pattern and what a raw score is. It speaks only of the graphs, and has no internal names. These hold
+under every measure, unless they name one.
 
-- **Renumbering nodes or reordering edges never changes a score,** in the query or in an indexed
-  graph, and nor does writing an undirected edge from its other end. A search returns the same
-  matches in the same order, however the graphs were numbered and in whatever order they were added
-  (proved.stet).
+- **Renumbering nodes or reordering edges never changes a score or a node's contribution,** in the
+  query or in an indexed graph, and nor does writing an undirected edge from its other end. A search
+  returns the same matches in the same order, however the graphs were numbered and in whatever order
+  they were added (proved.stet).
 - **Different patterns never share a name, and one pattern never has two,** among an index's graphs,
   and between any of them and a query.
 - **The scores are right.** A search and an explanation both report the two graphs' raw score, and
-  the same score. That's its cosine to 14 digits, never over 1, and 0 or 1 just where the cosine is.
+  the same score. That's the measure's formula to 14 digits, never over 1, and 0 or 1 just where the
+  formula is. A coverage is 1 only if the graph has each of the query's patterns at least as often,
+  and an overlap only if every count is equal.
 - **A search returns the best matches, in order.** Each is an indexed graph whose raw score isn't 0,
   and none is there twice. Such a graph is only left out if `limit` others rank above it. The
-  ranking goes by the exact cosines, and then by key.
-- **The contributions of the listed patterns add up exactly to the raw score,** and so do those of
-  each graph's nodes. A pattern's contribution is the product of the sizes of its two lists of
-  nodes.
+  ranking goes by the exact scores, and then as the table above says.
+- **Scores never rise down a search's matches.** For overlap and coverage, that's proved outright.
+  For the cosine, it's proved from one fact about rounding that the prover doesn't know: **the square
+  root of a larger float is never smaller.** IEEE 754 guarantees that, and the claim names it
+  `roots_keep_order`.
+- **The contributions of the shared patterns add up exactly to the raw score.** Under overlap and
+  coverage, that plus the shortfalls is exactly the query's total. A pattern's contribution is the
+  product of the sizes of its two lists of nodes, or under those two measures the smaller size.
+- **Each node gets its equal part of each of its patterns' contributions.** In an `Explanation`,
+  each graph's nodes add up exactly to the raw score. In a `MeasuredExplanation`, a node's parts are
+  added as floats, from the shallowest on.
 - **Adding stores the given graph under its key,** and leaves every other key's graph as it was.
   It's refused just when the key is in use, and then changes nothing. A graph is refused just when
   an edge names a missing node.
@@ -103,32 +160,36 @@ pattern and what a raw score is. It speaks only of the graphs, and has no intern
 `stet add` reports one `panic`, two guards and one loop. The panic is that overflow, and the proof
 that every call ends with no other panic covers the rest.
 
-Querying can't alter the index, because the compiler gives `search` and `explain` read-only access.
+Querying can't alter the index, because the compiler gives `search`, `explain` and `explain_by`
+read-only access.
 
 ## What's only tested
-- That a score's last digit never contradicts the ranking: scores don't rise down the matches, and
-  equally alike graphs get the same one.
-- How an explanation divides the raw score: which patterns it lists, their order, labels, depths,
-  nodes and `graph_count`, and each node's `contribution` and `shared_depth`. Only the totals are
-  proved. That renumbering doesn't change these is tested too.
-- The text of an expansion: that both graphs have that neighborhood, what's left out and marked, and
-  how labels are quoted.
+- That a larger float never has a smaller square root, as above.
+- A score's last digit: that an overlap or a coverage is the nearest float, and that equally alike
+  graphs get the same score.
+- Which shared and missing patterns an explanation lists, and their order, labels, depths, nodes,
+  `graph_count` and each `shortfall`. Only their totals are proved. That renumbering doesn't change
+  these is tested too.
+- Each node's `shared_depth`, and that a graph's fractional contributions add up to the raw score
+  within rounding.
+- The text of an expansion: that both graphs have that neighborhood, or the query if it's missing,
+  what's left out and marked, and how labels are quoted.
 - When two patterns are `==`.
-- `edge`, `arrow`, the default depth and limits, and the wording of failures.
+- `edge`, `arrow`, the default depth, limits and measure, and the wording of failures.
 
-Generated graphs compare scores, rankings, shares, patterns and expansions with a slow model that
-spells out each neighborhood in full (tests/model.tests). It shares no code with the definitions
-that the proofs use, so it checks those too.
+Generated graphs compare scores, rankings, shares, shared and missing patterns, and expansions with
+a slow model that spells out each neighborhood in full (tests/model.tests). It shares no code with
+the definitions that the proofs use, so it checks those too.
 
 ## Speed
 Adding a graph takes time and memory in proportion to its nodes and edges, times the depth. A search
 also takes a step for each indexed graph, and one for each pattern that it shares with the query.
 bench/main.stet measured these at depth 3:
 
-| Index | Adding | A search | An explanation |
-|-|-|-|-|
-| 100,000 graphs of 25 nodes, in about 750 MB | 3 s | 2 ms | 0.1 ms |
-| One graph of 1,000,000 nodes, against itself | 1 s | 1 s | 4 s |
+| Index | Adding | A search, by any measure | `explain` | `explain_by` overlap or coverage |
+|-|-|-|-|-|
+| 100,000 graphs of 25 nodes, in about 750 MB | 4 s | 4 ms | 0.1 ms | 0.2 ms |
+| One graph of 1,000,000 nodes, against itself | 1 s | 1 s | 6 s | 10 s |
 
 `==` on two patterns reads their whole neighborhoods. So it's slow on explanations in which many
 patterns reach one hub, and takes 3 s for a star of 10,000 different nodes at depth 2.
