@@ -1,7 +1,11 @@
 # Notes
 
 ## Open questions
-None. The owner has settled the four that there were, and their answers are under Other rules.
+- **May a score that's just under 1 be rounded up to 1?** The ticket on decimal places asks for the
+  nearest number, which for an overlap of 199/200 to 2 places is 1. But rule 7 keeps 1 for a perfect
+  match, and the ticket doesn't name that rule. So the rule is kept, and such a score is 0.99, or 0.9
+  to 1 place, and so on. Someone who checks it by hand would expect 1. If that matters more, rule 7
+  has to be narrowed to scores with no places.
 
 ## Rules that always hold
 1. Under every measure, renumbering a graph's nodes or reordering its edges never changes a score, a
@@ -16,7 +20,10 @@ None. The owner has settled the four that there were, and their answers are unde
    pattern's shows one that the query has. Each says so if it leaves part out.
 7. A cosine is 1 only if the graph has the query's patterns in the same proportions, an overlap only
    if every count is equal, and a coverage only if the graph has each of them at least as often.
+   That holds to any number of places.
 8. Scores never rise down a search's matches.
+9. Rounding to a number of places never changes which graphs a search returns, or their order.
+10. A search and an explanation give the same score for the same graphs, measure and places.
 
 ## Other rules
 - **Settled: which score?** By default, the raw score is the usual Weisfeiler-Lehman subtree kernel:
