@@ -1,4 +1,5 @@
 // A slow version of the spec, which has no internal names: it spells out each neighborhood in full.
+import big
 import lookalike { Graph, Measure }
 
 // Each label is preceded by its size, so that no label can pass for punctuation.
@@ -53,6 +54,40 @@ pub fn fraction(measure: Measure, query: Graph, graph: Graph, depth: Int) -> (In
   query_total = query.labels.size * (depth + 1)
   graph_total = graph.labels.size * (depth + 1)
   (raw, if measure == :overlap { query_total + graph_total - raw } else { query_total })
+}
+
+// The float that's read from a decimal with these digits after its point.
+pub fn written(digits: Int, places: Int) -> F64 {
+  "0.{digits.zero_pad(places)}".to_float() else panic("that's a number")
+}
+
+// Rounds a score under 1 as one would by hand, given one more of its digits than is wanted. All
+// nines stay as they are, since only a perfect match scores 1.
+fn by_hand(digits: Int, places: Int) -> F64 {
+  kept = digits / 10
+  goes_up = digits % 10 >= 5 and "{kept}" != "9".repeat(places)
+  written(kept + Int(goes_up), places)
+}
+
+// Finds the cosine's digits one at a time, by squaring each guess.
+pub fn cosine_to(places: Int, raw: Int, one: Int, other: Int) -> F64 {
+  if raw == 0 { return 0.0 }
+  if product([raw, raw]) == product([one, other]) { return 1.0 }
+
+  var digits = 0
+  for place in 1..=places + 1 {
+    digits *= 10
+    limit = product([raw, raw, 100.pow(place)])
+    while product([digits + 1, digits + 1, one, other]).compare(limit) <= 0 { digits += 1 }
+  }
+
+  by_hand(digits, places)
+}
+
+fn product(factors: [Int]) -> big.Integer {
+  var total = big.Integer.from_int(1)
+  for factor in factors { total = total.mul_int(factor) }
+  total
 }
 
 pub fn nodes_with(graph: Graph, pattern: Str, depth: Int) -> List<Int> {
