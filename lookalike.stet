@@ -6,6 +6,7 @@ pub module
 must only panic explicitly
 must terminate
 
+import ./core/decimals
 import ./core/expansions
 import ./core/explanations
 import ./core/graphs
@@ -42,6 +43,7 @@ pub type MeasuredShare = explanations.MeasuredShare
 pub type SharedPattern = patterns.SharedPattern
 pub type MissingPattern = shortfalls.MissingPattern
 pub type LineLimit = expansions.LineLimit
+pub type Places = decimals.Places
 
 // An edge with no direction, such as a chemical bond.
 pub fn edge(one: Int, other: Int, label: Str = "") -> Edge { Edge { from: one, to: other, label } }
@@ -110,13 +112,14 @@ pub proof fn stored_names_are_exact(index: Index, one_key: Str, other_key: Str) 
 pub data Match { key: Text, score: F64, raw_score: Int }
 
 // Whether these are two graphs' scores. Nothing in this depends on an index.
-pub spec fn are_scores_by(
+pub spec fn are_scores_to_places(
   measure: Measure,
   score: F64,
   raw: Int,
   query: Graph,
   graph: Graph,
   depth: Int,
+  places: Places?,
 ) -> Bool {
   raw == raw_score_by(measure, query, graph, depth)
     and is_score(
@@ -125,17 +128,41 @@ pub spec fn are_scores_by(
       raw,
       self_score_by(measure, query, depth),
       self_score_by(measure, graph, depth),
+      places,
     )
 }
 
 // The score that a search or an explanation gives these graphs.
-pub spec fn score_by(measure: Measure, query: Graph, graph: Graph, depth: Int) -> F64 {
+pub spec fn score_to_places(
+  measure: Measure,
+  query: Graph,
+  graph: Graph,
+  depth: Int,
+  places: Places?,
+) -> F64 {
   rounded_score(
     measure,
     raw_score_by(measure, query, graph, depth),
     self_score_by(measure, query, depth),
     self_score_by(measure, graph, depth),
+    places,
   )
+}
+
+// The same two, with no places.
+pub spec fn are_scores_by(
+  measure: Measure,
+  score: F64,
+  raw: Int,
+  query: Graph,
+  graph: Graph,
+  depth: Int,
+) -> Bool {
+  are_scores_to_places(measure, score, raw, query, graph, depth, none)
+}
+
+pub spec fn score_by(measure: Measure, query: Graph, graph: Graph, depth: Int) -> F64 {
+  score_to_places(measure, query, graph, depth, none)
 }
 
 // Whether the graph under `key` has a higher exact score than the one under `other_key`, or else
@@ -238,11 +265,15 @@ pub fn Index.add(edit self, key: Str, graph: Graph) fails DuplicateKey {
 // they're rounded to the same float. Equal ones are in the order of their keys, except that of
 // equal coverages, the graph with fewer nodes comes first. Graphs that share nothing with the query
 // are left out.
+//
+// With `places`, each score is rounded to that many decimal places, and a half goes up. But only a
+// perfect match scores 1, so 0.996 to 2 places is 0.99.
 pub fn Index.search(
   self,
   query: Graph,
   limit: Size = 10,
   measure: Measure = :cosine,
+  places: Places? = none,
 ) -> List<Match> {
   claim terminates
   claim never panics except [score_is_too_large]
@@ -253,7 +284,7 @@ pub fn Index.search(
   // Each match is an indexed graph that shares something with the query, and has its true scores.
   claim every found in result {
     @graph(found.key) is some(graph)
-      and are_scores_by(measure, found.score, found.raw_score, query, graph, @depth)
+      and are_scores_to_places(measure, found.score, found.raw_score, query, graph, @depth, places)
       and found.raw_score > 0
   }
 
@@ -307,12 +338,12 @@ pub fn Index.search(
   prove every it in best { it.rank() == @rank(measure, query, it.key) }
   matches = best.map(it => Match {
     key: it.key,
-    score: scores.score(measure, it.raw_score, query_self_score, it.self_score),
+    score: scores.score(measure, it.raw_score, query_self_score, it.self_score, places),
     raw_score: it.raw_score,
   })
 
   proof if measure != :cosine or roots_keep_order() {
-    matches_never_rise(matches, best, order, query_self_score)
+    matches_never_rise(matches, best, order, query_self_score, places)
   }
 
   matches
@@ -329,6 +360,7 @@ proof fn matches_never_rise(
   best: [Candidate],
   order: Order,
   query_self_score: Int,
+  places: Places?,
 ) {
   require if order.measure == :cosine {
     roots_keep_order()
@@ -338,7 +370,14 @@ proof fn matches_never_rise(
 
   require matches.size == best.size
   require every at, it in best {
-    is_score(order.measure, matches[at].score, it.raw_score, query_self_score, it.self_score)
+    is_score(
+      order.measure,
+      matches[at].score,
+      it.raw_score,
+      query_self_score,
+      it.self_score,
+      places,
+    )
   }
 
   require every at, later in best {
@@ -350,7 +389,14 @@ proof fn matches_never_rise(
   prove every at, later in best {
     every earlier, it in best[..at] { matches[earlier].score >= matches[at].score }
   } by {
-    scores_follow_ranks(order.measure, it.rank(), later.rank(), query_self_score, order.query_total)
+    scores_follow_ranks(
+      order.measure,
+      it.rank(),
+      later.rank(),
+      query_self_score,
+      order.query_total,
+      places,
+    )
   }
 }
 
@@ -414,13 +460,17 @@ spec fn Index.is_candidate(self, it: Candidate, raw_scores: [Int], measure: Meas
 }
 
 // Shows what the query shares with the graph under `key`. Its scores are those that a search by the
-// cosine gives.
-pub fn Index.explain(self, query: Graph, key: Str) -> Explanation fails UnknownKey {
+// cosine gives, to the same `places`.
+pub fn Index.explain(self, query: Graph, key: Str, places: Places? = none) -> Explanation
+    fails UnknownKey {
   claim terminates
   claim never panics except [score_is_too_large]
   claim succeeds == @has(key)
   claim if succeeds and @graph(key) is some(graph) {
-    result.adds_up() and are_scores(result.score, result.raw_score, query, graph, @depth)
+    result.adds_up()
+      and are_scores_to_places(
+        :cosine, result.score, result.raw_score, query, graph, @depth, places,
+      )
   }
 
   claim if succeeds { have_contributions(:cosine, result.patterns) }
@@ -436,7 +486,7 @@ pub fn Index.explain(self, query: Graph, key: Str) -> Explanation fails UnknownK
   spec all = @vocabulary.list() + unseen.list()
   proof names_give_shares(:cosine, names, query, entry.names, entry.graph, @depth, all)
   proof names_give_shares(:cosine, entry.names, entry.graph, names, query, @depth, all)
-  explanations.explain(names, entry.names, @depth, @vocabulary, @postings)
+  explanations.explain(names, entry.names, @depth, @vocabulary, @postings, places)
 }
 
 // Whether each of a graph's nodes has its contribution. Nothing in this depends on an index.
@@ -459,13 +509,18 @@ pub spec fn are_shares_by(
 
 // The same for any measure, whose scores are those that a search by that measure gives. Under
 // overlap and coverage, it also shows what the graph lacks.
-pub fn Index.explain_by(self, query: Graph, key: Str, measure: Measure) -> MeasuredExplanation
-    fails UnknownKey {
+pub fn Index.explain_by(
+  self,
+  query: Graph,
+  key: Str,
+  measure: Measure,
+  places: Places? = none,
+) -> MeasuredExplanation fails UnknownKey {
   claim terminates
   claim never panics except [score_is_too_large]
   claim succeeds == @has(key)
   claim if succeeds and @graph(key) is some(graph) {
-    are_scores_by(measure, result.score, result.raw_score, query, graph, @depth)
+    are_scores_to_places(measure, result.score, result.raw_score, query, graph, @depth, places)
       and result.patterns.sum(it => it.contribution) == result.raw_score
       and have_contributions(measure, result.patterns)
   }
@@ -493,7 +548,9 @@ pub fn Index.explain_by(self, query: Graph, key: Str, measure: Measure) -> Measu
   proof names_give_shares(measure, names, query, entry.names, entry.graph, @depth, all)
   proof names_give_shares(measure, entry.names, entry.graph, names, query, @depth, all)
   proof names_show_covering(names, query, entry.names, entry.graph, @depth, all)
-  explanations.explain_by(measure, names, entry.names, @depth, @vocabulary, unseen, @postings)
+  explanations.explain_by(
+    measure, names, entry.names, @depth, @vocabulary, unseen, @postings, places,
+  )
 }
 
 // The patterns that only the query has still need names, since they count toward its self score and

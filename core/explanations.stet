@@ -1,5 +1,6 @@
 // Divides the raw score of two graphs among their nodes, and among their patterns.
 
+import ./decimals { Places }
 import ./measures { Measure }
 import ./parts { can_be_explained, can_be_spelled }
 import ./patterns { SharedPattern, have_contributions, shared_patterns }
@@ -73,6 +74,7 @@ pub fn explain(
   depth: Size,
   vocabulary: Vocabulary,
   postings: Postings,
+  places: Places?,
 ) -> Explanation {
   proved require can_be_explained(query, graph, depth, vocabulary.list())
   proved require every name in graph { postings.has(name) }
@@ -85,6 +87,7 @@ pub fn explain(
     result.raw_score,
     matching_pairs(query, query),
     matching_pairs(graph, graph),
+    places,
   )
   claim result.adds_up() and have_contributions(:cosine, result.patterns)
   claim are_node_shares(result.query_nodes, query, graph, depth)
@@ -106,6 +109,7 @@ pub fn explain(
       raw_score,
       self_score(:cosine, query_counts, query),
       self_score(:cosine, graph_counts, graph),
+      places,
     ),
     raw_score,
     query_nodes: node_shares(query, proof_only(graph), graph_counts, depth),
@@ -163,6 +167,7 @@ pub fn explain_by(
   vocabulary: Vocabulary,
   unseen: Vocabulary,
   postings: Postings,
+  places: Places?,
 ) -> MeasuredExplanation {
   proved require can_be_spelled(query, depth, vocabulary.list() + unseen.list())
   proved require can_be_explained(query, graph, depth, vocabulary.list())
@@ -176,6 +181,7 @@ pub fn explain_by(
     result.raw_score,
     self_of_names(measure, query),
     self_of_names(measure, graph),
+    places,
   )
   claim result.patterns.sum(it => it.contribution) == result.raw_score
   claim have_contributions(measure, result.patterns)
@@ -197,6 +203,7 @@ pub fn explain_by(
       raw_score,
       self_score(measure, query_counts, query),
       self_score(measure, graph_counts, graph),
+      places,
     ),
     raw_score,
     query_nodes: measured_shares(

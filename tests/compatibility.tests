@@ -1,5 +1,7 @@
-// What programs could write before there was a choice of measure.
-import lookalike { Explanation, Graph, Index, Match, NodeShare }
+// What programs could write before there was a choice of measure or of places.
+import lookalike {
+  Explanation, Graph, Index, Match, Measure, MeasuredExplanation, NodeShare, UnknownKey,
+}
 import ./examples { molecules, propanol }
 
 test "results can be taken apart by all of their fields, and print as they did" {
@@ -19,3 +21,16 @@ fn best_by(search: fn(Index, Graph, Size) -> List<Match>, index: Index, query: G
 }
 
 expect best_by(Index.search, molecules(), propanol()) == "ethanol"
+
+data Calls {
+  search: fn(Index, Graph, Size, Measure) -> List<Match>,
+  explain: fn(Index, Graph, Str) -> Explanation fails UnknownKey,
+  explain_by: fn(Index, Graph, Str, Measure) -> MeasuredExplanation fails UnknownKey,
+}
+
+test "the calls can be stored as functions that take no places" {
+  calls = Calls { search: Index.search, explain: Index.explain, explain_by: Index.explain_by }
+  expect calls.search(molecules(), propanol(), 1, :overlap)[0].score == 0.75
+  expect calls.explain(molecules(), propanol(), "ethanol").score == 0.944911182523068
+  expect calls.explain_by(molecules(), propanol(), "ethanol", :overlap).score == 0.75
+}

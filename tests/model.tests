@@ -69,6 +69,24 @@ fn by_hand(digits: Int, places: Int) -> F64 {
   written(kept + Int(goes_up), places)
 }
 
+// Two graphs' score, to a number of places.
+pub fn score_to(places: Int, measure: Measure, query: Graph, graph: Graph, depth: Int) -> F64 {
+  if measure == :cosine {
+    return cosine_to(
+      places,
+      raw_score(query, graph, depth),
+      raw_score(query, query, depth),
+      raw_score(graph, graph, depth),
+    )
+  }
+
+  (raw, whole) = fraction(measure, query, graph, depth)
+  if raw == 0 { return 0.0 }
+  if raw == whole { return 1.0 }
+
+  by_hand(raw * 10.pow(places + 1) / whole, places)
+}
+
 // Finds the cosine's digits one at a time, by squaring each guess.
 pub fn cosine_to(places: Int, raw: Int, one: Int, other: Int) -> F64 {
   if raw == 0 { return 0.0 }
