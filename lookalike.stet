@@ -294,8 +294,9 @@ pub fn Index.search(
     every found in result[..at] { @ranks_above_by(measure, query, found.key, later.key) }
   }
 
-  // Scores never rise down the matches. For the cosine, that rests on one fact about square roots.
-  claim if measure != :cosine or roots_keep_order() { never_rise(result) }
+  // Scores never rise down the matches. For a cosine with no places, that rests on one fact about
+  // square roots.
+  claim if measure != :cosine or places is not none or roots_keep_order() { never_rise(result) }
 
   // A graph that shares something is only left out if the limit is taken up by better ones.
   claim every key: Text {
@@ -342,7 +343,7 @@ pub fn Index.search(
     raw_score: it.raw_score,
   })
 
-  proof if measure != :cosine or roots_keep_order() {
+  proof if measure != :cosine or places is not none or roots_keep_order() {
     matches_never_rise(matches, best, order, query_self_score, places)
   }
 
@@ -363,7 +364,7 @@ proof fn matches_never_rise(
   places: Places?,
 ) {
   require if order.measure == :cosine {
-    roots_keep_order()
+    places is not none or roots_keep_order()
   } else {
     order.query_total == query_self_score
   }

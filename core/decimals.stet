@@ -58,5 +58,52 @@ fn nearest_units(part: i128, whole: i128, scale: Units) -> Units {
   // Rounding a number down doesn't change the whole part of its root.
   square = i128(4 * scale * scale).mul_div(part, whole, :floor) else never
   halves = Int(square).isqrt()
+  prove 4 * scale * scale * part < (halves + 1) * (halves + 1) * whole
   (halves + 1) / 2
+}
+
+pub proof fn imperfect_decimals_keep_order(
+  raw: Positive,
+  one: Positive,
+  other: Positive,
+  high_raw: Positive,
+  high_one: Positive,
+  high_other: Positive,
+  places: Places,
+) {
+  require raw * raw < one * other, high_raw * high_raw < high_one * high_other
+  require raw * raw * (high_one * high_other) <= high_raw * high_raw * (one * other)
+
+  claim imperfect_decimal(raw, one, other, places)
+    <= imperfect_decimal(high_raw, high_one, high_other, places)
+
+  scale = units_in_one(places)
+  units_keep_order(raw * raw, one * other, high_raw * high_raw, high_one * high_other, scale)
+  quotients_keep_order(
+    min(nearest_units(raw * raw, one * other, scale), scale - 1),
+    min(nearest_units(high_raw * high_raw, high_one * high_other, scale), scale - 1),
+    scale,
+  )
+}
+
+proof fn quotients_keep_order(units: Units, high_units: Units, scale: Units) {
+  require units <= high_units < scale
+
+  claim F64(units) / F64(scale) <= F64(high_units) / F64(scale)
+}
+
+proof fn units_keep_order(
+  part: i128,
+  whole: i128,
+  high_part: i128,
+  high_whole: i128,
+  scale: Units,
+) {
+  require 0 < part < whole, 0 < high_part < high_whole, part * high_whole <= high_part * whole
+
+  claim nearest_units(part, whole, scale) <= nearest_units(high_part, high_whole, scale)
+
+  // The lower score reaches this many half units, so the higher one does too.
+  halves = max(2 * nearest_units(part, whole, scale) - 1, 0)
+  prove halves * halves * high_whole <= 4 * scale * scale * high_part
 }

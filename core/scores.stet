@@ -1,6 +1,6 @@
 // How alike two graphs are, given the names of their nodes at every depth.
 
-import ./decimals { Places, imperfect_decimal, is_decimal }
+import ./decimals { Places, imperfect_decimal, imperfect_decimals_keep_order, is_decimal }
 import ./measures { Measure, contribution }
 import ./rankings { Rank }
 import ./rounding {
@@ -227,7 +227,7 @@ pub proof fn scores_follow_ranks(
   require has_score(measure, high.raw_score, query, high.self_score), high.raw_score > 0
   require has_score(measure, low.raw_score, query, low.self_score), low.raw_score > 0
   require high.is_above(low, measure, total)
-  require if measure == :cosine { roots_keep_order() } else { total == query }
+  require if measure == :cosine { places is not none or roots_keep_order() } else { total == query }
 
   claim rounded_score(measure, low.raw_score, query, low.self_score, places)
     <= rounded_score(measure, high.raw_score, query, high.self_score, places)
@@ -255,7 +255,7 @@ proof fn cosines_keep_order(
   high_graph: Int,
   places: Places?,
 ) {
-  require roots_keep_order(), raw > 0, high_raw > 0
+  require places is not none or roots_keep_order(), raw > 0, high_raw > 0
   require has_score(:cosine, raw, query, graph), has_score(:cosine, high_raw, query, high_graph)
   require raw * raw * high_graph <= high_raw * high_raw * graph
 
@@ -263,7 +263,11 @@ proof fn cosines_keep_order(
 
   if high_raw * high_raw == query * high_graph { return }
 
-  imperfect_cosines_keep_order(raw, high_raw, query, graph, high_graph)
+  if places is some(count) {
+    imperfect_decimals_keep_order(raw, query, graph, high_raw, query, high_graph, count)
+  } else {
+    imperfect_cosines_keep_order(raw, high_raw, query, graph, high_graph)
+  }
 }
 
 proof fn fractions_keep_order(
@@ -280,7 +284,11 @@ proof fn fractions_keep_order(
 
   if high_raw == high_whole { return }
 
-  imperfect_fractions_keep_order(raw, whole, high_raw, high_whole)
+  if places is some(count) {
+    imperfect_decimals_keep_order(raw, whole, whole, high_raw, high_whole, high_whole, count)
+  } else {
+    imperfect_fractions_keep_order(raw, whole, high_raw, high_whole)
+  }
 }
 
 // No list has room for more.
