@@ -4,16 +4,23 @@ import ./core/reorderings {
   is_reordering, reordering_keeps_a_share, reordering_keeps_common_total,
   reordering_keeps_raw_score,
 }
-import ./lookalike { Graph, Index, Match, Measure, are_scores_by, score_by }
+import ./lookalike { Graph, Index, Match, Measure, Places, are_scores_to_places, score_to_places }
 
-// Whichever match a search returns, it can be explained, and the contributions of the listed
-// patterns add up to the raw score that the search reported.
-pub fn search_then_explain(index: Index, query: Graph, limit: Size, rank: Size) -> Bool {
+// Whichever match a search returns, it can be explained, with the same score to the same places.
+// The contributions of the listed patterns add up to the raw score that the search reported.
+pub fn search_then_explain(
+  index: Index,
+  query: Graph,
+  limit: Size,
+  places: Places?,
+  rank: Size,
+) -> Bool {
   claim succeeds and result
 
-  matches = index.search(query, limit)
+  matches = index.search(query, limit, places: places)
   found = matches.get(rank) else return true
-  index.explain(query, found.key).patterns.sum(it => it.contribution) == found.raw_score
+  why = index.explain(query, found.key, places)
+  why.score == found.score and why.patterns.sum(it => it.contribution) == found.raw_score
 }
 
 // The same under every measure. Under overlap and coverage, that raw score plus the shortfalls is
@@ -23,19 +30,49 @@ pub fn search_then_explain_by(
   index: Index,
   query: Graph,
   limit: Size,
+  places: Places?,
   rank: Size,
 ) -> ProofOnly<Bool> {
   claim succeeds and result
 
-  matches = index.search(query, limit, measure)
+  matches = index.search(query, limit, measure, places)
   found = matches.get(rank) else return proof_only(true)
-  why = index.explain_by(query, found.key, measure)
+  why = index.explain_by(query, found.key, measure, places)
   proof_only(
     why.score == found.score
       and why.patterns.sum(it => it.contribution) == found.raw_score
       and (measure == :cosine
         or found.raw_score + why.missing.sum(it => it.shortfall)
           == query.labels.size * (index.depth + 1))
+  )
+}
+
+// Rounding never changes which graphs a search returns, their order or their raw scores.
+pub fn rounding_keeps_a_ranking(
+  measure: Measure,
+  index: Index,
+  query: Graph,
+  limit: Size,
+  places: Places,
+) -> ProofOnly<Bool> {
+  claim result
+
+  plain = index.search(query, limit, measure)
+  rounded = index.search(query, limit, measure, places)
+  proof only_one_ranking(
+    measure,
+    plain,
+    rounded,
+    index,
+    query,
+    limit,
+    min(plain.size, rounded.size),
+  )
+  proof_only(
+    rounded.size == plain.size and every at,
+    found in rounded {
+      found.key == plain[at].key and found.raw_score == plain[at].raw_score
+    },
   )
 }
 
@@ -54,25 +91,26 @@ pub proof fn reordering_keeps_an_explained_score(
   new_index: Index,
   new_key: Str,
   new_query: Graph,
+  places: Places?,
 ) {
   require new_index.depth == index.depth, is_reordered(query, new_query)
   require index.graph(key) is some(graph)
     and new_index.graph(new_key) is some(new_graph)
     and is_reordered(graph, new_graph)
 
-  claim if index.explain(query, key) returns before
-      and new_index.explain(new_query, new_key) returns after {
+  claim if index.explain(query, key, places) returns before
+      and new_index.explain(new_query, new_key, places) returns after {
     after.raw_score == before.raw_score and after.score == before.score
   }
 
-  claim if index.explain_by(query, key, measure) returns before
-      and new_index.explain_by(new_query, new_key, measure) returns after {
+  claim if index.explain_by(query, key, measure, places) returns before
+      and new_index.explain_by(new_query, new_key, measure, places) returns after {
     after.raw_score == before.raw_score and after.score == before.score
   }
 
   if index.graph(key) is some(graph) and new_index.graph(new_key) is some(new_graph) {
-    reordering_keeps_scores(:cosine, query, new_query, graph, new_graph, index.depth)
-    reordering_keeps_scores(measure, query, new_query, graph, new_graph, index.depth)
+    reordering_keeps_scores(:cosine, query, new_query, graph, new_graph, index.depth, places)
+    reordering_keeps_scores(measure, query, new_query, graph, new_graph, index.depth, places)
   }
 }
 
@@ -164,13 +202,14 @@ pub fn reordering_keeps_a_search(
   new_index: Index,
   new_query: Graph,
   limit: Size,
+  places: Places?,
 ) -> Bool {
   claim if is_reordered_index(index, new_index) and is_reordered(query, new_query) { result }
 
-  before = index.search(query, limit, measure)
-  after = new_index.search(new_query, limit, measure)
+  before = index.search(query, limit, measure, places)
+  after = new_index.search(new_query, limit, measure, places)
   proof if is_reordered_index(index, new_index) and is_reordered(query, new_query) {
-    searches_agree(measure, before, index, query, after, new_index, new_query, limit)
+    searches_agree(measure, before, index, query, after, new_index, new_query, limit, places)
   }
 
   after == before
@@ -193,12 +232,15 @@ spec fn is_search(
   index: Index,
   query: Graph,
   limit: Int,
+  places: Places?,
 ) -> Bool {
   matches.size <= limit
     and is_ranked(measure, matches, index, query)
     and (every found in matches {
       index.graph(found.key) is some(graph)
-        and are_scores_by(measure, found.score, found.raw_score, query, graph, index.depth)
+        and are_scores_to_places(
+          measure, found.score, found.raw_score, query, graph, index.depth, places,
+        )
         and found.raw_score > 0
     })
     and every key: Text {
@@ -219,20 +261,21 @@ proof fn searches_agree(
   new_index: Index,
   new_query: Graph,
   limit: Int,
+  places: Places?,
 ) {
-  require is_search(measure, before, index, query, limit),
-    is_search(measure, after, new_index, new_query, limit)
+  require is_search(measure, before, index, query, limit, places),
+    is_search(measure, after, new_index, new_query, limit, places)
   require is_reordered_index(index, new_index), is_reordered(query, new_query)
 
   claim after == before
 
   prove every key: Text {
     if index.graph(key) is some(graph) and new_index.graph(key) is some(new_graph) {
-      score_alike(measure, query, new_query, graph, new_graph, index.depth)
+      score_alike(measure, query, new_query, graph, new_graph, index.depth, places)
     }
   } by {
     if index.graph(key) is some(graph) and new_index.graph(key) is some(new_graph) {
-      reordering_keeps_scores(measure, query, new_query, graph, new_graph, index.depth)
+      reordering_keeps_scores(measure, query, new_query, graph, new_graph, index.depth, places)
     }
   }
 
@@ -248,7 +291,6 @@ proof fn searches_agree(
   prove every other in before { accounts_for(measure, after, index, query, limit, other) } by {
     prove new_index.graph(other.key) is some(graph)
       and other.raw_score == raw_score_by(measure, new_query, graph, index.depth)
-      and other.score == score_by(measure, new_query, graph, index.depth)
   }
 
   only_one_ranking(measure, before, after, index, query, limit, min(before.size, after.size))
@@ -261,12 +303,13 @@ spec fn score_alike(
   graph: Graph,
   new_graph: Graph,
   depth: Int,
+  places: Places?,
 ) -> Bool {
   raw_score_by(measure, new_query, new_graph, depth) == raw_score_by(measure, query, graph, depth)
     and self_score_by(measure, new_graph, depth) == self_score_by(measure, graph, depth)
     and identical(
-      score_by(measure, new_query, new_graph, depth),
-      score_by(measure, query, graph, depth),
+      score_to_places(measure, new_query, new_graph, depth, places),
+      score_to_places(measure, query, graph, depth, places),
     )
 }
 
@@ -277,10 +320,11 @@ proof fn reordering_keeps_scores(
   graph: Graph,
   new_graph: Graph,
   depth: Int,
+  places: Places?,
 ) {
   require is_reordered(query, new_query), is_reordered(graph, new_graph)
 
-  claim score_alike(measure, query, new_query, graph, new_graph, depth)
+  claim score_alike(measure, query, new_query, graph, new_graph, depth, places)
 
   keeps_raw_score(measure, query, new_query, graph, new_graph, depth)
 
@@ -323,7 +367,7 @@ spec fn is_ranked(measure: Measure, matches: [Match], index: Index, query: Graph
   }
 }
 
-// Whether `matches` has this one, or else is full of better ones.
+// Whether `matches` has this one's graph, or else is full of better ones.
 spec fn accounts_for(
   measure: Measure,
   matches: [Match],
@@ -332,7 +376,7 @@ spec fn accounts_for(
   limit: Int,
   other: Match,
 ) -> Bool {
-  (any found in matches { found == other })
+  (any found in matches { found.key == other.key })
     or (matches.size == limit
       and every found in matches { index.ranks_above_by(measure, query, found.key, other.key) })
 }
@@ -353,7 +397,7 @@ proof fn only_one_ranking(
   require 0 <= count <= min(one.size, other.size)
   decreases count
 
-  claim every at in 0..count { one[at] == other[at] }
+  claim every at in 0..count { one[at].key == other[at].key }
   claim (count == one.size) == (count == other.size)
 
   if count > 0 {
