@@ -19,7 +19,10 @@ fn main() {
   index.add("one", Graph(["a"], []))
   query = Graph(["a", "b"], [])
   for it in index.explain(query, "one").patterns { Console.print(it.expand()) }
+  Console.print("{index.explain(query, "one", places: 2).score}")
   for measure in Measure.all {
+    for it in index.search(query, measure: measure, places: 2) { Console.print("{it.score}") }
+    Console.print("{index.explain_by(query, "one", measure, places: 2).score}")
     for it in index.search(query, measure: measure) { Console.print(it.key) }
     for it in index.explain_by(query, "one", measure).missing { Console.print(it.expand()) }
   }
