@@ -286,13 +286,6 @@ proof fn searches_agree(
     }
   }
 
-  prove every other in after { accounts_for(measure, before, index, query, limit, other) }
-
-  prove every other in before { accounts_for(measure, after, index, query, limit, other) } by {
-    prove new_index.graph(other.key) is some(graph)
-      and other.raw_score == raw_score_by(measure, new_query, graph, index.depth)
-  }
-
   only_one_ranking(measure, before, after, index, query, limit, min(before.size, after.size))
 }
 
