@@ -46,9 +46,9 @@ demo/main.stet does the same with directed workflows, and reports on each node.
 | `Index(depth = 2)` | An empty index whose patterns reach up to `depth` edges from a node |
 | `index.add(key, graph)` | Adds a graph. Fails with `DuplicateKey` if the key is in use |
 | `index.size()`, `index.has(key)` | The number of graphs, and whether a key is in use |
-| `index.search(query, limit = 10, measure = :cosine)` | The best matches by `:cosine`, `:overlap` or `:coverage`, each with a `key`, a `score` and a `raw_score`. Graphs that share nothing are left out |
-| `index.explain(query, key)` | An `Explanation` of one graph's cosine. Fails with `UnknownKey` |
-| `index.explain_by(query, key, measure)` | A `MeasuredExplanation` of its score by any measure, with what it's missing. Fails with `UnknownKey` |
+| `index.search(query, limit = 10, measure = :cosine, places = none)` | The best matches by `:cosine`, `:overlap` or `:coverage`, each with a `key`, a `score` and a `raw_score`. Graphs that share nothing are left out |
+| `index.explain(query, key, places = none)` | An `Explanation` of one graph's cosine. Fails with `UnknownKey` |
+| `index.explain_by(query, key, measure, places = none)` | A `MeasuredExplanation` of its score by any measure, with what it's missing. Fails with `UnknownKey` |
 | `pattern.expand(max_lines = 40)` | A shared or missing pattern as an indented tree |
 
 The index lives in memory, and only grows.
@@ -78,8 +78,31 @@ times `depth + 1`.
 | `:overlap` | The smaller of those counts | `raw / (query's total + graph's total - raw)` | Key |
 | `:coverage` | The smaller of those counts | `raw / query's total` | Fewer nodes, and then key |
 
-An overlap or a coverage is the float that's nearest to its fraction. A search ranks by exact
-scores, so of two large graphs whose scores round to the same float, the better still comes first.
+With no `places`, an overlap or a coverage is the float that's nearest to its fraction. A search
+ranks by exact scores, so of two graphs whose scores round alike, the better still comes first.
+
+## Decimal places
+Give `search`, `explain` or `explain_by` a number of `places`, and the score is rounded to the
+nearest number with that many. A half goes up. That goes by the exact score, so 23/40 to 2 places is
+0.58, and equals the `0.58` that a program writes. To go on with the example above:
+
+```stet
+for found in index.search(propanol, places: 2) { Console.print("{found.key} {found.score}") }
+
+Console.print("{index.explain_by(propanol, "ethanol", :overlap, places: 1).score}")
+```
+```text
+ethanol 0.94
+ethanal 0.76
+0.8
+```
+
+- **Nothing is rounded up to 1,** so a score of 1 still means what the table of measures says. To 2
+  places, 0.996 is 0.99, and to 1 place it's 0.9.
+- Only the score is rounded. A search returns the same graphs in the same order, even those whose
+  scores round to 0.
+- `Places` runs from 1 to 6. Any other number is refused as a `max_lines` of 0 is: a literal doesn't
+  compile, and a number that's worked out panics. Test one from outside with `Places.of(n) else …`.
 
 ## Explanations
 An `Explanation` has both scores, and divides the raw one in three ways:
@@ -133,16 +156,20 @@ under every measure, unless they name one.
 - **Different patterns never share a name, and one pattern never has two,** among an index's graphs,
   and between any of them and a query.
 - **The scores are right.** A search and an explanation both report the two graphs' raw score, and
-  the same score. That's the measure's formula to 14 digits, never over 1, and 0 or 1 just where the
-  formula is. A coverage is 1 only if the graph has each of the query's patterns at least as often,
-  and an overlap only if every count is equal.
+  the same score for the same places. It's never over 1, and is 1 just where the measure's formula
+  is. A coverage is 1 only if the graph has each of the query's patterns at least as often, and an
+  overlap only if every count is equal. With no places, a score is the formula to 14 digits, and 0
+  just where that is. With places, it's the formula's exact value rounded as above, and is returned
+  as its digits divided by a power of ten, as in `58.0 / 100.0`.
+- **Rounding to places never changes which graphs a search returns,** their order or their raw
+  scores.
 - **A search returns the best matches, in order.** Each is an indexed graph whose raw score isn't 0,
   and none is there twice. Such a graph is only left out if `limit` others rank above it. The
   ranking goes by the exact scores, and then as the table above says.
-- **Scores never rise down a search's matches.** For overlap and coverage, that's proved outright.
-  For the cosine, it's proved from one fact about rounding that the prover doesn't know: **the square
-  root of a larger float is never smaller.** IEEE 754 guarantees that, and the claim names it
-  `roots_keep_order`.
+- **Scores never rise down a search's matches.** For overlap and coverage, and with any places,
+  that's proved outright. For a cosine with no places, it's proved from one fact about rounding that
+  the prover doesn't know: **the square root of a larger float is never smaller.** IEEE 754
+  guarantees that, and the claim names it `roots_keep_order`.
 - **The contributions of the shared patterns add up exactly to the raw score.** Under overlap and
   coverage, that plus the shortfalls is exactly the query's total. A pattern's contribution is the
   product of the sizes of its two lists of nodes, or under those two measures the smaller size.
@@ -167,9 +194,11 @@ read-only access.
 - That a larger float never has a smaller square root, as above.
 - A score's last digit: that an overlap or a coverage is the nearest float, and that equally alike
   graphs get the same score.
+- That a rounded score is the float that its decimal is read as. Every decimal of up to 6 places is
+  tried. That other numbers of places are refused is tested too.
 - Which shared and missing patterns an explanation lists, and their order, labels, depths, nodes,
-  `graph_count` and each `shortfall`. Only their totals are proved. That renumbering doesn't change
-  these is tested too.
+  `graph_count` and each `shortfall`. Only their totals are proved. That neither renumbering nor
+  `places` changes these is tested too.
 - Each node's `shared_depth`, and that a graph's fractional contributions add up to the raw score
   within rounding.
 - The text of an expansion: that both graphs have that neighborhood, or the query if it's missing,
