@@ -145,22 +145,22 @@ two equal branches. A node is its neighbors' neighbor, so from depth 2 it appear
 line that ends in `...` has neighbors that didn't fit in `max_lines`.
 
 ## What's proved
-The proofs judge the code by core/neighborhoods.stet, which says when two nodes have the same
-pattern and what a raw score is. It speaks only of the graphs, and has no internal names. These hold
-under every measure, unless they name one.
+The proofs check the code against core/neighborhoods.stet, which defines a pattern and a raw score
+from the graphs alone. These rules hold under every measure, unless they name one.
 
 - **Renumbering nodes or reordering edges never changes a score or a node's contribution,** in the
   query or in an indexed graph, and nor does writing an undirected edge from its other end. A search
   returns the same matches in the same order, however the graphs were numbered and in whatever order
   they were added (proved.stet).
-- **Different patterns never share a name, and one pattern never has two,** among an index's graphs,
-  and between any of them and a query.
-- **The scores are right.** A search and an explanation both report the two graphs' raw score, and
-  the same score for the same places. It's never over 1, and is 1 just where the measure's formula
-  is. A coverage is 1 only if the graph has each of the query's patterns at least as often, and an
-  overlap only if every count is equal. With no places, a score is the formula to 14 digits, and 0
-  just where that is. With places, it's the formula's exact value rounded as above, and is returned
-  as its digits divided by a power of ten, as in `58.0 / 100.0`.
+- **Different patterns never share an internal name, and one pattern never has two,** among an
+  index's graphs, and between any of them and a query.
+- **The scores are right.** The raw score is exact. With no places, the score matches the measure's
+  formula to 14 digits, and is 0 only if the raw score is. With places, it's the formula's exact
+  value rounded to the nearest decimal. A half goes up, but nothing is rounded up to 1.
+- **A search and an explanation give the same scores** for the same graphs, measure and places.
+- **A score is never over 1, and is 1 just when the formula gives exactly 1.** So a coverage is 1
+  only if the graph has each of the query's patterns at least as often, and an overlap only if every
+  count is equal.
 - **Rounding to places never changes which graphs a search returns,** their order or their raw
   scores.
 - **A search returns the best matches, in order.** Each is an indexed graph whose raw score isn't 0,
@@ -171,18 +171,22 @@ under every measure, unless they name one.
   the prover doesn't know: **the square root of a larger float is never smaller.** IEEE 754
   guarantees that, and the claim names it `roots_keep_order`.
 - **The contributions of the shared patterns add up exactly to the raw score.** Under overlap and
-  coverage, that plus the shortfalls is exactly the query's total. A pattern's contribution is the
-  product of the sizes of its two lists of nodes, or under those two measures the smaller size.
+  coverage, that plus the shortfalls is exactly the query's total. Each contribution follows from
+  the sizes of the pattern's two lists of nodes, as the table of measures says.
 - **Each node gets its equal part of each of its patterns' contributions.** In an `Explanation`,
-  each graph's nodes add up exactly to the raw score. In a `MeasuredExplanation`, a node's parts are
-  added as floats, from the shallowest on.
-- **Adding stores the given graph under its key,** and leaves every other key's graph as it was.
-  It's refused just when the key is in use, and then changes nothing. A graph is refused just when
-  an edge names a missing node.
-- **Every call ends, and the only panic is for a raw score that doesn't fit in an Int.** That is
-  checked at run time, and the rules above are about the calls that return. It takes a graph whose
-  nodes times `depth + 1` come to over 3 billion, though no claim states that bound. Nothing is
-  proved about time or running out of memory.
+  each graph's nodes add up exactly to the raw score. In a `MeasuredExplanation` the parts are
+  floats, so they can be off by rounding.
+- **After `add`, the key stands for the given graph,** and every other key's graph is as it was. An
+  add is refused just when the key is in use, and then changes nothing. `Graph(labels, edges)` fails
+  just when an edge names a missing node.
+- **Every call ends, and with its arguments in range, it only panics if a raw score doesn't fit in
+  an Int.** That takes a graph whose nodes times `depth + 1` come to over 3 billion, though this
+  figure isn't proved. The rules above are about the calls that return, and nothing is proved about
+  time or running out of memory.
+
+**A number that's out of range panics in your own code,** before the call begins, so check any that
+comes from outside. `places` runs from 1 to 6, `max_lines` from 1 up, and `limit` and `depth` from 0
+to 2^56.
 
 `stet add` reports one `panic`, two guards and one loop. The panic is that overflow, and the proof
 that every call ends with no other panic covers the rest.
@@ -194,11 +198,12 @@ read-only access.
 - That a larger float never has a smaller square root, as above.
 - A score's last digit: that an overlap or a coverage is the nearest float, and that equally alike
   graphs get the same score.
-- That a rounded score is the float that its decimal is read as. Every decimal of up to 6 places is
-  tried. That other numbers of places are refused is tested too.
+- That a rounded score equals the `0.58` that a program writes. What's proved is that it equals
+  `58.0 / 100.0`. Every decimal of up to 6 places is tried.
+- That places outside 1 to 6 are refused.
 - Which shared and missing patterns an explanation lists, and their order, labels, depths, nodes,
-  `graph_count` and each `shortfall`. Only their totals are proved. That neither renumbering nor
-  `places` changes these is tested too.
+  `graph_count` and each `shortfall`. The proofs only cover the sums, so they wouldn't notice a
+  wrong list that added up. That neither renumbering nor `places` changes these is tested too.
 - Each node's `shared_depth`, and that a graph's fractional contributions add up to the raw score
   within rounding.
 - The text of an expansion: that both graphs have that neighborhood, or the query if it's missing,
