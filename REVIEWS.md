@@ -36,3 +36,45 @@ All of it was run from separate programs that add the package.
 
 Not tried: the panic for a raw score that overflows, which takes a graph too large to fit in memory
 here.
+
+## 2027-01-07, second review, at 74c9bb7
+**No bug found.** This one looked where the review above didn't. The code is the same, and both of
+its gaps are still for the owner to decide.
+
+### Noticed, but not bugs
+- **`==` on explanations also slows down with no hub, if the index is deep.** With 10,000 differently
+  labeled nodes of 10 neighbors each, it took 0.04 s at depth 2, 2 s at depth 5 and 6 s at depth 6,
+  where making the explanation took under 0.1 s. The answer was right. This belongs with gap 2
+  above, and README.md only names hubs.
+- **A Python wrapper can't pass on `UnknownNode`.** An `export fn` that `fails UnknownNode` is refused
+  by `stet build --lib python`, so the wrapper has to catch it. `DuplicateKey` isn't refused, and
+  JavaScript and Wasm accept both. Nothing promises Python.
+
+### What was tried
+The calls were made from separate programs that add the package.
+- **Other targets.** Searches, explanations and cut expansions on 200 generated libraries printed
+  the same 8.6 MB from `stet build`, `stet run`, JavaScript and Wasm, down to each float's bits.
+  Labels and keys included a byte order mark, combining accents, and characters that UTF-8 and UTF-16
+  sort differently.
+- **Rounding with large counts.** In JavaScript and Wasm, 1,470 scores of graphs with up to 2,000,001
+  nodes matched a model in exact fractions, by each measure, with no places and with 1 to 6. They
+  included exact halves, scores one node to either side of a half, and cosines a hair under 1.
+- **`==` on patterns from different indexes.** In 74 million pairs of shared or missing patterns, of
+  which 3 million were equal, `==` always agreed with their fields and whole expansions. The graphs
+  differed by swapped edge ends, and the indexes had named their patterns in different orders.
+- **Shapes that could make a sort or a hash slow,** at 10,000 and 40,000 nodes: a hub whose number
+  and label come first, last or in the middle, a fan out and in, a different label on every edge,
+  labels of 1,000 bytes that differ only in the middle, scale-free graphs, random trees, and 100
+  nearly equal hubs with 4 million edges. Times grew about as the size did, and the slowest call took
+  1.5 s. 80,000 rounds of an add, a refused add and an explanation took 1.6 s.
+- **Keeping results.** An explanation is still right after its index has grown and been dropped, and
+  its patterns expand the same on several cores at once. A match goes into JSON with its score as 0.58.
+- **Getting around `Graph`'s check.** Editing an edge, rebuilding a graph with `..`, reading one from
+  JSON and changing an index's depth don't compile. Node numbers at either end of Int's range fail
+  with `UnknownNode`.
+- **Shipping.** `stet release --scripts` passes on a fresh clone. A user's program releases, and
+  `stet prove deps` proves all 257 claims there, without proofs/. The benchmark ran within README.md's
+  times, and within its memory for 100,000 graphs.
+
+Not tried: the overflow panic, for the reason above. README.md's proved rules weren't checked against
+their claims again, since the issue left that out.
