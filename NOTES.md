@@ -1,11 +1,7 @@
 # Notes
 
 ## Open questions
-- **May a score that's just under 1 be rounded up to 1?** The ticket on decimal places asks for the
-  nearest number, which for an overlap of 199/200 to 2 places is 1. But rule 7 keeps 1 for a perfect
-  match, and the ticket doesn't name that rule. So the rule is kept, and such a score is 0.99, or 0.9
-  to 1 place, and so on. Someone who checks it by hand would expect 1. If that matters more, rule 7
-  has to be narrowed to scores with no places.
+None.
 
 ## Rules that always hold
 1. Under every measure, renumbering a graph's nodes or reordering its edges never changes a score, a
@@ -35,6 +31,8 @@
 - **Settled: which patterns are "listed"?** All that the two graphs share, since a shorter list
   couldn't add up to the raw score. The caller chooses how many of them to expand.
 - **Settled: are edges directed?** Workflows need directions and molecules don't, so each edge says.
+- **Settled: is a score that's just under 1 rounded up to 1?** No, to any number of places. A score of
+  1 is kept for a perfect match, so an overlap of 199/200 is 0.9 to 1 place, and 0.99 to 2.
 - Labels and keys are compared byte for byte, with no folding of case or Unicode forms.
 - An edge has two ends, so a loop makes a node its own neighbor twice.
 - A node with no edges still has a pattern at every depth, and each expands to just its label.

@@ -80,6 +80,13 @@ test "a graph that's nearly a perfect match doesn't score 1" {
     == [("2", 1.0, 200), ("1", 0.99, 199), ("0", 0.99, 199)]
 }
 
+test "nothing is rounded up to 1, to any number of places" {
+  index = index_of([all_a(199)], 0)
+  (places, score) = each((1, 0.9), (2, 0.99), (3, 0.995))
+  expect index.search(all_a(200), measure: :overlap, places: places)[0].score == score
+  expect index.explain_by(all_a(200), "0", :overlap, places).score == score
+}
+
 // Each result is the one with no places, but for its score, which is the model's.
 fn expect_only_scores_rounded(graphs: [Graph], query: Graph, depth: Size, places: Places) {
   index = index_of(graphs, depth)
