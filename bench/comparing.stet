@@ -1,5 +1,5 @@
 // Times `==` on large explanations, and fails if it is wrong or slow. test/comparing.sh runs this.
-import lookalike { Edge, Graph, Index, edge }
+import lookalike { Edge, Graph, Index, Measure, arrow, edge }
 import random
 
 fn numbered(size: Size) -> List<Text> { List.filled_by(size, node => "n{node}") }
@@ -84,7 +84,101 @@ fn compare_hubs() {
   )
 }
 
+// Every node has an arrow to or from one of a few hubs, and the hubs are joined in a ring.
+fn hubs(size: Size, edit rng: random.Rng) -> Graph {
+  count = 2 + rng.below(3)
+  edges = List.filled_by(size, node => {
+    hub = if node < count { (node + 1) % count } else { rng.below(count) }
+    label = "e{rng.below(3)}"
+    if rng.below(2) == 0 { arrow(hub, node, label) } else { arrow(node, hub, label) }
+  })
+
+  Graph(numbered(size), edges)
+}
+
+fn with_few_labels(graph: Graph, edit rng: random.Rng) -> Graph {
+  Graph(graph.labels.map(_ => "n{rng.below(3)}"), graph.edges)
+}
+
+// How the second query differs from the first.
+table Revision    | keeps_equal: Bool {
+  unchanged       | true
+  edges_reordered | true
+  tip_relabeled   | false
+  tips_swapped    | false
+}
+
+// The graph with a tail, which ends in a fork that no large neighborhood reaches. Its patterns are
+// listed after the others of their depth, so that many equal ones come before any that differs.
+fn revised(graph: Graph, depth: Size, revision: Revision, edit rng: random.Rng) -> Graph {
+  var labels = copy graph.labels, edges = copy graph.edges, fork = 0
+  for _ in 0..=depth {
+    edges.push(edge(fork, labels.size))
+    fork = labels.size
+    labels.push("tail{fork}")
+  }
+
+  edges.push(edge(fork, fork + 1))
+  edges.push(edge(fork, fork + 2, if revision == :tip_relabeled { "new" } else { "" }))
+  labels.extend(if revision == :tips_swapped { ["tip2", "tip1"] } else { ["tip1", "tip2"] })
+  if revision == :edges_reordered {
+    edges = edges.map(it => if it.is_directed { it } else { edge(it.to, it.from, it.label) })
+    rng.shuffle(edit edges)
+  }
+
+  Graph(labels, edges)
+}
+
+// A busy machine can slow any one try, so this takes up to three.
+fn keeps_pace<T: Equal + Owned, E>(title: Str, are_equal: Bool, make: fn() -> (T, T) fails E) {
+  for _ in 0..3 {
+    start = Clock.monotonic()
+    (one, other) = make()
+    made = Clock.monotonic()
+    insist(title, (one == other) == are_equal)
+    (making, comparing) = (made - start, Clock.monotonic() - made)
+    Console.print("{title}: made in {making}, compared in {comparing}")
+    if comparing < making * 8 { return }
+  }
+
+  fail Wrong { what: "{title} takes far longer to compare than to make" }
+}
+
+// Whatever the graph, depth and measure, and whether or not anything has changed, comparing two
+// explanations from different indexes takes at most a few times as long as making them.
+fn compare_every_kind(seed: Int) {
+  var rng = random.new(seed)
+  for (kind, graph, depth) in [
+    ("a star", star(15_000), 2 + rng.below(3)),
+    ("a few hubs", hubs(15_000, edit rng), 3 + rng.below(3)),
+    ("a mesh", mesh(5000), 6 + rng.below(3)),
+    ("few labels", with_few_labels(scattered(5000, 15_000), edit rng), 6 + rng.below(3)),
+  ] {
+    before = revised(graph, depth, :unchanged, edit rng)
+    first = index_of([before], depth)
+    stranger = index_of([Graph(["z"], [])], depth)
+    for revision in Revision.all {
+      after = revised(graph, depth, revision, edit rng)
+      second = index_of([Graph(["y", "z"], [edge(0, 1)]), after], depth)
+      measure = Measure.all[rng.below(3)]
+      title = "{kind} at depth {depth}, {revision.name}"
+      keeps_pace("{title}, plain", revision.keeps_equal, () => {
+        (first.explain(before, "it"), second.explain(after, "it"))
+      })
+
+      keeps_pace("{title}, by {measure.name}", revision.keeps_equal, () => {
+        (first.explain_by(before, "it", measure), second.explain_by(after, "it", measure))
+      })
+
+      keeps_pace("{title}, missing", revision.keeps_equal, () => {
+        (stranger.explain_by(before, "it", :overlap), stranger.explain_by(after, "it", :overlap))
+      })
+    }
+  }
+}
+
 fn main() {
+  compare_every_kind(seed: 1)
   compare_deep_indexes()
   compare_hubs()
 }
