@@ -487,7 +487,7 @@ pub fn Index.explain(self, query: Graph, key: Str, places: Places? = none) -> Ex
   spec all = @vocabulary.list() + unseen.list()
   proof names_give_shares(:cosine, names, query, entry.names, entry.graph, @depth, all)
   proof names_give_shares(:cosine, entry.names, entry.graph, names, query, @depth, all)
-  explanations.explain(names, entry.names, @depth, @vocabulary, @postings, places)
+  explanations.explain(query, names, entry.names, @depth, @vocabulary, @postings, places)
 }
 
 // Whether each of a graph's nodes has its contribution. Nothing in this depends on an index.
@@ -550,7 +550,7 @@ pub fn Index.explain_by(
   proof names_give_shares(measure, entry.names, entry.graph, names, query, @depth, all)
   proof names_show_covering(names, query, entry.names, entry.graph, @depth, all)
   explanations.explain_by(
-    measure, names, entry.names, @depth, @vocabulary, unseen, @postings, places,
+    measure, query, names, entry.names, @depth, @vocabulary, unseen, @postings, places,
   )
 }
 

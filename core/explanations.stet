@@ -1,6 +1,7 @@
 // Divides the raw score of two graphs among their nodes, and among their patterns.
 
 import ./decimals { Places }
+import ./graphs { Graph }
 import ./measures { Measure }
 import ./parts { can_be_explained, can_be_spelled }
 import ./patterns { SharedPattern, have_contributions, shared_patterns }
@@ -69,6 +70,7 @@ pub data MeasuredShare {
 
 // Takes each graph's names as `relabel` returns them.
 pub fn explain(
+  query_graph: Graph,
   query: [Name],
   graph: [Name],
   depth: Size,
@@ -114,7 +116,7 @@ pub fn explain(
     raw_score,
     query_nodes: node_shares(query, proof_only(graph), graph_counts, depth),
     graph_nodes: node_shares(graph, proof_only(query), query_counts, depth),
-    patterns: shared_patterns(:cosine, query, graph, depth, vocabulary, postings),
+    patterns: shared_patterns(:cosine, query_graph, query, graph, depth, vocabulary, postings),
   }
 }
 
@@ -161,6 +163,7 @@ fn node_shares(
 // Takes each graph's names as `relabel` returns them. `unseen` has those that only the query has.
 pub fn explain_by(
   measure: Measure,
+  query_graph: Graph,
   query: [Name],
   graph: [Name],
   depth: Size,
@@ -192,7 +195,7 @@ pub fn explain_by(
 
   query_counts = tally(query)
   graph_counts = tally(graph)
-  patterns = shared_patterns(measure, query, graph, depth, vocabulary, postings)
+  patterns = shared_patterns(measure, query_graph, query, graph, depth, vocabulary, postings)
   var raw_score = 0
   for pattern in patterns { raw_score = plus_product(raw_score, 1, pattern.contribution) }
 
@@ -226,7 +229,15 @@ pub fn explain_by(
     missing: match measure {
       :cosine => []
       :overlap | :coverage => {
-        missing_patterns(query, proof_only(graph), graph_counts, depth, vocabulary, unseen)
+        missing_patterns(
+          query_graph,
+          query,
+          proof_only(graph),
+          graph_counts,
+          depth,
+          vocabulary,
+          unseen,
+        )
       }
     },
   }

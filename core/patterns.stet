@@ -1,6 +1,8 @@
 // Divides the raw score of two graphs among the patterns that they share.
 
+import ./excerpts { Excerpt, excerpts_of }
 import ./expansions { LineLimit }
+import ./graphs { Graph }
 import ./measures { Measure, contribution }
 import ./namings { chunk }
 import ./parts { can_be_explained }
@@ -29,6 +31,8 @@ pub type SharedPattern {
   // All the patterns of one explanation share this list, and `shape` is this one's position in it.
   shapes: Frozen<List<Shape>>,
   shape: Size,
+  // This only makes `==` quicker.
+  excerpt: Excerpt? = none,
 }
   claim @contribution >= 0
   claim @shape < @shapes.size and every it in @shapes.value { leads_within(it, @shapes.size) }
@@ -51,7 +55,7 @@ pub SharedPattern is Equal {
       and @graph_nodes == other.graph_nodes
       and @contribution == other.contribution
       and @graph_count == other.graph_count
-      and are_same(@shapes.value, @shape, other.shapes.value, other.shape)
+      and are_same(@shapes.value, @shape, @excerpt, other.shapes.value, other.shape, other.excerpt)
   }
 }
 
@@ -69,6 +73,7 @@ pub fn SharedPattern.expand(self, max_lines: LineLimit = 40) -> Text {
 // the most telling first.
 pub fn shared_patterns(
   measure: Measure,
+  query_graph: Graph,
   query: [Name],
   graph: [Name],
   depth: Size,
@@ -119,6 +124,8 @@ pub fn shared_patterns(
 
   // A bare label contributes the most, but what few graphs have says more about these two.
   patterns.sort_by(it => (it.graph_count, -it.depth, -it.contribution, it.shape))
+  excerpts = excerpts_of(query_graph, patterns.map(it => (it.query_nodes[0], it.depth)))
+  for at, excerpt in take excerpts { patterns[at].excerpt = excerpt }
   patterns
 }
 

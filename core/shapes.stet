@@ -1,6 +1,7 @@
 // Spells out patterns with their labels in place of internal names. Names depend on the order in
 // which nodes and graphs arrived, and nothing that a caller sees may depend on that.
 
+import ./excerpts { Excerpt }
 import ./graphs { Direction }
 import ./namings { label_of }
 import ./parts { is_known, parts_of }
@@ -156,19 +157,41 @@ fn Branch.sort_key(self) -> (Int, Str, Size, Size) {
   (Int(@direction), @label[..], @neighbor, @count)
 }
 
-// Whether shapes from two lists spell out the same tree. It only reads those that they lead to.
-pub fn are_same(shapes: [Shape], root: Size, others: [Shape], other_root: Size) -> Bool {
+// About how many bytes of two excerpts can be compared in the time that it takes to pair a branch.
+const bytes_per_step = 512
+
+// Whether shapes of one depth, from two lists, spell out the same tree. It only reads those that
+// they lead to, and once that would take longer than comparing their excerpts, it tries those.
+pub fn are_same(
+  shapes: [Shape],
+  root: Size,
+  excerpt: Excerpt?,
+  others: [Shape],
+  other_root: Size,
+  other_excerpt: Excerpt?,
+) -> Bool {
   proved require root < shapes.size, every shape in shapes { leads_within(shape, shapes.size) }
   proved require other_root < others.size,
     every shape in others { leads_within(shape, others.size) }
 
   // The shapes at one depth, each with the other list's that has to match it.
   var partners = Map<Size, Size>.of_pairs([(root, other_root)])
+  var steps_left: Int = (excerpt?.size else 0) / bytes_per_step
   for _ in 0..=shapes[root].depth {
     invariant every at, partner in partners { at < shapes.size and partner < others.size }
 
     var below = Map<Size, Size>()
     for at, partner in partners {
+      if steps_left >= 0 {
+        steps_left -= 1 + shapes[at].branches.size
+        if steps_left < 0
+            and excerpt is some(mine)
+            and other_excerpt is some(theirs)
+            and mine.matches(theirs) {
+          return true
+        }
+      }
+
       if not pair_neighbors(shapes[at], others[partner], edit below) { return false }
     }
 

@@ -1,6 +1,8 @@
 // Finds the patterns that a query has more often than a graph does.
 
+import ./excerpts { Excerpt, excerpts_of }
 import ./expansions { LineLimit }
+import ./graphs { Graph }
 import ./parts { can_be_spelled }
 import ./patterns { is_in_a_chunk, levels_of, nodes_by_name }
 import ./scores { common_names, counts_add_up, is_tally, keys_are_once_each, raw_by_pattern }
@@ -20,6 +22,8 @@ pub type MissingPattern {
   // All that one explanation misses share this list, and `shape` is this one's position in it.
   shapes: Frozen<List<Shape>>,
   shape: Size,
+  // This only makes `==` quicker.
+  excerpt: Excerpt? = none,
 }
   claim 0 < @shortfall <= @query_nodes.size
   claim @shape < @shapes.size and every it in @shapes.value { leads_within(it, @shapes.size) }
@@ -33,7 +37,7 @@ pub MissingPattern is Equal {
     @depth == other.depth
       and @query_nodes == other.query_nodes
       and @shortfall == other.shortfall
-      and are_same(@shapes.value, @shape, other.shapes.value, other.shape)
+      and are_same(@shapes.value, @shape, @excerpt, other.shapes.value, other.shape, other.excerpt)
   }
 }
 
@@ -48,6 +52,7 @@ pub fn MissingPattern.expand(self, max_lines: LineLimit = 40) -> Text {
 // Takes the query's names as `relabel` returns them, and those that it had to add in `unseen`. The
 // shallowest patterns come first, and of those the ones that fall shortest.
 pub fn missing_patterns(
+  query_graph: Graph,
   query: [Name],
   graph: ProofOnly<List<Name>>,
   graph_counts: Map<Name, Int>,
@@ -92,6 +97,8 @@ pub fn missing_patterns(
   proof keys_are_once_each(in_query, query)
   proof shortfalls_make_up_the_total(query, graph, in_query.keys())
   missing.sort_by(it => (it.depth, -it.shortfall, it.shape))
+  excerpts = excerpts_of(query_graph, missing.map(it => (it.query_nodes[0], it.depth)))
+  for at, excerpt in take excerpts { missing[at].excerpt = excerpt }
   missing
 }
 

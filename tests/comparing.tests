@@ -1,6 +1,7 @@
 // When two explanations are equal. test/comparing.sh times it on large ones.
-import lookalike { Graph, MeasuredExplanation, edge }
-import ./samples { index_of }
+import lookalike { Edge, Graph, Measure, MeasuredExplanation, edge }
+import random
+import ./samples { Depth, index_of }
 
 fn against_itself(graph: Graph, depth: Size) -> MeasuredExplanation {
   index_of([graph], depth).explain_by(graph, "0", :overlap)
@@ -17,4 +18,96 @@ test "an explanation may be put together from the patterns of two" {
   var mixed = copy first
   mixed.patterns[at] = second.patterns[at]
   expect (mixed == first) == (first.patterns[at].depth == 0)
+}
+
+// Short labels have a pattern's excerpt tried at once, and long ones only after some of its
+// branches.
+fn random_label(edit rng: random.Rng, padding: Size) -> Text {
+  "{rng.below(3)}" + "_".repeat(padding)
+}
+
+fn random_edge(edit rng: random.Rng, size: Size, padding: Size) -> Edge {
+  Edge {
+    from: rng.below(size),
+    to: rng.below(size),
+    label: random_label(edit rng, padding),
+    is_directed: rng.below(4) == 0,
+  }
+}
+
+// Makes one small change, or none. Trading two edges' ends often leaves every expansion as it was.
+fn changed(graph: Graph, edit rng: random.Rng, padding: Size) -> Graph {
+  var labels = copy graph.labels, edges = copy graph.edges
+  (one, other) = (rng.below(edges.size), rng.below(edges.size))
+  match rng.below(6) {
+    0 => labels[rng.below(labels.size)] = random_label(edit rng, padding)
+    1 => edges[one].label = random_label(edit rng, padding)
+    2 => edges[one].is_directed = not edges[one].is_directed
+    3 => edges[one] = random_edge(edit rng, labels.size, padding)
+    4 => {
+      edges[one].to = graph.edges[other].to
+      edges[other].to = graph.edges[one].to
+    }
+    _ => rng.shuffle(edit edges)
+  }
+
+  Graph(labels, edges)
+}
+
+// Each shared pattern and each missing one, as all that a caller can see of it.
+fn visible(why: MeasuredExplanation) -> (List<Text>, List<Text>) {
+  whole = Int.max_value()
+  shared = why.patterns.map(it => {
+    fields = (it.depth, it.query_nodes, it.graph_nodes, it.contribution, it.graph_count)
+    "{fields} {it.expand(whole)}"
+  })
+
+  (shared, why.missing.map(it => "{(it.depth, it.query_nodes, it.shortfall)} {it.expand(whole)}"))
+}
+
+fn expect_exact(one: MeasuredExplanation, other: MeasuredExplanation) {
+  (mine, theirs) = (visible(one), visible(other))
+  rest = MeasuredExplanation { ..other, patterns: [], missing: [] }
+  expect (one == other)
+    == (mine == theirs and MeasuredExplanation { ..one, patterns: [], missing: [] } == rest)
+
+  // A caller may put any pattern in any other's place.
+  for at, pattern in one.patterns {
+    expect other.patterns.map(it => it == pattern) == theirs.0.map(it => it == mine.0[at])
+  }
+
+  for at, pattern in one.missing {
+    expect other.missing.map(it => it == pattern) == theirs.1.map(it => it == mine.1[at])
+  }
+}
+
+test "two explanations are equal just when a caller can't tell them apart" (
+  seed: u16,
+  depth: Depth,
+  measure: Measure,
+  has_long_labels: Bool,
+) {
+  var rng = random.new(seed)
+  padding = if has_long_labels { 300 } else { 0 }
+  size = 1 + rng.below(10)
+  before = Graph(
+    List.filled_by(size, _ => random_label(edit rng, padding)),
+    List.filled_by(1 + rng.below(size), _ => random_edge(edit rng, size, padding)),
+  )
+
+  after = changed(before, edit rng, padding)
+  for (first, second) in [(before, after), (before, before), (Graph([], []), Graph([], []))] {
+    expect_exact(
+      index_of([first], depth).explain_by(before, "0", measure),
+      index_of([second], depth).explain_by(after, "0", measure),
+    )
+  }
+}
+
+fn rings(size: Size) -> Graph {
+  Graph(List.filled(60, "a"), List.filled_by(60, at => edge(at, at - at % size + (at + 1) % size)))
+}
+
+test "different graphs have equal explanations if they look alike from every node" {
+  expect against_itself(rings(3), 5) == against_itself(rings(60), 5)
 }
