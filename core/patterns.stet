@@ -11,7 +11,7 @@ import ./relabeling { count_nodes }
 import ./scores {
   keys_are_once_each, plus_contribution, raw_by_pattern, raw_of_names, score_is_too_large,
 }
-import ./shapes { Shape, are_same, has_all_parts, leads_within, shapes_of }
+import ./shapes { Shape, are_same, has_all_parts, leads_within, shapes_of, take_shapes }
 import ./vocabularies { Name, Vocabulary }
 
 // A neighborhood that both graphs have.
@@ -92,7 +92,7 @@ pub fn shared_patterns(
   prove every name: Name { in_graph.has(name) == graph.has(name) }
   levels = levels_of(query, depth, name => in_graph.has(name))
   proof shared_levels_have_all_parts(levels, query, graph, depth, vocabulary)
-  shapes = shapes_of(levels, vocabulary, Vocabulary())
+  var shapes = shapes_of(levels, vocabulary, Vocabulary())
   prove every at, name in query {
     if graph.has(name) { shapes.has(name) }
   } by {
@@ -100,14 +100,14 @@ pub fn shared_patterns(
     prove levels[at / (query.size / (depth + 1))].has(name)
   }
 
-  shape_list = Frozen.of(shapes.values())
+  shape_list = Frozen.of(take_shapes(edit shapes))
   var patterns = List<SharedPattern>()
   for name, query_nodes in in_query {
     graph_nodes = in_graph.get(name) else continue
     shape = shapes.position(name) else never
     patterns.push(SharedPattern {
-      depth: shapes.value_at(shape).depth,
-      label: shapes.value_at(shape).label,
+      depth: shape_list.value[shape].depth,
+      label: shape_list.value[shape].label,
       query_nodes,
       graph_nodes,
       contribution: plus_contribution(0, measure, query_nodes.size, graph_nodes.size),

@@ -52,6 +52,18 @@ pub fn shapes_of(levels: [Set<Name>], known: Vocabulary, added: Vocabulary) -> M
   shapes
 }
 
+// Moves the shapes into a list, which is quicker than copying them. The map is left with blanks,
+// and is only good for finding a name's position in that list.
+pub fn take_shapes(edit shapes: Map<Name, Shape>) -> List<Shape> {
+  var list = List<Shape>()
+  list.reserve(shapes.size)
+  for _, edit shape in shapes {
+    list.push(replace(edit shape, Shape { depth: 0, label: "", branches: [] }))
+  }
+
+  list
+}
+
 // `depth` limits the shapes' depths, which shows that adding 1 to them can't overflow.
 fn shapes_of_level(
   names: Set<Name>,

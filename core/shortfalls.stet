@@ -6,7 +6,7 @@ import ./graphs { Graph }
 import ./parts { can_be_spelled }
 import ./patterns { is_in_a_chunk, levels_of, nodes_by_name }
 import ./scores { common_names, counts_add_up, is_tally, keys_are_once_each, raw_by_pattern }
-import ./shapes { Shape, are_same, leads_within, shapes_of }
+import ./shapes { Shape, are_same, leads_within, shapes_of, take_shapes }
 import ./vocabularies { Name, Vocabulary }
 
 // A neighborhood that the query has, and that the graph has less often or not at all.
@@ -68,14 +68,14 @@ pub fn missing_patterns(
 
   // A missing pattern may be made from some that aren't missing, so they all need shapes.
   levels = levels_of(query, depth, _ => true)
-  shapes = shapes_of(levels, known, unseen)
+  var shapes = shapes_of(levels, known, unseen)
   prove every at, name in query { shapes.has(name) } by {
     is_in_a_chunk(query, depth, at)
     prove levels[at / (query.size / (depth + 1))].has(name)
   }
 
   in_query = nodes_by_name(query, depth)
-  shape_list = Frozen.of(shapes.values())
+  shape_list = Frozen.of(take_shapes(edit shapes))
   var missing = List<MissingPattern>()
   for name, query_nodes in in_query {
     shortfall = query_nodes.size - (graph_counts.get(name) else 0)
@@ -83,8 +83,8 @@ pub fn missing_patterns(
 
     shape = shapes.position(name) else never
     missing.push(MissingPattern {
-      depth: shapes.value_at(shape).depth,
-      label: shapes.value_at(shape).label,
+      depth: shape_list.value[shape].depth,
+      label: shape_list.value[shape].label,
       query_nodes,
       shortfall,
       shapes: shape_list,
