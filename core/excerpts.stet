@@ -25,12 +25,20 @@ pub fn Excerpt.matches(self, other: Excerpt) -> Bool {
 // Edges are written as the patterns first reach them. So a change to the query leaves the excerpts
 // as they were until a pattern reaches it, and that's usually where a comparison ends.
 pub fn excerpts_of(query: Graph, centers: [(Int, Size)]) -> List<Excerpt?> {
+  proved require every (center, _) in centers { 0 <= center < query.labels.size }
+
+  claim never panics
+  claim result.size == centers.size
+
   if centers.all(((_, depth)) => depth == 0) { return centers.map(_ => none) }
 
   ends = ends_by_node(query)
   var writer = Writer { numbers: List.filled(ends.size, 0), depths: List.filled(ends.size, 0) }
   var places = List<(Size, Size)>()
-  for (center, depth) in centers {
+  for at, (center, depth) in centers {
+    invariant writer.numbers.size == query.labels.size and places.size == at
+    invariant every (size, _) in places { size <= writer.bytes.size }
+
     writer.add_neighborhood(query, ends, center, depth)
     places.push((writer.bytes.size, writer.numbers[center]))
   }
@@ -42,8 +50,14 @@ pub fn excerpts_of(query: Graph, centers: [(Int, Size)]) -> List<Excerpt?> {
 // How the edge at position `edge` looks from one of its nodes. `far` is its other node.
 data End { edge: Size, direction: Direction, far: Size }
 
+spec fn are_within(ends: [End], graph: Graph) -> Bool {
+  every end in ends { end.edge < graph.edges.size and end.far < graph.labels.size }
+}
+
 // A loop gets only one end, so that it's written once.
 fn ends_by_node(graph: Graph) -> List<List<End>> {
+  claim result.size == graph.labels.size and every ends in result { are_within(ends, graph) }
+
   var ends = List.filled(graph.labels.size, List<End>())
   for edge, it in graph.edges {
     forward = if it.is_directed { Direction.outgoing } else { :undirected }
@@ -66,13 +80,23 @@ type Writer {
   // The nodes that have appeared, in order.
   nodes: List<Size> = [],
 }
+  claim @depths.size == @numbers.size and every node in @nodes { node < @numbers.size }
 
 // A node is only visited again to go deeper, so all the calls take a step for each end and depth.
 fn Writer.add_neighborhood(edit self, query: Graph, ends: [List<End>], center: Size, depth: Size) {
+  proved require center < @numbers.size == query.labels.size, ends.size == @numbers.size
+  proved require every it in ends { are_within(it, query) }
+
+  claim @numbers.size == old @numbers.size and @bytes.size >= old @bytes.size
+
   var pending: List<Size> = [center]
   for left in reverse 1..depth + 1 {
+    invariant every node in pending { node < ends.size }
+
     var next = List<Size>()
     for node in pending {
+      invariant every far in next { far < ends.size }
+
       if @depths[node] >= left { continue }
       if @depths[node] == 0 { @add_edges(query, node, ends[node]) }
       @depths[node] = left
@@ -92,6 +116,10 @@ fn Writer.add_neighborhood(edit self, query: Graph, ends: [List<End>], center: S
 // Writes those of a node's edges that weren't written from their other end. They're sorted, so that
 // the order of the query's edges has no effect.
 fn Writer.add_edges(edit self, query: Graph, node: Size, ends: [End]) {
+  proved require node < @numbers.size == query.labels.size, are_within(ends, query)
+
+  claim @numbers.size == old @numbers.size and @bytes.size >= old @bytes.size
+
   var unwritten = ends.filter(end => @depths[end.far] == 0)
   unwritten.sort_by(it => {
     (Int(it.direction), query.edges[it.edge].label[..], query.labels[it.far][..], it.far)
@@ -107,6 +135,10 @@ fn Writer.add_edges(edit self, query: Graph, node: Size, ends: [End]) {
 }
 
 fn Writer.add_node(edit self, query: Graph, node: Size) {
+  proved require node < @numbers.size == query.labels.size
+
+  claim @numbers.size == old @numbers.size and @bytes.size >= old @bytes.size
+
   leb128.put(edit @bytes, u64(@numbers[node]))
   if @numbers[node] != 0 { return }
 

@@ -80,6 +80,7 @@ pub fn explain(
 ) -> Explanation {
   proved require can_be_explained(query, graph, depth, vocabulary.list())
   proved require every name in graph { postings.has(name) }
+  proved require query.size / (depth + 1) == query_graph.labels.size
 
   claim never panics except [score_is_too_large]
   claim result.raw_score == matching_pairs(query, graph)
@@ -175,6 +176,7 @@ pub fn explain_by(
   proved require can_be_spelled(query, depth, vocabulary.list() + unseen.list())
   proved require can_be_explained(query, graph, depth, vocabulary.list())
   proved require every name in graph { postings.has(name) }
+  proved require query.size / (depth + 1) == query_graph.labels.size
 
   claim never panics except [score_is_too_large]
   claim result.raw_score == raw_of_names(measure, query, graph)

@@ -82,6 +82,7 @@ pub fn shared_patterns(
 ) -> List<SharedPattern> {
   proved require can_be_explained(query, graph, depth, vocabulary.list())
   proved require every name in graph { postings.has(name) }
+  proved require query.size / (depth + 1) == query_graph.labels.size
 
   claim never panics except [score_is_too_large]
   claim result.sum(it => it.contribution) == raw_of_names(measure, query, graph)
@@ -124,9 +125,26 @@ pub fn shared_patterns(
 
   // A bare label contributes the most, but what few graphs have says more about these two.
   patterns.sort_by(it => (it.graph_count, -it.depth, -it.contribution, it.shape))
-  excerpts = excerpts_of(query_graph, patterns.map(it => (it.query_nodes[0], it.depth)))
-  for at, excerpt in take excerpts { patterns[at].excerpt = excerpt }
+  add_excerpts(edit patterns, query_graph)
   patterns
+}
+
+fn add_excerpts(edit patterns: List<SharedPattern>, query: Graph) {
+  proved require every it in patterns { starts_within(it.query_nodes, query.labels.size) }
+
+  claim never panics
+  claim patterns.sum(it => it.contribution) == (old patterns).sum(it => it.contribution)
+  claim every measure: Measure {
+    have_contributions(measure, patterns) == have_contributions(measure, old patterns)
+  }
+
+  excerpts = excerpts_of(query, patterns.map(it => (it.query_nodes[0], it.depth)))
+  for at, excerpt in take excerpts { patterns[at].excerpt = excerpt }
+}
+
+// Whether there's a first node, and it's one of a graph's `count`.
+pub spec fn starts_within(nodes: [Int], count: Int) -> Bool {
+  nodes.size > 0 and 0 <= nodes[0] < count
 }
 
 pub fn nodes_by_name(names: [Name], depth: Size) -> Map<Name, List<Int>> {
@@ -135,6 +153,7 @@ pub fn nodes_by_name(names: [Name], depth: Size) -> Map<Name, List<Int>> {
   claim never panics
   claim every name: Name { (result.get(name)?.size else 0) == names.count_of(name) }
   claim every name: Name { result.has(name) == names.has(name) }
+  claim every _, nodes in result { starts_within(nodes, names.size / (depth + 1)) }
 
   node_count = count_nodes(names, depth)
   var nodes = Map<Name, List<Int>>()
@@ -144,6 +163,7 @@ pub fn nodes_by_name(names: [Name], depth: Size) -> Map<Name, List<Int>> {
     }
 
     invariant every other: Name { nodes.has(other) == names[..at].has(other) }
+    invariant every _, it in nodes { starts_within(it, node_count) }
 
     nodes.get_or_insert(name, []).push(at % node_count)
   }

@@ -55,9 +55,17 @@ pub fn shapes_of(levels: [Set<Name>], known: Vocabulary, added: Vocabulary) -> M
 // Moves the shapes into a list, which is quicker than copying them. The map is left with blanks,
 // and is only good for finding a name's position in that list.
 pub fn take_shapes(edit shapes: Map<Name, Shape>) -> List<Shape> {
+  proved require every _, shape in shapes { leads_within(shape, shapes.size) }
+
+  claim shapes.keys() == (old shapes).keys()
+  claim result.size == shapes.size and every shape in result { leads_within(shape, result.size) }
+
   var list = List<Shape>()
   list.reserve(shapes.size)
   for _, edit shape in shapes {
+    invariant every _, it in shapes { leads_within(it, shapes.size) }
+    invariant every it in list { leads_within(it, shapes.size) }
+
     list.push(replace(edit shape, Shape { depth: 0, label: "", branches: [] }))
   }
 

@@ -4,7 +4,7 @@ import ./excerpts { Excerpt, excerpts_of }
 import ./expansions { LineLimit }
 import ./graphs { Graph }
 import ./parts { can_be_spelled }
-import ./patterns { is_in_a_chunk, levels_of, nodes_by_name }
+import ./patterns { is_in_a_chunk, levels_of, nodes_by_name, starts_within }
 import ./scores { common_names, counts_add_up, is_tally, keys_are_once_each, raw_by_pattern }
 import ./shapes { Shape, are_same, leads_within, shapes_of, take_shapes }
 import ./vocabularies { Name, Vocabulary }
@@ -62,6 +62,7 @@ pub fn missing_patterns(
 ) -> List<MissingPattern> {
   proved require can_be_spelled(query, depth, known.list() + unseen.list())
   proved require is_tally(graph_counts, graph)
+  proved require query.size / (depth + 1) == query_graph.labels.size
 
   claim never panics
   claim common_names(query, graph) + result.sum(it => it.shortfall) == query.size
@@ -97,9 +98,18 @@ pub fn missing_patterns(
   proof keys_are_once_each(in_query, query)
   proof shortfalls_make_up_the_total(query, graph, in_query.keys())
   missing.sort_by(it => (it.depth, -it.shortfall, it.shape))
-  excerpts = excerpts_of(query_graph, missing.map(it => (it.query_nodes[0], it.depth)))
-  for at, excerpt in take excerpts { missing[at].excerpt = excerpt }
+  add_excerpts(edit missing, query_graph)
   missing
+}
+
+fn add_excerpts(edit missing: List<MissingPattern>, query: Graph) {
+  proved require every it in missing { starts_within(it.query_nodes, query.labels.size) }
+
+  claim never panics
+  claim missing.sum(it => it.shortfall) == (old missing).sum(it => it.shortfall)
+
+  excerpts = excerpts_of(query, missing.map(it => (it.query_nodes[0], it.depth)))
+  for at, excerpt in take excerpts { missing[at].excerpt = excerpt }
 }
 
 proof fn shortfalls_make_up_the_total(query: [Name], graph: [Name], distinct: [Name]) {
