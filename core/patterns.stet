@@ -103,6 +103,7 @@ pub fn shared_patterns(
 
   shape_list = Frozen.of(take_shapes(edit shapes))
   var patterns = List<SharedPattern>()
+  patterns.reserve(shapes.size)
   for name, query_nodes in in_query {
     graph_nodes = in_graph.get(name) else continue
     shape = shapes.position(name) else never
