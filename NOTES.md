@@ -1,7 +1,16 @@
 # Notes
 
 ## Open questions
-None.
+**May explanations become types that only the package can build?** The owner asked that comparing two
+take time in proportion to their graphs' nodes and edges, times the depth. That doesn't hold: with a
+hub or a deep index it grows with the square of the size, though slowly enough to keep pace with
+explaining up to tens of thousands of nodes (README.md, "Comparing").
+
+It clashes with two other demands, which were kept. Equality must be exact, so a hash can't decide
+it. And old programs must run unedited, so explanations stay plain `data` that callers can build and
+take apart. Stet compares those field by field, so each pattern is compared alone, and can't use what
+was found for the one before. If an explanation had a private field, it could have its own `==` that
+takes linear time, but programs that build one with braces would need editing.
 
 ## Rules that always hold
 1. Under every measure, renumbering a graph's nodes or reordering its edges never changes a score, a
@@ -20,6 +29,9 @@ None.
 8. Scores never rise down a search's matches.
 9. Rounding to a number of places never changes which graphs a search returns, or their order.
 10. A search and an explanation give the same score for the same graphs, measure and places.
+11. Two explanations are equal just when all of their fields are, with their patterns in the same
+    order and with the same whole expansions, even if a caller has put one together from the patterns
+    of several. That's exact, and never left to chance.
 
 ## Other rules
 - **Settled: which score?** By default, the raw score is the usual Weisfeiler-Lehman subtree kernel:

@@ -138,7 +138,8 @@ C
   2 x -single- C
 ```
 
-Two patterns are `==` if they have the same fields and the same whole expansion.
+Two patterns are `==` if they have the same fields and the same whole expansion. Two explanations are
+`==` if all of their fields are, with their patterns in the same order. Neither relies on a hash.
 
 In an expansion, `-x->` is an arrow out, `<-x-` an arrow in, `-x-` an undirected edge, and `2 x` means
 two equal branches. A node is its neighbors' neighbor, so from depth 2 it appears again under them. A
@@ -208,7 +209,7 @@ read-only access.
   within rounding.
 - The text of an expansion: that both graphs have that neighborhood, or the query if it's missing,
   what's left out and marked, and how labels are quoted.
-- When two patterns are `==`.
+- When two patterns or two explanations are `==`, and how long that takes (test/comparing.sh).
 - `edge`, `arrow`, the default depth, limits and measure, and the wording of failures.
 
 Generated graphs compare scores, rankings, shares, shared and missing patterns, and expansions with
@@ -225,5 +226,24 @@ bench/main.stet measured these at depth 3:
 | 100,000 graphs of 25 nodes, in about 750 MB | 4 s | 4 ms | 0.1 ms | 0.2 ms |
 | One graph of 1,000,000 nodes, against itself | 1 s | 1 s | 6 s | 10 s |
 
-`==` on two patterns reads their whole neighborhoods. So it's slow on explanations in which many
-patterns reach one hub, and takes 3 s for a star of 10,000 different nodes at depth 2.
+### Comparing
+`==` on two explanations compares their patterns one at a time. A pattern's neighborhood is large if
+it reaches **a hub**, or if the index is **deep** enough for it to take in much of the graph. So an
+explanation keeps a packed copy of the edges that its patterns reach, and two large neighborhoods are
+compared as blocks of bytes. For a graph whose labels all differ, against itself by overlap:
+
+| Graph | Making two explanations | Comparing them |
+|-|-|-|
+| A star of 70,000 nodes, at depth 2 | 0.5 s | 0.2 s |
+| A star of 500,000 nodes, at depth 2 | 5 s | 23 s |
+| A mesh of 10,000 nodes and 50,000 edges, at depth 8 | 0.3 s | 0.5 s |
+| A mesh of 100,000 nodes and 500,000 edges, at depth 8 | 5 s | 53 s |
+
+Comparing is slow in two cases, and both need many different patterns with large neighborhoods.
+- **The graph is very large.** Each pattern still reads the bytes, so the time grows with the square
+  of the graph's size, as the table shows.
+- **The patterns look alike, but their packed edges differ.** Then `==` goes through every branch of
+  each neighborhood, which takes 3 s for all the patterns of a star of 10,000 nodes. That can happen
+  when you compare patterns from explanations that list different ones, or when the two queries are
+  wired differently among nodes that look alike, as a ring of six and two rings of three are. Another
+  index, or another order of the query's edges, doesn't cause it.
