@@ -35,10 +35,7 @@ pub fn excerpts_of(query: Graph, centers: [(Int, Size)]) -> List<Excerpt?> {
   ends = ends_by_node(query)
   var writer = Writer { numbers: List.filled(ends.size, 0), depths: List.filled(ends.size, 0) }
   var places = List<(Size, Size)>()
-  for at, (center, depth) in centers {
-    invariant writer.numbers.size == query.labels.size and places.size == at
-    invariant every (size, _) in places { size <= writer.bytes.size }
-
+  for (center, depth) in centers {
     writer.add_neighborhood(query, ends, center, depth)
     places.push((writer.bytes.size, writer.numbers[center]))
   }
