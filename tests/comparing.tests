@@ -111,3 +111,27 @@ fn rings(size: Size) -> Graph {
 test "different graphs have equal explanations if they look alike from every node" {
   expect against_itself(rings(3), 5) == against_itself(rings(60), 5)
 }
+
+test "patterns with the same edges differ if their centers do" {
+  one = against_itself(Graph(["a", "b"], [edge(0, 1)]), 1).patterns[0]
+  other = against_itself(Graph(["b", "a"], [edge(0, 1)]), 1).patterns[1]
+  expect one.query_nodes == other.query_nodes and one.depth == other.depth
+  expect one != other
+}
+
+test "missing patterns differ at their farthest edge, even if no shallower pattern is missing" {
+  // This has all that either path has at depth 1.
+  graph = Graph(
+    ["a", "b", "a", "b", "c", "b", "d"],
+    [edge(0, 1), edge(2, 3), edge(3, 4), edge(2, 5), edge(5, 6)],
+  )
+
+  index = index_of([graph], 2)
+  one = index.explain_by(Graph(["a", "b", "c"], [edge(0, 1), edge(1, 2)]), "0", :coverage)
+  other = index.explain_by(Graph(["a", "b", "d"], [edge(0, 1), edge(1, 2)]), "0", :coverage)
+  for why in [one, other] {
+    expect why.missing[0].label == "a" and why.missing[0].depth == 2
+  }
+
+  expect one.missing[0] != other.missing[0]
+}
