@@ -244,6 +244,7 @@ Comparing is slow in two cases, and both need many different patterns with large
   of the graph's size, as the table shows.
 - **The patterns look alike, but their packed edges differ.** Then `==` goes through every branch of
   each neighborhood, which takes 3 s for all the patterns of a star of 10,000 nodes. That can happen
-  when you compare patterns from explanations that list different ones, or when the two queries are
-  wired differently among nodes that look alike, as a ring of six and two rings of three are. Another
-  index, or another order of the query's edges, doesn't cause it.
+  when you compare patterns one at a time, from explanations whose lists differ. It can also happen
+  when two queries are wired differently among nodes that look alike, as a ring of six and two rings
+  of three are. It doesn't happen with two whole explanations of one query, even if their indexes
+  differ or its edges are reordered.
