@@ -20,6 +20,16 @@ test "an explanation may be put together from the patterns of two" {
   expect (mixed == first) == (first.patterns[at].depth == 0)
 }
 
+test "explanations by different measures or places are equal if their fields are" {
+  index = index_of([Graph(["a", "a", "a"], [])], 0)
+  query = Graph(["a", "a", "a", "a"], [])
+  why = index.explain_by(query, "0", :overlap)
+  expect why.score == 0.75
+  expect why == index.explain_by(query, "0", :coverage)
+  expect why == index.explain_by(query, "0", :overlap, places: 2)
+  expect why != index.explain_by(query, "0", :overlap, places: 1)
+}
+
 // Short labels have a pattern's excerpt tried at once, and long ones only after some of its
 // branches.
 fn random_label(edit rng: random.Rng, padding: Size) -> Text {

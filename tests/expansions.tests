@@ -19,6 +19,12 @@ test "an expansion shows directions and edge labels" {
   expect pattern_at(graph, 0, 1).expand() == "review\n  -ok-> ship\n  <-- draft\n  -- notes"
 }
 
+test "a loop is shown from both of its ends" {
+  graph = Graph(["a"], [edge(0, 0), arrow(0, 0, "retry")])
+  expect index_of([graph], 1).explain(graph, "0").patterns[0].expand()
+    == "a\n  -retry-> a\n  <-retry- a\n  2 x -- a"
+}
+
 test "equal branches are counted, and the farthest lines are the first to go" {
   pattern = pattern_at(acetone(), 0, 2)
   expect pattern.expand(5) == "C\n  -double- O\n    -double- C\n  2 x -single- C\n    -single- C"

@@ -24,6 +24,19 @@ test "in a deep index, the resemblance reaches up to the first difference" {
   expect why.query_nodes.map(it => it.shared_depth else -1) == List.filled_by(12, node => 10 - node)
 }
 
+test "adding to a copy of an index changes neither the original nor an earlier explanation" {
+  graph = Graph(["a", "b"], [])
+  original = index_of([graph], 0)
+  var grown = copy original
+  kept = grown.explain(graph, "0")
+  grown.add("1", Graph(["a"], []))
+
+  expect kept.patterns.map(it => (it.label, it.graph_count)) == [("a", 1), ("b", 1)]
+  expect grown.explain(graph, "0").patterns.map(it => (it.label, it.graph_count))
+    == [("b", 1), ("a", 2)]
+  expect original.size() == 1 and original.explain(graph, "0") == kept
+}
+
 test "an unknown key is refused" {
   expect index_of([Graph(["a"], [])], 2).explain(Graph([], []), "1") fails UnknownKey { key: "1" }
 }

@@ -11,4 +11,11 @@ test "an edge has to join nodes that the graph has" {
   expect Graph(["a", "b"], [arrow(0, node)]) fails UnknownNode { edge: 0, node }
 }
 
+test "the failure names the first bad edge, and its first bad end" {
+  expect Graph(["a", "b"], [edge(0, 1), edge(7, 5), edge(0, 2)]) fails UnknownNode {
+    edge: 1,
+    node: 7,
+  }
+}
+
 expect "{UnknownNode { edge: 1, node: 7 }}" == "edge 1 names node 7, which the graph doesn't have"

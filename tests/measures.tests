@@ -1,5 +1,5 @@
 // Searches by overlap and coverage.
-import lookalike { Graph, Index, Match, Measure }
+import lookalike { Graph, Index, Match, Measure, edge }
 import random
 import ./examples { molecules, propanol, publishing, ring, sealing, workflows }
 import ./model
@@ -28,6 +28,14 @@ test "the new measures tell rings apart, and of equal coverages the smaller grap
     == [("hexa", 1.0, 18), ("hepta", 6.0 / 7.0, 18), ("penta", 5.0 / 6.0, 15), ("dodeca", 0.5, 18)]
   expect found(index, ring(6), :coverage)
     == [("hexa", 1.0, 18), ("hepta", 1.0, 18), ("dodeca", 1.0, 18), ("penta", 5.0 / 6.0, 15)]
+}
+
+test "a node with a loop looks like each node of a ring" {
+  index = index_of([Graph(["a", "a", "a"], [edge(0, 1), edge(1, 2), edge(2, 0)])], 2)
+  query = Graph(["a"], [edge(0, 0)])
+  expect found(index, query, :cosine) == [("0", 1.0, 9)]
+  expect found(index, query, :overlap) == [("0", 1.0 / 3.0, 3)]
+  expect found(index, query, :coverage) == [("0", 1.0, 3)]
 }
 
 fn letters(text: Str) -> Graph { Graph(text.chars.map(it => "{it}"), []) }
