@@ -1,6 +1,6 @@
 // Writes a pattern as an indented tree.
 
-import ./shapes { Branch, Shape, leads_within }
+import ./shapes { Branch, Shape, lead_to_each_other }
 
 // The center always gets a line.
 pub type LineLimit = Int where it >= 1
@@ -9,7 +9,7 @@ pub type LineLimit = Int where it >= 1
 data Line { text: Text, shape: Size, indent: Size, children: List<Size> = [] }
 
 pub fn expand(shapes: [Shape], root: Size, max_lines: LineLimit) -> Text {
-  proved require root < shapes.size, every shape in shapes { leads_within(shape, shapes.size) }
+  proved require root < shapes.size, lead_to_each_other(shapes)
 
   lines = lines_that_fit(shapes, root, max_lines)
   spec sizes = tree_sizes(lines, 0)
@@ -68,7 +68,7 @@ spec fn is_tree(lines: [Line], shapes: [Shape]) -> Bool {
 // A whole tree grows exponentially with its depth, so this goes breadth first, and what's left out
 // is what lies farthest from the center.
 fn lines_that_fit(shapes: [Shape], root: Size, max_lines: LineLimit) -> List<Line> {
-  proved require root < shapes.size, every shape in shapes { leads_within(shape, shapes.size) }
+  proved require root < shapes.size, lead_to_each_other(shapes)
 
   claim 1 <= result.size <= max_lines and is_tree(result, shapes)
 

@@ -1,17 +1,16 @@
 // Divides the raw score of two graphs among the patterns that they share.
 
-import ./excerpts { Excerpt, excerpts_of }
 import ./expansions { LineLimit }
 import ./graphs { Graph }
 import ./measures { Measure, contribution }
-import ./namings { chunk }
 import ./parts { can_be_explained }
 import ./postings { Postings }
 import ./relabeling { count_nodes }
 import ./scores {
   keys_are_once_each, plus_contribution, raw_by_pattern, raw_of_names, score_is_too_large,
 }
-import ./shapes { Shape, are_same, has_all_parts, leads_within, shapes_of, take_shapes }
+import ./shapes { levels_of, shapes_of }
+import ./trees { Forest, Tree, add_excerpts }
 import ./vocabularies { Name, Vocabulary }
 
 // A neighborhood that both graphs have.
@@ -28,14 +27,9 @@ pub type SharedPattern {
   pub readonly contribution: Int,
   // How many of the indexed graphs have it.
   pub readonly graph_count: Size,
-  // All the patterns of one explanation share this list, and `shape` is this one's position in it.
-  shapes: Frozen<List<Shape>>,
-  shape: Size,
-  // This only makes `==` quicker.
-  excerpt: Excerpt? = none,
+  tree: Tree,
 }
   claim @contribution >= 0
-  claim @shape < @shapes.size and every it in @shapes.value { leads_within(it, @shapes.size) }
 
 // Whether each pattern contributes what the measure says, for its two lists of nodes.
 pub spec fn have_contributions(measure: Measure, patterns: [SharedPattern]) -> Bool {
@@ -44,7 +38,6 @@ pub spec fn have_contributions(measure: Measure, patterns: [SharedPattern]) -> B
   }
 }
 
-// The list of shapes also has the explanation's other patterns, which mustn't count.
 pub SharedPattern is Equal {
   fn equals(self, other: Self) -> Bool {
     claim terminates
@@ -55,7 +48,7 @@ pub SharedPattern is Equal {
       and @graph_nodes == other.graph_nodes
       and @contribution == other.contribution
       and @graph_count == other.graph_count
-      and are_same(@shapes.value, @shape, @excerpt, other.shapes.value, other.shape, other.excerpt)
+      and @tree.is_same_as(other.tree)
   }
 }
 
@@ -66,7 +59,7 @@ pub fn SharedPattern.expand(self, max_lines: LineLimit = 40) -> Text {
   claim terminates
   claim never panics
 
-  expansions.expand(@shapes.value, @shape, max_lines)
+  @tree.expand(max_lines)
 }
 
 // Takes each graph's names as `relabel` returns them, and returns every pattern that they share,
@@ -92,30 +85,20 @@ pub fn shared_patterns(
   in_graph = nodes_by_name(graph, depth)
   prove every name: Name { in_graph.has(name) == graph.has(name) }
   levels = levels_of(query, depth, name => in_graph.has(name))
-  proof shared_levels_have_all_parts(levels, query, graph, depth, vocabulary)
-  var shapes = shapes_of(levels, vocabulary, Vocabulary())
-  prove every at, name in query {
-    if graph.has(name) { shapes.has(name) }
-  } by {
-    is_in_a_chunk(query, depth, at)
-    prove levels[at / (query.size / (depth + 1))].has(name)
-  }
-
-  shape_list = Frozen.of(take_shapes(edit shapes))
+  forest = Forest(shapes_of(levels, vocabulary, Vocabulary()))
   var patterns = List<SharedPattern>()
-  patterns.reserve(shapes.size)
+  patterns.reserve(forest.names.size)
   for name, query_nodes in in_query {
     graph_nodes = in_graph.get(name) else continue
-    shape = shapes.position(name) else never
+    tree = forest.tree(name, query_nodes[0])
     patterns.push(SharedPattern {
-      depth: shape_list.value[shape].depth,
-      label: shape_list.value[shape].label,
+      depth: tree.depth(),
+      label: tree.label(),
       query_nodes,
       graph_nodes,
       contribution: plus_contribution(0, measure, query_nodes.size, graph_nodes.size),
       graph_count: postings.graphs_with(name),
-      shapes: shape_list,
-      shape,
+      tree,
     })
   }
 
@@ -125,22 +108,14 @@ pub fn shared_patterns(
   proof raw_by_pattern(measure, query, graph, in_query.keys())
 
   // A bare label contributes the most, but what few graphs have says more about these two.
-  patterns.sort_by(it => (it.graph_count, -it.depth, -it.contribution, it.shape))
-  add_excerpts(edit patterns, query_graph)
+  patterns.sort_by(it => (it.graph_count, -it.depth, -it.contribution, it.tree.sort_key()))
+  add_excerpts(
+    edit patterns,
+    query_graph,
+    it => it.tree,
+    (edit it, take excerpt) => it.tree.set_excerpt(excerpt),
+  )
   patterns
-}
-
-fn add_excerpts(edit patterns: List<SharedPattern>, query: Graph) {
-  proved require every it in patterns { starts_within(it.query_nodes, query.labels.size) }
-
-  claim never panics
-  claim patterns.sum(it => it.contribution) == (old patterns).sum(it => it.contribution)
-  claim every measure: Measure {
-    have_contributions(measure, patterns) == have_contributions(measure, old patterns)
-  }
-
-  excerpts = excerpts_of(query, patterns.map(it => (it.query_nodes[0], it.depth)))
-  for at, excerpt in take excerpts { patterns[at].excerpt = excerpt }
 }
 
 // Whether there's a first node, and it's one of a graph's `count`.
@@ -170,60 +145,4 @@ pub fn nodes_by_name(names: [Name], depth: Size) -> Map<Name, List<Int>> {
   }
 
   nodes
-}
-
-// Returns the names at each depth that are wanted.
-pub fn levels_of(query: [Name], depth: Size, is_wanted: pure fn(Name) -> Bool) -> List<Set<Name>> {
-  proved require query.size % (depth + 1) == 0
-
-  claim never panics
-  claim result.size == if query.is_empty() { 0 } else { depth + 1 }
-  claim every at, names in result {
-    every name: Name {
-      names.has(name) == (chunk(query, query.size / (depth + 1), at).has(name) and is_wanted(name))
-    }
-  }
-
-  if query.is_empty() { return [] }
-
-  node_count = count_nodes(query, depth)
-  var levels = List<Set<Name>>()
-  for at in 0..depth + 1 {
-    level = query[at * node_count..at * node_count + node_count]
-    levels.push(wanted_names(level, is_wanted))
-  }
-
-  levels
-}
-
-fn wanted_names(names: [Name], is_wanted: pure fn(Name) -> Bool) -> Set<Name> {
-  claim every name: Name { result.has(name) == (names.has(name) and is_wanted(name)) }
-
-  Set.of(names.filter(is_wanted))
-}
-
-proof fn shared_levels_have_all_parts(
-  levels: [Set<Name>],
-  query: [Name],
-  graph: [Name],
-  depth: Size,
-  vocabulary: Vocabulary,
-) {
-  require can_be_explained(query, graph, depth, vocabulary.list()), levels.size <= depth + 1
-  require every at, names in levels {
-    every name: Name {
-      names.has(name) == (chunk(query, query.size / (depth + 1), at).has(name) and graph.has(name))
-    }
-  }
-
-  claim has_all_parts(levels, vocabulary.list())
-}
-
-pub proof fn is_in_a_chunk(names: [Name], depth: Size, position: Int) {
-  require names.size % (depth + 1) == 0, 0 <= position < names.size
-
-  spec size = names.size / (depth + 1)
-  claim size > 0
-    and 0 <= position / size <= depth
-    and chunk(names, size, position / size).has(names[position])
 }

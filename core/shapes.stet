@@ -1,10 +1,10 @@
 // Spells out patterns with their labels in place of internal names. Names depend on the order in
 // which nodes and graphs arrived, and nothing that a caller sees may depend on that.
 
-import ./excerpts { Excerpt }
 import ./graphs { Direction }
-import ./namings { label_of }
+import ./namings { chunk, label_of }
 import ./parts { is_known, parts_of }
+import ./relabeling { count_nodes }
 import ./vocabularies { Link, Name, Pattern, Vocabulary, pattern_of }
 
 pub data Shape { depth: Size, label: Text, branches: List<Branch> }
@@ -15,6 +15,79 @@ pub data Branch { direction: Direction, label: Text, neighbor: Size, count: Size
 // Whether each of a shape's branches leads to one of the first `count` shapes.
 pub spec fn leads_within(shape: Shape, count: Int) -> Bool {
   every branch in shape.branches { branch.neighbor < count }
+}
+
+pub spec fn lead_to_each_other(shapes: [Shape]) -> Bool {
+  every shape in shapes { leads_within(shape, shapes.size) }
+}
+
+// Some patterns' shapes, each at the same position as its name.
+pub type ShapeTable { pub readonly names: Set<Name> = Set(), pub readonly list: List<Shape> = [] }
+  claim @names.size == @list.size and lead_to_each_other(@list)
+
+fn ShapeTable.position(self, name: Name) -> Size {
+  proved require @names.has(name)
+
+  claim never panics
+  claim result < @list.size
+
+  @names.position(name) else never
+}
+
+pub fn ShapeTable.into_parts(take self) -> (Set<Name>, List<Shape>) { (take @names, take @list) }
+
+// Takes a graph's names as `relabel` returns them, and returns the wanted ones at each depth.
+pub fn levels_of(names: [Name], depth: Size, is_wanted: pure fn(Name) -> Bool) -> List<Set<Name>> {
+  proved require names.size % (depth + 1) == 0
+
+  claim never panics
+  claim result.size == if names.is_empty() { 0 } else { depth + 1 }
+  claim every at, level in result {
+    every name: Name {
+      level.has(name) == (chunk(names, names.size / (depth + 1), at).has(name) and is_wanted(name))
+    }
+  }
+
+  claim every name in names {
+    if is_wanted(name) {
+      any level in result { level.has(name) }
+    }
+  }
+
+  if names.is_empty() { return [] }
+
+  node_count = count_nodes(names, depth)
+  var levels = List<Set<Name>>()
+  for at in 0..depth + 1 {
+    level = names[at * node_count..at * node_count + node_count]
+    levels.push(wanted_names(level, is_wanted))
+  }
+
+  prove every at, name in names {
+    if is_wanted(name) {
+      any level in levels { level.has(name) }
+    }
+  } by {
+    is_in_a_chunk(names, depth, at)
+    prove levels[at / node_count].has(name)
+  }
+
+  levels
+}
+
+fn wanted_names(names: [Name], is_wanted: pure fn(Name) -> Bool) -> Set<Name> {
+  claim every name: Name { result.has(name) == (names.has(name) and is_wanted(name)) }
+
+  Set.of(names.filter(is_wanted))
+}
+
+proof fn is_in_a_chunk(names: [Name], depth: Size, position: Int) {
+  require names.size % (depth + 1) == 0, 0 <= position < names.size
+
+  spec size = names.size / (depth + 1)
+  claim size > 0
+    and 0 <= position / size <= depth
+    and chunk(names, size, position / size).has(names[position])
 }
 
 // Whether the patterns at each depth are made from those at the depth before.
@@ -29,65 +102,45 @@ pub spec fn has_all_parts(levels: [Set<Name>], patterns: [Pattern]) -> Bool {
 
 // Returns the shapes of some patterns, in an order that depends only on their structure. `levels`
 // has the names at each depth, and has to include every pattern that one of them is made from.
-pub fn shapes_of(levels: [Set<Name>], known: Vocabulary, added: Vocabulary) -> Map<Name, Shape> {
+pub fn shapes_of(levels: [Set<Name>], known: Vocabulary, added: Vocabulary) -> ShapeTable {
   proved require has_all_parts(levels, known.list() + added.list())
 
   claim every names in levels {
-    every name in names { result.has(name) }
+    every name in names { result.names.has(name) }
   }
 
-  claim every _, shape in result { leads_within(shape, result.size) }
-
-  var shapes = Map<Name, Shape>()
+  var shapes = ShapeTable {}
   for depth, names in levels {
     invariant every done in levels[..depth] {
-      every name in done { shapes.has(name) }
+      every name in done { shapes.names.has(name) }
     }
 
     var level = shapes_of_level(names, shapes, known, added, proof_only(depth))
     level.sort_by(((_, shape)) => (shape.label[..], shape.branches.map(it => it.sort_key())))
-    add_shapes(edit shapes, level, proof_only(depth))
+    shapes.add_level(level, proof_only(depth))
   }
 
   shapes
 }
 
-// Moves the shapes into a list, which is quicker than copying them. The map is left with blanks,
-// and is only good for finding a name's position in that list.
-pub fn take_shapes(edit shapes: Map<Name, Shape>) -> List<Shape> {
-  proved require every _, shape in shapes { leads_within(shape, shapes.size) }
-
-  claim shapes.keys() == (old shapes).keys()
-  claim result.size == shapes.size and every shape in result { leads_within(shape, result.size) }
-
-  var list = List<Shape>()
-  list.reserve(shapes.size)
-  for _, edit shape in shapes {
-    invariant every _, it in shapes { leads_within(it, shapes.size) }
-    invariant every it in list { leads_within(it, shapes.size) }
-
-    list.push(replace(edit shape, Shape { depth: 0, label: "", branches: [] }))
-  }
-
-  list
-}
-
 // `depth` limits the shapes' depths, which shows that adding 1 to them can't overflow.
 fn shapes_of_level(
   names: Set<Name>,
-  shallower: Map<Name, Shape>,
+  shallower: ShapeTable,
   known: Vocabulary,
   added: Vocabulary,
   depth: ProofOnly<Size>,
 ) -> List<(Name, Shape)> {
-  proved require depth < 1 << 48, every _, shape in shallower { shape.depth < depth }
+  proved require depth < 1 << 48, every shape in shallower.list { shape.depth < depth }
   proved require every name in names { can_be_shaped(name, shallower, known.list() + added.list()) }
 
   claim every name in names {
     any (it, _) in result { it == name }
   }
 
-  claim every (_, shape) in result { shape.depth <= depth and leads_within(shape, shallower.size) }
+  claim every (_, shape) in result {
+    shape.depth <= depth and leads_within(shape, shallower.list.size)
+  }
 
   // With `map`, a program that adds this package can't prove what `shape_of` requires.
   var level = List<(Name, Shape)>()
@@ -99,58 +152,53 @@ fn shapes_of_level(
   level
 }
 
-fn add_shapes(
-  edit shapes: Map<Name, Shape>,
-  take level: List<(Name, Shape)>,
-  depth: ProofOnly<Size>,
-) {
-  proved require every _, shape in shapes {
-    shape.depth <= depth and leads_within(shape, shapes.size)
-  }
-
+fn ShapeTable.add_level(edit self, take level: List<(Name, Shape)>, depth: ProofOnly<Size>) {
+  proved require every shape in @list { shape.depth <= depth }
   proved require every (_, shape) in level {
-    shape.depth <= depth and leads_within(shape, shapes.size)
+    shape.depth <= depth and leads_within(shape, @list.size)
   }
 
-  claim every _, shape in shapes { shape.depth <= depth and leads_within(shape, shapes.size) }
+  claim every shape in @list { shape.depth <= depth }
   claim every name: Name {
-    if (old shapes).has(name) { shapes.has(name) }
+    if (old @names).has(name) { @names.has(name) }
   }
 
-  claim every (name, _) in level { shapes.has(name) }
+  claim every (name, _) in level { @names.has(name) }
 
   for (name, shape) in take level {
-    invariant shapes.size >= (old shapes).size
+    invariant @list.size >= old @list.size
 
-    shapes[name] = shape
+    is_new = @names.add(name)
+    if is_new { @list.push(shape) }
   }
 }
 
-spec fn can_be_shaped(name: Name, shallower: Map<Name, Shape>, patterns: [Pattern]) -> Bool {
-  is_known(name, patterns) and every part in parts_of(name, patterns) { shallower.has(part) }
+spec fn can_be_shaped(name: Name, shallower: ShapeTable, patterns: [Pattern]) -> Bool {
+  is_known(name, patterns) and every part in parts_of(name, patterns) { shallower.names.has(part) }
 }
 
 fn shape_of(
   name: Name,
-  shallower: Map<Name, Shape>,
+  shallower: ShapeTable,
   known: Vocabulary,
   added: Vocabulary,
   depth: ProofOnly<Size>,
 ) -> Shape {
-  proved require depth < 1 << 48, every _, shape in shallower { shape.depth < depth }
+  proved require depth < 1 << 48, every shape in shallower.list { shape.depth < depth }
   proved require can_be_shaped(name, shallower, known.list() + added.list())
 
   claim never panics
-  claim result.depth <= depth and leads_within(result, shallower.size)
+  claim result.depth <= depth and leads_within(result, shallower.list.size)
 
   match pattern_of(name, known, added) {
     :label(label) => Shape { depth: 0, label, branches: [] }
     :neighborhood(center, links) => {
-      prove every link in links { shallower.has(link.neighbor) }
+      prove every link in links { shallower.names.has(link.neighbor) }
       runs = links.chunks_by(link => link)
       var branches = runs.map(run => branch_of(run[0], run.size, shallower, known, added))
       branches.sort_by(it => it.sort_key())
-      Shape { depth: shallower[center].depth + 1, label: shallower[center].label, branches }
+      before = shallower.list[shallower.position(center)]
+      Shape { depth: before.depth + 1, label: before.label, branches }
     }
   }
 }
@@ -158,91 +206,21 @@ fn shape_of(
 fn branch_of(
   link: Link,
   count: Size,
-  shallower: Map<Name, Shape>,
+  shallower: ShapeTable,
   known: Vocabulary,
   added: Vocabulary,
 ) -> Branch {
   proved require label_of(link.label, known.list() + added.list()) is not none,
-    shallower.has(link.neighbor)
+    shallower.names.has(link.neighbor)
 
   claim never panics
-  claim result.neighbor < shallower.size
+  claim result.neighbor < shallower.list.size
 
   :label(label) = pattern_of(link.label, known, added) else never
-  neighbor = shallower.position(link.neighbor) else never
+  neighbor = shallower.position(link.neighbor)
   Branch { direction: link.direction, label, neighbor, count }
 }
 
 fn Branch.sort_key(self) -> (Int, Str, Size, Size) {
   (Int(@direction), @label[..], @neighbor, @count)
-}
-
-// About how many bytes of two excerpts can be compared in the time that it takes to pair a branch.
-const bytes_per_step = 512
-
-// Whether shapes of one depth, from two lists, spell out the same tree. It only reads those that
-// they lead to, and once that would take longer than comparing their excerpts, it tries those.
-pub fn are_same(
-  shapes: [Shape],
-  root: Size,
-  excerpt: Excerpt?,
-  others: [Shape],
-  other_root: Size,
-  other_excerpt: Excerpt?,
-) -> Bool {
-  proved require root < shapes.size, every shape in shapes { leads_within(shape, shapes.size) }
-  proved require other_root < others.size,
-    every shape in others { leads_within(shape, others.size) }
-
-  // The shapes at one depth, each with the other list's that has to match it.
-  var partners = Map<Size, Size>.of_pairs([(root, other_root)])
-  var steps_left: Int = (excerpt?.size else 0) / bytes_per_step
-  for _ in 0..=shapes[root].depth {
-    invariant every at, partner in partners { at < shapes.size and partner < others.size }
-
-    var below = Map<Size, Size>()
-    for at, partner in partners {
-      if steps_left >= 0 {
-        steps_left -= 1 + shapes[at].branches.size
-        if steps_left < 0
-            and excerpt is some(mine)
-            and other_excerpt is some(theirs)
-            and mine.matches(theirs) {
-          return true
-        }
-      }
-
-      if not pair_neighbors(shapes[at], others[partner], edit below) { return false }
-    }
-
-    partners = below
-  }
-
-  true
-}
-
-// Returns false if the shapes differ, as far as can be told without reading their neighbors.
-fn pair_neighbors(one: Shape, other: Shape, edit partners: Map<Size, Size>) -> Bool {
-  claim every at, partner in partners {
-    (old partners).get(at) == partner
-      or (one.branches.any(it => it.neighbor == at)
-        and other.branches.any(it => it.neighbor == partner))
-  }
-
-  if one.label != other.label or one.branches.size != other.branches.size { return false }
-
-  // Branches are in an order that depends only on their structure, so equal ones line up.
-  for at, mine in one.branches {
-    theirs = other.branches[at]
-    if mine.direction != theirs.direction
-        or mine.label != theirs.label
-        or mine.count != theirs.count {
-      return false
-    }
-
-    // A list has each shape once, so one shape can't match two.
-    if partners.get_or_insert(mine.neighbor, theirs.neighbor) != theirs.neighbor { return false }
-  }
-
-  true
 }
