@@ -6,6 +6,8 @@ pub module
 must only panic explicitly
 must terminate
 
+import ./core/arithmetic { score_is_too_large }
+import ./core/bounds { can_be_scores_by, names_can_be_scores }
 import ./core/decimals
 import ./core/expansions
 import ./core/explanations
@@ -24,12 +26,11 @@ import ./core/postings { Postings }
 import ./core/rankings { Candidate, Order, Rank, Shortlist }
 import ./core/relabeling { relabel }
 import ./core/rounding { roots_keep_order }
-import ./core/scores {
-  can_be_scores_by, common_names, is_score, matching_pairs, names_can_be_scores, raw_by_tally,
-  raw_of_names, rounded_score, score_is_too_large, scores_follow_ranks, self_score, tally,
-}
+import ./core/scores { is_score, rounded_score, scores_follow_ranks }
 import ./core/shares { names_give_shares, names_show_covering }
 import ./core/shortfalls
+import ./core/sums { common_names, matching_pairs, raw_of_names }
+import ./core/tallies { raw_by_tally, self_score, tally }
 import ./core/vocabularies { Name, Vocabulary, has_no_repeats }
 
 pub type Graph = graphs.Graph

@@ -5,7 +5,7 @@ import ./likeness { level_gives_common, show_likeness }
 import ./neighborhoods {
   End, are_alike, common_at, count_alike, ends_at, ends_like, has_ends_of, nodes,
 }
-import ./scores { once_each }
+import ./sums { once_each }
 import ./vocabularies { Name }
 
 pub proof fn likeness_is_reflexive(graph: Graph, node: Int, depth: Int) {

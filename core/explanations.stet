@@ -1,5 +1,7 @@
 // Divides the raw score of two graphs among their nodes, and among their patterns.
 
+import ./arithmetic { plus_product, score_is_too_large }
+import ./bounds { names_can_be_scores, pairs_can_be_scores }
 import ./decimals { Places }
 import ./graphs { Graph }
 import ./measures { Measure }
@@ -7,13 +9,11 @@ import ./parts { can_be_explained, can_be_spelled }
 import ./patterns { SharedPattern, have_contributions, shared_patterns }
 import ./postings { Postings }
 import ./relabeling { count_nodes }
-import ./scores {
-  cosine, is_score, is_tally, matching_pairs, names_can_be_scores, pairs_can_be_scores,
-  plus_product, raw_of_names, raw_score_is_symmetric, score, score_is_too_large, self_of_names,
-  self_score, tally,
-}
+import ./scores { cosine, is_score, score }
 import ./shares { names_before, pairs_of_names, share_of_names }
 import ./shortfalls { MissingPattern, missing_patterns }
+import ./sums { matching_pairs, raw_of_names, raw_score_is_symmetric, self_of_names }
+import ./tallies { is_tally, self_score, tally }
 import ./vocabularies { Name, Vocabulary }
 
 // Why a query and an indexed graph have the score that they do.

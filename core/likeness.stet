@@ -7,7 +7,7 @@ import ./neighborhoods {
   End, alike_pairs, are_alike, common_at, common_at_node, common_total, count_alike, ends_at,
   ends_like, has_ends_of, nodes, raw_score, renumbered,
 }
-import ./scores { common_names, matching_pairs, once_each }
+import ./sums { common_names, matching_pairs, once_each }
 import ./vocabularies { Link, Name, Pattern, has_no_repeats, is_in_order, precedes }
 
 // Whether two graphs' names at one depth are equal just where their nodes are alike.

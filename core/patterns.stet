@@ -1,15 +1,14 @@
 // Divides the raw score of two graphs among the patterns that they share.
 
+import ./arithmetic { plus_contribution, score_is_too_large }
 import ./expansions { LineLimit }
 import ./graphs { Graph }
 import ./measures { Measure, contribution }
 import ./parts { can_be_explained }
 import ./postings { Postings }
 import ./relabeling { count_nodes }
-import ./scores {
-  keys_are_once_each, plus_contribution, raw_by_pattern, raw_of_names, score_is_too_large,
-}
 import ./shapes { levels_of, shapes_of }
+import ./sums { keys_are_once_each, raw_by_pattern, raw_of_names }
 import ./trees { Forest, Tree, add_excerpts }
 import ./vocabularies { Name, Vocabulary }
 

@@ -1,8 +1,8 @@
 // An inverted index, from each pattern to the graphs that have it. A search then does no work for
 // the patterns that the query lacks.
 
+import ./arithmetic { plus_contribution }
 import ./measures { Measure, contribution }
-import ./scores { plus_contribution }
 import ./vocabularies { Name }
 
 data Posting { graph: Size, count: Int }

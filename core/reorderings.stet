@@ -11,7 +11,7 @@ import ./neighborhoods {
   End, alike_pairs, are_alike, common_at, common_total, count_alike, ends_at, ends_like, ends_of,
   has_ends_of, node_contribution, node_pairs, nodes, number, raw_score, renumbered,
 }
-import ./scores { once_each }
+import ./sums { once_each }
 import ./vocabularies { Name }
 
 // Whether `other` is `graph` with each node `n` renumbered to `numbers[n]`, its edges in any order,

@@ -6,7 +6,7 @@ import ./likeness { name_counts_alike_nodes }
 import ./measures { Measure }
 import ./namings { is_naming, level }
 import ./neighborhoods { count_alike, covers, node_contribution, node_pairs, plus_part }
-import ./scores { all_in_common, common_names }
+import ./sums { all_in_common, common_names }
 import ./vocabularies { Name, Pattern, has_no_repeats }
 
 // How many times `other` has a node's name at one depth. `size` is the number of nodes.

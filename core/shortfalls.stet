@@ -4,8 +4,9 @@ import ./expansions { LineLimit }
 import ./graphs { Graph }
 import ./parts { can_be_spelled }
 import ./patterns { nodes_by_name }
-import ./scores { common_names, counts_add_up, is_tally, keys_are_once_each, raw_by_pattern }
 import ./shapes { levels_of, shapes_of }
+import ./sums { common_names, counts_add_up, keys_are_once_each, raw_by_pattern }
+import ./tallies { is_tally }
 import ./trees { Forest, Tree, add_excerpts }
 import ./vocabularies { Name, Vocabulary }
 
