@@ -11,22 +11,23 @@ import ./core/bounds { can_be_scores_by, names_can_be_scores }
 import ./core/decimals
 import ./core/expansions
 import ./core/explanations
+import ./core/floats { roots_keep_order }
 import ./core/graphs
 import ./core/likeness {
-  names_are_exact, names_give_common_total, names_give_raw_score, namings_are_exact,
+  names_are_exact, names_give_common_total, names_give_cosine_raw_score, namings_are_exact,
 }
 import ./core/measures
 import ./core/namings { is_naming, naming_lasts }
 import ./core/neighborhoods {
-  common_total, covers, node_contribution, node_pairs, raw_score, raw_score_by, self_score_by,
+  common_total, cosine_raw_score, covers, node_contribution, node_pairs, raw_score_by,
+  self_score_by,
 }
 import ./core/parts { can_be_explained, naming_can_be_spelled, namings_can_be_explained }
 import ./core/patterns { have_contributions }
 import ./core/postings { Postings }
 import ./core/rankings { Candidate, Order, Rank, Shortlist }
 import ./core/relabeling { relabel }
-import ./core/rounding { roots_keep_order }
-import ./core/scores { is_score, rounded_score, scores_follow_ranks }
+import ./core/scores { is_score, reported_score, scores_follow_ranks }
 import ./core/shares { names_give_shares, names_show_covering }
 import ./core/shortfalls
 import ./core/sums { common_names, matching_pairs, raw_of_names }
@@ -71,7 +72,7 @@ pub type Index {
   // A saved self score is never stale.
   claim every _, entry in @entries {
     entry.self_score == matching_pairs(entry.names, entry.names)
-      and entry.self_score == raw_score(entry.graph, entry.graph, @depth)
+      and entry.self_score == cosine_raw_score(entry.graph, entry.graph, @depth)
   }
   // Each entry has its own graph's names, and the vocabulary has them all.
   claim every _, entry in @entries {
@@ -141,7 +142,7 @@ pub spec fn score_to_places(
   depth: Int,
   places: Places?,
 ) -> F64 {
-  rounded_score(
+  reported_score(
     measure,
     raw_score_by(measure, query, graph, depth),
     self_score_by(measure, query, depth),
@@ -252,7 +253,7 @@ pub fn Index.add(edit self, key: Str, graph: Graph) fails DuplicateKey {
     naming_lasts(entry.names, entry.graph, @depth, (old @vocabulary).list(), @vocabulary.list())
   }
 
-  proof names_give_raw_score(names, graph, names, graph, @depth, @vocabulary.list())
+  proof names_give_cosine_raw_score(names, graph, names, graph, @depth, @vocabulary.list())
   counts = tally(names)
   @postings.add(counts)
   @entries[key] = Entry {
@@ -562,7 +563,7 @@ data QueryNames { names: List<Name>, unseen: Vocabulary }
 fn Index.names_of(self, query: Graph) -> QueryNames {
   claim every _, entry in @entries {
     names_are_exact(result.names, query, entry.names, entry.graph, @depth)
-      and matching_pairs(result.names, entry.names) == raw_score(query, entry.graph, @depth)
+      and matching_pairs(result.names, entry.names) == cosine_raw_score(query, entry.graph, @depth)
       and common_names(result.names, entry.names) == common_total(query, entry.graph, @depth)
   }
 
@@ -577,7 +578,7 @@ fn Index.names_of(self, query: Graph) -> QueryNames {
   }
 
   claim result.names.size == query.labels.size * (@depth + 1)
-  claim matching_pairs(result.names, result.names) == raw_score(query, query, @depth)
+  claim matching_pairs(result.names, result.names) == cosine_raw_score(query, query, @depth)
 
   var unseen = Vocabulary()
   names = relabel(query, @depth, @vocabulary, edit unseen)
@@ -585,12 +586,12 @@ fn Index.names_of(self, query: Graph) -> QueryNames {
   prove every _, entry in @entries {
     is_naming(entry.names, entry.graph, @depth, all)
       and names_are_exact(names, query, entry.names, entry.graph, @depth)
-      and matching_pairs(names, entry.names) == raw_score(query, entry.graph, @depth)
+      and matching_pairs(names, entry.names) == cosine_raw_score(query, entry.graph, @depth)
       and common_names(names, entry.names) == common_total(query, entry.graph, @depth)
   } by {
     naming_lasts(entry.names, entry.graph, @depth, @vocabulary.list(), all)
     namings_are_exact(names, query, entry.names, entry.graph, @depth, all)
-    names_give_raw_score(names, query, entry.names, entry.graph, @depth, all)
+    names_give_cosine_raw_score(names, query, entry.names, entry.graph, @depth, all)
     names_give_common_total(names, query, entry.names, entry.graph, @depth, all)
   }
 
@@ -608,6 +609,6 @@ fn Index.names_of(self, query: Graph) -> QueryNames {
     )
   }
 
-  proof names_give_raw_score(names, query, names, query, @depth, all)
+  proof names_give_cosine_raw_score(names, query, names, query, @depth, all)
   QueryNames { names, unseen }
 }

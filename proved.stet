@@ -2,7 +2,7 @@
 import ./core/neighborhoods { node_contribution, node_pairs, number, raw_score_by, self_score_by }
 import ./core/reorderings {
   is_reordering, reordering_keeps_a_share, reordering_keeps_common_total,
-  reordering_keeps_raw_score,
+  reordering_keeps_cosine_raw_score,
 }
 import ./lookalike { Graph, Index, Match, Measure, Places, are_scores_to_places, score_to_places }
 
@@ -47,8 +47,8 @@ pub fn search_then_explain_by(
   )
 }
 
-// Rounding never changes which graphs a search returns, their order or their raw scores.
-pub fn rounding_keeps_a_ranking(
+// Decimal places never change which graphs a search returns, their order or their raw scores.
+pub fn places_keep_a_ranking(
   measure: Measure,
   index: Index,
   query: Graph,
@@ -347,7 +347,7 @@ proof fn keeps_raw_score(
       }
     }
   } by {
-    reordering_keeps_raw_score(one, new_one, mine, other, new_other, theirs, depth)
+    reordering_keeps_cosine_raw_score(one, new_one, mine, other, new_other, theirs, depth)
     reordering_keeps_common_total(one, new_one, mine, other, new_other, theirs, depth)
   }
 }

@@ -11,12 +11,12 @@ pub const max_names = 1 << 48
 
 // What's true of any two graphs' raw score and self scores.
 pub spec fn can_be_scores_by(measure: Measure, raw: Int, one: Int, other: Int) -> Bool {
-  if measure == :cosine { return can_be_scores(raw, one, other) }
+  if measure == :cosine { return can_be_cosine_scores(raw, one, other) }
 
   0 <= raw <= min(one, other) and max(one, other) <= max_names
 }
 
-pub spec fn can_be_scores(raw: Int, one: Int, other: Int) -> Bool {
+pub spec fn can_be_cosine_scores(raw: Int, one: Int, other: Int) -> Bool {
   raw >= 0 and one >= 0 and other >= 0 and raw * raw <= one * other
 }
 
@@ -30,7 +30,7 @@ pub proof fn names_can_be_scores(measure: Measure, one: [Name], other: [Name]) {
     self_of_names(measure, other),
   )
 
-  pairs_can_be_scores(one, other)
+  pairs_can_be_cosine_scores(one, other)
   common_names_are_in_both(one, other)
 }
 
@@ -47,11 +47,11 @@ proof fn common_names_are_in_both(one: [Name], other: [Name]) {
   counts_add_up(other, distinct)
 }
 
-pub proof fn pairs_can_be_scores(one: [Name], other: [Name]) {
+pub proof fn pairs_can_be_cosine_scores(one: [Name], other: [Name]) {
   spec raw = matching_pairs(one, other)
   spec mine = matching_pairs(one, one)
   spec theirs = matching_pairs(other, other)
-  claim can_be_scores(raw, mine, theirs)
+  claim can_be_cosine_scores(raw, mine, theirs)
 
   if theirs != 0 { squares_are_not_negative(one, other, theirs, raw) }
 }

@@ -1,7 +1,7 @@
 // Rounds a score to a number of decimal places. That's done in integers, since a float can lie on
 // the wrong side of a half: the one that's nearest to 0.575 is below it.
 
-import ./rounding { Positive }
+import ./floats { Positive }
 
 pub type Places = Int where 1 <= it <= 6
 

@@ -34,14 +34,18 @@ pub fn excerpts_of(query: Graph, centers: [(Int, Size)]) -> List<Excerpt?> {
 
   ends = ends_by_node(query)
   var writer = Writer { numbers: List.filled(ends.size, 0), depths: List.filled(ends.size, 0) }
-  var places = List<(Size, Size)>()
+  var sizes_and_centers = List<(Size, Size)>()
   for (center, depth) in centers {
     writer.add_neighborhood(query, ends, center, depth)
-    places.push((writer.bytes.size, writer.numbers[center]))
+    sizes_and_centers.push((writer.bytes.size, writer.numbers[center]))
   }
 
   bytes = Frozen.of(writer.bytes)
-  places.map(((size, center)) => if center == 0 { none } else { Excerpt { bytes, size, center } })
+  sizes_and_centers.map(((size, center)) => if center == 0 {
+    none
+  } else {
+    Excerpt { bytes, size, center }
+  })
 }
 
 // How the edge at position `edge` looks from one of its nodes. `far` is its other node.

@@ -1,7 +1,7 @@
 // Divides the raw score of two graphs among their nodes, and among their patterns.
 
 import ./arithmetic { plus_product, score_is_too_large }
-import ./bounds { names_can_be_scores, pairs_can_be_scores }
+import ./bounds { names_can_be_scores, pairs_can_be_cosine_scores }
 import ./decimals { Places }
 import ./graphs { Graph }
 import ./measures { Measure }
@@ -12,7 +12,7 @@ import ./relabeling { count_nodes }
 import ./scores { cosine, is_score, score }
 import ./shares { names_before, pairs_of_names, share_of_names }
 import ./shortfalls { MissingPattern, missing_patterns }
-import ./sums { matching_pairs, raw_of_names, raw_score_is_symmetric, self_of_names }
+import ./sums { matching_pairs, matching_pairs_are_symmetric, raw_of_names, self_of_names }
 import ./tallies { is_tally, self_score, tally }
 import ./vocabularies { Name, Vocabulary }
 
@@ -96,8 +96,8 @@ pub fn explain(
   claim are_node_shares(result.query_nodes, query, graph, depth)
   claim are_node_shares(result.graph_nodes, graph, query, depth)
 
-  proof raw_score_is_symmetric(query, graph)
-  proof pairs_can_be_scores(query, graph)
+  proof matching_pairs_are_symmetric(query, graph)
+  proof pairs_can_be_cosine_scores(query, graph)
   query_counts = tally(query)
   graph_counts = tally(graph)
   var raw_score = 0

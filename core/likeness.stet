@@ -4,8 +4,8 @@
 import ./graphs { Graph }
 import ./namings { are_links, end_of, is_naming, is_neighborhood, label_of, level, named_ends }
 import ./neighborhoods {
-  End, alike_pairs, are_alike, common_at, common_at_node, common_total, count_alike, ends_at,
-  ends_like, has_ends_of, nodes, raw_score, renumbered,
+  End, alike_pairs, are_alike, common_at, common_at_node, common_total, cosine_raw_score,
+  count_alike, ends_at, ends_like, has_ends_of, nodes, renumbered,
 }
 import ./sums { common_names, matching_pairs, once_each }
 import ./vocabularies { Link, Name, Pattern, has_no_repeats, is_in_order, precedes }
@@ -245,7 +245,7 @@ proof fn depths_share_no_name(
   }
 }
 
-pub proof fn names_give_raw_score(
+pub proof fn names_give_cosine_raw_score(
   mine: [Name],
   one: Graph,
   theirs: [Name],
@@ -256,7 +256,7 @@ pub proof fn names_give_raw_score(
   require has_no_repeats(patterns), depth >= 0
   require is_naming(mine, one, depth, patterns), is_naming(theirs, other, depth, patterns)
 
-  claim matching_pairs(mine, theirs) == raw_score(one, other, depth)
+  claim matching_pairs(mine, theirs) == cosine_raw_score(one, other, depth)
 
   sum_by_levels(mine, one, depth + 1, name => theirs.count_of(name))
   prove every at in range_list(0, depth + 1) {

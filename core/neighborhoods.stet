@@ -67,8 +67,9 @@ pub spec fn ends_like(end: End, home: Graph, graph: Graph, node: Int, depth: Int
   })
 }
 
-// The number of ways to pick a depth, and a node of each graph, so that the two are alike.
-pub spec fn raw_score(one: Graph, other: Graph, depth: Int) -> Int {
+// The cosine's raw score is the number of ways to pick a depth, and a node of each graph, so that
+// the two are alike.
+pub spec fn cosine_raw_score(one: Graph, other: Graph, depth: Int) -> Int {
   range_list(0, depth + 1).sum(level => alike_pairs(one, other, level))
 }
 
@@ -76,7 +77,8 @@ pub spec fn alike_pairs(one: Graph, other: Graph, depth: Int) -> Int {
   nodes(one).sum(a => nodes(other).count(b => are_alike(one, a, other, b, depth)))
 }
 
-// The smaller of each pattern's counts in the two graphs, added up over all depths.
+// The raw score of an overlap or a coverage is the smaller of each pattern's counts in the two
+// graphs, added up over all depths.
 pub spec fn common_total(one: Graph, other: Graph, depth: Int) -> Int {
   range_list(0, depth + 1).sum(level => common_at(one, other, level))
 }
@@ -98,12 +100,20 @@ pub spec fn count_alike(one: Graph, a: Int, other: Graph, depth: Int) -> Int {
 }
 
 pub spec fn raw_score_by(measure: Measure, one: Graph, other: Graph, depth: Int) -> Int {
-  if measure == :cosine { raw_score(one, other, depth) } else { common_total(one, other, depth) }
+  if measure == :cosine {
+    cosine_raw_score(one, other, depth)
+  } else {
+    common_total(one, other, depth)
+  }
 }
 
 // A graph's raw score against itself, which under overlap and coverage is its total.
 pub spec fn self_score_by(measure: Measure, graph: Graph, depth: Int) -> Int {
-  if measure == :cosine { raw_score(graph, graph, depth) } else { graph.labels.size * (depth + 1) }
+  if measure == :cosine {
+    cosine_raw_score(graph, graph, depth)
+  } else {
+    graph.labels.size * (depth + 1)
+  }
 }
 
 // Whether `graph` has each of the other's patterns at least as often.

@@ -1,7 +1,7 @@
 // Picks the best few of a search's matches.
 
+import ./floats { Positive }
 import ./measures { Measure }
-import ./rounding { Positive }
 
 // A match whose key hasn't been copied yet, nor its score worked out.
 pub data Candidate { key: Str, raw_score: Positive, self_score: Positive }

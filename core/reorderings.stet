@@ -8,8 +8,8 @@ import ./graphs { Direction, Edge, Graph }
 import ./likeness { level_gives_common, show_likeness }
 import ./measures { Measure }
 import ./neighborhoods {
-  End, alike_pairs, are_alike, common_at, common_total, count_alike, ends_at, ends_like, ends_of,
-  has_ends_of, node_contribution, node_pairs, nodes, number, raw_score, renumbered,
+  End, alike_pairs, are_alike, common_at, common_total, cosine_raw_score, count_alike, ends_at,
+  ends_like, ends_of, has_ends_of, node_contribution, node_pairs, nodes, number, renumbered,
 }
 import ./sums { once_each }
 import ./vocabularies { Name }
@@ -49,7 +49,7 @@ pub proof fn edges_may_be_in_any_order(graph: Graph, other: Graph) {
   )
 }
 
-pub proof fn reordering_keeps_raw_score(
+pub proof fn reordering_keeps_cosine_raw_score(
   one: Graph,
   new_one: Graph,
   one_numbers: [Int],
@@ -60,7 +60,7 @@ pub proof fn reordering_keeps_raw_score(
 ) {
   require is_reordering(one, new_one, one_numbers), is_reordering(other, new_other, other_numbers)
 
-  claim raw_score(new_one, new_other, depth) == raw_score(one, other, depth)
+  claim cosine_raw_score(new_one, new_other, depth) == cosine_raw_score(one, other, depth)
 
   prove every level in range_list(0, depth + 1) {
     alike_pairs(new_one, new_other, level) == alike_pairs(one, other, level)

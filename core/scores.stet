@@ -1,14 +1,14 @@
 // The measures' formulas, which scale a raw score to a score, and the proof that scores follow the
 // ranking.
 
-import ./bounds { can_be_scores, can_be_scores_by, max_names }
+import ./bounds { can_be_cosine_scores, can_be_scores_by, max_names }
 import ./decimals { Places, imperfect_decimal, imperfect_decimals_keep_order, is_decimal }
-import ./measures { Measure }
-import ./rankings { Rank }
-import ./rounding {
+import ./floats {
   imperfect_cosine, imperfect_cosines_keep_order, imperfect_fraction,
   imperfect_fractions_keep_order, is_near_fraction, is_root_of_ratio, roots_keep_order,
 }
+import ./measures { Measure }
+import ./rankings { Rank }
 
 // Scales a raw score to lie between 0 and 1, given each graph's raw score against itself.
 pub fn score(
@@ -47,7 +47,7 @@ pub fn cosine(
   other_self_score: Int,
   places: Places? = none,
 ) -> F64 {
-  proved require can_be_scores(raw_score, one_self_score, other_self_score)
+  proved require can_be_cosine_scores(raw_score, one_self_score, other_self_score)
 
   claim is_cosine(result, raw_score, one_self_score, other_self_score, places)
 
@@ -66,7 +66,7 @@ pub fn cosine(
 }
 
 // What `score` returns. A call that meets a raw score too large for an Int doesn't return.
-pub spec fn rounded_score(
+pub spec fn reported_score(
   measure: Measure,
   raw: Int,
   one: Int,
@@ -126,7 +126,7 @@ spec fn has_score(measure: Measure, raw: Int, one: Int, other: Int) -> Bool {
 
 spec fn fits_int(raw: Int) -> Bool { 0 <= raw <= Int.max_value() }
 
-// Whether `value` is the score for these raw scores, and is rounded as it is wherever they occur.
+// Whether `value` is the score for these raw scores, and is the very float that each call reports.
 pub spec fn is_score(
   measure: Measure,
   value: F64,
@@ -136,7 +136,7 @@ pub spec fn is_score(
   places: Places?,
 ) -> Bool {
   is_accurate(measure, value, raw, one, other, places)
-    and value == rounded_score(measure, raw, one, other, places)
+    and value == reported_score(measure, raw, one, other, places)
 }
 
 // A graph that ranks above another never gets a lower score.
@@ -153,8 +153,8 @@ pub proof fn scores_follow_ranks(
   require high.is_above(low, measure, total)
   require if measure == :cosine { places is not none or roots_keep_order() } else { total == query }
 
-  claim rounded_score(measure, low.raw_score, query, low.self_score, places)
-    <= rounded_score(measure, high.raw_score, query, high.self_score, places)
+  claim reported_score(measure, low.raw_score, query, low.self_score, places)
+    <= reported_score(measure, high.raw_score, query, high.self_score, places)
 
   match measure {
     :cosine => cosines_keep_order(

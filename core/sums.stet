@@ -118,7 +118,7 @@ proof fn sum_of_matches(names: [Name], wanted: Name, weight: Int) {
     == names.count_of(wanted) * weight
 }
 
-pub proof fn raw_score_is_symmetric(one: [Name], other: [Name]) {
+pub proof fn matching_pairs_are_symmetric(one: [Name], other: [Name]) {
   claim matching_pairs(one, other) == matching_pairs(other, one)
 
   sum_by_rows_or_columns(

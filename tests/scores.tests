@@ -1,5 +1,5 @@
 import big
-import ../core/rounding { nearest_float }
+import ../core/floats { nearest_float }
 import ../core/scores { cosine }
 
 type Positive = Int where it >= 1

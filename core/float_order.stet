@@ -1,6 +1,6 @@
-// Proves that rounding never reverses the order of two scores.
+// Proves that taking the nearest float never reverses the order of two scores.
 
-part of rounding
+part of floats
 
 pub proof fn imperfect_cosines_keep_order(
   raw: Positive,
@@ -15,7 +15,7 @@ pub proof fn imperfect_cosines_keep_order(
 
   claim imperfect_cosine(raw, query, graph) <= imperfect_cosine(high_raw, query, high_graph)
 
-  rounding_keeps_order(raw * raw, query * graph, high_raw * high_raw, query * high_graph)
+  nearest_floats_keep_order(raw * raw, query * graph, high_raw * high_raw, query * high_graph)
 }
 
 pub proof fn imperfect_fractions_keep_order(
@@ -29,11 +29,11 @@ pub proof fn imperfect_fractions_keep_order(
 
   claim imperfect_fraction(raw, whole) <= imperfect_fraction(high_raw, high_whole)
 
-  rounding_keeps_order(raw, whole, high_raw, high_whole)
+  nearest_floats_keep_order(raw, whole, high_raw, high_whole)
 }
 
 // A higher fraction is never rounded to a lower float.
-proof fn rounding_keeps_order(part: i128, whole: i128, high_part: i128, high_whole: i128) {
+proof fn nearest_floats_keep_order(part: i128, whole: i128, high_part: i128, high_whole: i128) {
   require 0 < part < whole <= 1 << 126, 0 < high_part < high_whole <= 1 << 126
   require part * high_whole <= high_part * whole
 

@@ -1,8 +1,9 @@
-// Works out a score from a fraction, which is divided in integers and rounded just once. So a
-// higher fraction never gets a lower score, and equal ones get the same. Products of floats would
-// break both rules for a cosine, once graphs have a few thousand nodes.
+// Works out a score that has no decimal places. Its fraction is divided in integers, and only then
+// becomes the nearest float. So a higher fraction never gets a lower score, and equal ones get the
+// same. Products of floats would break both rules for a cosine, once graphs have a few thousand
+// nodes.
 
-part rounding_order
+part float_order
 
 pub type Positive = Int where 1 <= it <= Int.max_value()
 
