@@ -1,5 +1,6 @@
 // Gives each pattern a number as its name. Patterns are stored and compared whole, and a name is
-// never a hash, so two patterns can't collide.
+// never a hash, so two patterns can't collide. The proof that graphs' nodes have the same name just
+// when they're alike is in core/likeness.stet, where that rule is `names_are_exact`.
 
 import ./graphs { Direction }
 
@@ -14,6 +15,7 @@ pub type Pattern = label(Text) | neighborhood(Name, List<Link>)
 
 // Sorting the links is what makes a pattern independent of the order of nodes and edges.
 pub fn neighborhood(center: Name, take links: List<Link>) -> Pattern {
+  // The proof of `names_are_exact` needs this, to show that only the order of the links is lost.
   claim result is :neighborhood(kept_center, kept_links)
     and kept_center == center
     and is_permutation(kept_links, old links)
@@ -64,17 +66,14 @@ pub fn pattern_of(name: Name, known: Vocabulary, added: Vocabulary) -> read Patt
 // whose names follow on from those of `known`. That's how a query names its own new patterns
 // without changing the index.
 pub fn name_of(take pattern: Pattern, known: Vocabulary, edit added: Vocabulary) -> Name {
-  claim lookup(old pattern, known, added) == result
-
-  // A name is for good, and no other pattern is given one.
-  claim if lookup(old pattern, known, old added) is some(before) { result == before }
-  claim every other: Pattern {
-    other == old pattern or lookup(other, known, added) == lookup(other, known, old added)
-  }
-
-  // The same, of the two vocabularies as one list.
-  claim (known.list() + added.list()).get(result) == old pattern
+  // The name stands for this pattern, and earlier names keep their meanings. The proof of
+  // `names_are_exact` starts from these two.
+  claim (known.list() + added.list()).find(old pattern) == result
   claim extends(known.list() + added.list(), known.list() + (old added).list())
+
+  // No other pattern is given a name. No proof needs this, but no other claim would notice a
+  // vocabulary that filled up with patterns that no graph has.
+  claim every it in added.list()[(old added).size()..] { it == old pattern }
 
   if known.patterns.position(pattern) is some(name) { return name }
   if added.patterns.position(pattern) is some(position) { return known.size() + position }
@@ -88,25 +87,4 @@ pub spec fn extends(later: [Pattern], earlier: [Pattern]) -> Bool {
   earlier.size <= later.size
     and (every name, pattern in earlier { later[name] == pattern })
     and if has_no_repeats(earlier) { has_no_repeats(later) } else { true }
-}
-
-// The name that a pattern has been given, if any.
-pub spec fn lookup(pattern: Pattern, known: Vocabulary, added: Vocabulary) -> Int? {
-  if known.patterns.position(pattern) is some(name) { return name }
-  known.patterns.size + (try added.patterns.position(pattern))
-}
-
-pub proof fn names_are_never_shared(
-  one: Pattern,
-  other: Pattern,
-  known: Vocabulary,
-  added: Vocabulary,
-) {
-  require one != other
-
-  claim if lookup(one, known, added) is some(name) { lookup(other, known, added) != name }
-}
-
-pub proof fn only_the_order_of_links_is_ignored(center: Name, one: List<Link>, other: List<Link>) {
-  claim (neighborhood(center, one) == neighborhood(center, other)) == is_permutation(one, other)
 }
