@@ -8,6 +8,7 @@ must terminate
 
 import ./core/arithmetic { score_is_too_large }
 import ./core/bounds { can_be_scores_by, names_can_be_scores }
+import ./core/comparisons { Comparison }
 import ./core/decimals
 import ./core/expansions
 import ./core/explanations
@@ -482,14 +483,16 @@ pub fn Index.explain(self, query: Graph, key: Str, places: Places? = none) -> Ex
       and are_shares(result.graph_nodes, graph, query, @depth)
   }
 
-  entry = @entries.get(key) else fail UnknownKey { key }
-  prove every name in entry.names { @postings.has(name) }
+  comparison = @compare(query, key)
+  proof {
+    entry = @entries[key]
+    names = comparison.query_names
+    all = @vocabulary.list() + comparison.added.list()
+    names_give_shares(:cosine, names, query, entry.names, entry.graph, @depth, all)
+    names_give_shares(:cosine, entry.names, entry.graph, names, query, @depth, all)
+  }
 
-  QueryNames { names, unseen } = @names_of(query)
-  spec all = @vocabulary.list() + unseen.list()
-  proof names_give_shares(:cosine, names, query, entry.names, entry.graph, @depth, all)
-  proof names_give_shares(:cosine, entry.names, entry.graph, names, query, @depth, all)
-  explanations.explain(query, names, entry.names, @depth, @vocabulary, @postings, places)
+  explanations.explain(comparison, places)
 }
 
 // Whether each of a graph's nodes has its contribution. Nothing in this depends on an index.
@@ -542,23 +545,39 @@ pub fn Index.explain_by(
     result.raw_score + result.missing.sum(it => it.shortfall) == query.labels.size * (@depth + 1)
   }
 
+  comparison = @compare(query, key)
+  proof {
+    entry = @entries[key]
+    names = comparison.query_names
+    all = @vocabulary.list() + comparison.added.list()
+    names_give_shares(measure, names, query, entry.names, entry.graph, @depth, all)
+    names_give_shares(measure, entry.names, entry.graph, names, query, @depth, all)
+    names_show_covering(names, query, entry.names, entry.graph, @depth, all)
+  }
+
+  explanations.explain_by(comparison, measure, places)
+}
+
+fn Index.compare(self, query: Graph, key: Str) -> Comparison fails UnknownKey {
   entry = @entries.get(key) else fail UnknownKey { key }
   prove every name in entry.names { @postings.has(name) }
 
-  QueryNames { names, unseen } = @names_of(query)
-  spec all = @vocabulary.list() + unseen.list()
-  proof naming_can_be_spelled(names, query, @depth, all)
-  proof names_give_shares(measure, names, query, entry.names, entry.graph, @depth, all)
-  proof names_give_shares(measure, entry.names, entry.graph, names, query, @depth, all)
-  proof names_show_covering(names, query, entry.names, entry.graph, @depth, all)
-  explanations.explain_by(
-    measure, query, names, entry.names, @depth, @vocabulary, unseen, @postings, places,
-  )
+  QueryNames { names, added } = @names_of(query)
+  proof naming_can_be_spelled(names, query, @depth, @vocabulary.list() + added.list())
+  Comparison {
+    query,
+    query_names: names,
+    graph_names: entry.names,
+    depth: @depth,
+    known: @vocabulary,
+    added,
+    postings: @postings,
+  }
 }
 
 // The patterns that only the query has still need names, since they count toward its self score and
-// can be missing. Those are in `unseen`, and are forgotten afterward.
-data QueryNames { names: List<Name>, unseen: Vocabulary }
+// can be missing. Those are in `added`, and are forgotten afterward.
+data QueryNames { names: List<Name>, added: Vocabulary }
 
 fn Index.names_of(self, query: Graph) -> QueryNames {
   claim every _, entry in @entries {
@@ -571,18 +590,18 @@ fn Index.names_of(self, query: Graph) -> QueryNames {
     can_be_explained(result.names, entry.names, @depth, @vocabulary.list())
   }
 
-  claim is_naming(result.names, query, @depth, @vocabulary.list() + result.unseen.list())
-  claim has_no_repeats(@vocabulary.list() + result.unseen.list())
+  claim is_naming(result.names, query, @depth, @vocabulary.list() + result.added.list())
+  claim has_no_repeats(@vocabulary.list() + result.added.list())
   claim every _, entry in @entries {
-    is_naming(entry.names, entry.graph, @depth, @vocabulary.list() + result.unseen.list())
+    is_naming(entry.names, entry.graph, @depth, @vocabulary.list() + result.added.list())
   }
 
   claim result.names.size == query.labels.size * (@depth + 1)
   claim matching_pairs(result.names, result.names) == cosine_raw_score(query, query, @depth)
 
-  var unseen = Vocabulary()
-  names = relabel(query, @depth, @vocabulary, edit unseen)
-  spec all = @vocabulary.list() + unseen.list()
+  var added = Vocabulary()
+  names = relabel(query, @depth, @vocabulary, edit added)
+  spec all = @vocabulary.list() + added.list()
   prove every _, entry in @entries {
     is_naming(entry.names, entry.graph, @depth, all)
       and names_are_exact(names, query, entry.names, entry.graph, @depth)
@@ -610,5 +629,5 @@ fn Index.names_of(self, query: Graph) -> QueryNames {
   }
 
   proof names_give_cosine_raw_score(names, query, names, query, @depth, all)
-  QueryNames { names, unseen }
+  QueryNames { names, added }
 }

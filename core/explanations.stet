@@ -2,19 +2,17 @@
 
 import ./arithmetic { plus_product, score_is_too_large }
 import ./bounds { names_can_be_scores, pairs_can_be_cosine_scores }
+import ./comparisons { Comparison }
 import ./decimals { Places }
-import ./graphs { Graph }
 import ./measures { Measure }
-import ./parts { can_be_explained, can_be_spelled }
 import ./patterns { SharedPattern, have_contributions, shared_patterns }
-import ./postings { Postings }
 import ./relabeling { count_nodes }
 import ./scores { cosine, is_score, score }
 import ./shares { names_before, pairs_of_names, share_of_names }
 import ./shortfalls { MissingPattern, missing_patterns }
 import ./sums { matching_pairs, matching_pairs_are_symmetric, raw_of_names, self_of_names }
 import ./tallies { is_tally, self_score, tally }
-import ./vocabularies { Name, Vocabulary }
+import ./vocabularies { Name }
 
 // Why a query and an indexed graph have the score that they do.
 pub data Explanation {
@@ -68,41 +66,35 @@ pub data MeasuredShare {
   contribution: F64 = 0.0,
 }
 
-// Takes each graph's names as `relabel` returns them.
-pub fn explain(
-  query_graph: Graph,
-  query: [Name],
-  graph: [Name],
-  depth: Size,
-  vocabulary: Vocabulary,
-  postings: Postings,
-  places: Places?,
-) -> Explanation {
-  proved require can_be_explained(query, graph, depth, vocabulary.list())
-  proved require every name in graph { postings.has(name) }
-  proved require query.size / (depth + 1) == query_graph.labels.size
+pub fn explain(comparison: Comparison, places: Places?) -> Explanation {
+  proved require comparison.is_valid()
 
   claim never panics except [score_is_too_large]
-  claim result.raw_score == matching_pairs(query, graph)
+  claim result.raw_score == matching_pairs(comparison.query_names, comparison.graph_names)
   claim is_score(
     :cosine,
     result.score,
     result.raw_score,
-    matching_pairs(query, query),
-    matching_pairs(graph, graph),
+    matching_pairs(comparison.query_names, comparison.query_names),
+    matching_pairs(comparison.graph_names, comparison.graph_names),
     places,
   )
   claim result.adds_up() and have_contributions(:cosine, result.patterns)
-  claim are_node_shares(result.query_nodes, query, graph, depth)
-  claim are_node_shares(result.graph_nodes, graph, query, depth)
+  claim are_node_shares(
+    result.query_nodes, comparison.query_names, comparison.graph_names, comparison.depth,
+  )
+  claim are_node_shares(
+    result.graph_nodes, comparison.graph_names, comparison.query_names, comparison.depth,
+  )
 
-  proof matching_pairs_are_symmetric(query, graph)
-  proof pairs_can_be_cosine_scores(query, graph)
-  query_counts = tally(query)
-  graph_counts = tally(graph)
+  Comparison { query_names, graph_names, depth, .. } = comparison
+  proof matching_pairs_are_symmetric(query_names, graph_names)
+  proof pairs_can_be_cosine_scores(query_names, graph_names)
+  query_counts = tally(query_names)
+  graph_counts = tally(graph_names)
   var raw_score = 0
-  for at, name in query {
-    invariant raw_score == matching_pairs(query[..at], graph)
+  for at, name in query_names {
+    invariant raw_score == matching_pairs(query_names[..at], graph_names)
 
     raw_score = plus_product(raw_score, 1, graph_counts.get(name) else 0)
   }
@@ -110,14 +102,14 @@ pub fn explain(
   Explanation {
     score: cosine(
       raw_score,
-      self_score(:cosine, query_counts, query),
-      self_score(:cosine, graph_counts, graph),
+      self_score(:cosine, query_counts, query_names),
+      self_score(:cosine, graph_counts, graph_names),
       places,
     ),
     raw_score,
-    query_nodes: node_shares(query, proof_only(graph), graph_counts, depth),
-    graph_nodes: node_shares(graph, proof_only(query), query_counts, depth),
-    patterns: shared_patterns(:cosine, query_graph, query, graph, depth, vocabulary, postings),
+    query_nodes: node_shares(query_names, proof_only(graph_names), graph_counts, depth),
+    graph_nodes: node_shares(graph_names, proof_only(query_names), query_counts, depth),
+    patterns: shared_patterns(comparison, :cosine),
   }
 }
 
@@ -161,86 +153,71 @@ fn node_shares(
   shares
 }
 
-// Takes each graph's names as `relabel` returns them. `unseen` has those that only the query has.
 pub fn explain_by(
+  comparison: Comparison,
   measure: Measure,
-  query_graph: Graph,
-  query: [Name],
-  graph: [Name],
-  depth: Size,
-  vocabulary: Vocabulary,
-  unseen: Vocabulary,
-  postings: Postings,
   places: Places?,
 ) -> MeasuredExplanation {
-  proved require can_be_spelled(query, depth, vocabulary.list() + unseen.list())
-  proved require can_be_explained(query, graph, depth, vocabulary.list())
-  proved require every name in graph { postings.has(name) }
-  proved require query.size / (depth + 1) == query_graph.labels.size
+  proved require comparison.is_valid()
 
   claim never panics except [score_is_too_large]
-  claim result.raw_score == raw_of_names(measure, query, graph)
+  claim result.raw_score == raw_of_names(measure, comparison.query_names, comparison.graph_names)
   claim is_score(
     measure,
     result.score,
     result.raw_score,
-    self_of_names(measure, query),
-    self_of_names(measure, graph),
+    self_of_names(measure, comparison.query_names),
+    self_of_names(measure, comparison.graph_names),
     places,
   )
   claim result.patterns.sum(it => it.contribution) == result.raw_score
   claim have_contributions(measure, result.patterns)
-  claim are_measured_shares(measure, result.query_nodes, query, graph, depth)
-  claim are_measured_shares(measure, result.graph_nodes, graph, query, depth)
+  claim are_measured_shares(
+    measure, result.query_nodes, comparison.query_names, comparison.graph_names, comparison.depth,
+  )
+  claim are_measured_shares(
+    measure, result.graph_nodes, comparison.graph_names, comparison.query_names, comparison.depth,
+  )
   claim measure == :cosine
-    or result.raw_score + result.missing.sum(it => it.shortfall) == query.size
+    or result.raw_score + result.missing.sum(it => it.shortfall) == comparison.query_names.size
 
-  query_counts = tally(query)
-  graph_counts = tally(graph)
-  patterns = shared_patterns(measure, query_graph, query, graph, depth, vocabulary, postings)
+  Comparison { query_names, graph_names, depth, .. } = comparison
+  query_counts = tally(query_names)
+  graph_counts = tally(graph_names)
+  patterns = shared_patterns(comparison, measure)
   var raw_score = 0
   for pattern in patterns { raw_score = plus_product(raw_score, 1, pattern.contribution) }
 
-  proof names_can_be_scores(measure, query, graph)
+  proof names_can_be_scores(measure, query_names, graph_names)
   MeasuredExplanation {
     score: score(
       measure,
       raw_score,
-      self_score(measure, query_counts, query),
-      self_score(measure, graph_counts, graph),
+      self_score(measure, query_counts, query_names),
+      self_score(measure, graph_counts, graph_names),
       places,
     ),
     raw_score,
     query_nodes: measured_shares(
       measure,
-      query,
+      query_names,
       query_counts,
-      proof_only(graph),
+      proof_only(graph_names),
       graph_counts,
       depth,
     ),
     graph_nodes: measured_shares(
       measure,
-      graph,
+      graph_names,
       graph_counts,
-      proof_only(query),
+      proof_only(query_names),
       query_counts,
       depth,
     ),
     patterns,
     missing: match measure {
       :cosine => []
-      :overlap | :coverage => {
-        missing_patterns(
-          query_graph,
-          query,
-          proof_only(graph),
-          graph_counts,
-          depth,
-          vocabulary,
-          unseen,
-        )
-      }
+      :overlap | :coverage => missing_patterns(comparison, graph_counts)
     },
   }
 }

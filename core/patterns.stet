@@ -1,11 +1,9 @@
 // Divides the raw score of two graphs among the patterns that they share.
 
 import ./arithmetic { plus_contribution, score_is_too_large }
+import ./comparisons { Comparison }
 import ./expansions { LineLimit }
-import ./graphs { Graph }
 import ./measures { Measure, contribution }
-import ./parts { can_be_explained }
-import ./postings { Postings }
 import ./relabeling { count_nodes }
 import ./shapes { levels_of, shapes_of }
 import ./sums { keys_are_once_each, raw_by_pattern, raw_of_names }
@@ -61,30 +59,21 @@ pub fn SharedPattern.expand(self, max_lines: LineLimit = 40) -> Text {
   @tree.expand(max_lines)
 }
 
-// Takes each graph's names as `relabel` returns them, and returns every pattern that they share,
-// the most telling first.
-pub fn shared_patterns(
-  measure: Measure,
-  query_graph: Graph,
-  query: [Name],
-  graph: [Name],
-  depth: Size,
-  vocabulary: Vocabulary,
-  postings: Postings,
-) -> List<SharedPattern> {
-  proved require can_be_explained(query, graph, depth, vocabulary.list())
-  proved require every name in graph { postings.has(name) }
-  proved require query.size / (depth + 1) == query_graph.labels.size
+// Returns every pattern that the two graphs share, the most telling first.
+pub fn shared_patterns(comparison: Comparison, measure: Measure) -> List<SharedPattern> {
+  proved require comparison.is_valid()
 
   claim never panics except [score_is_too_large]
-  claim result.sum(it => it.contribution) == raw_of_names(measure, query, graph)
+  claim result.sum(it => it.contribution)
+    == raw_of_names(measure, comparison.query_names, comparison.graph_names)
   claim have_contributions(measure, result)
 
-  in_query = nodes_by_name(query, depth)
-  in_graph = nodes_by_name(graph, depth)
-  prove every name: Name { in_graph.has(name) == graph.has(name) }
-  levels = levels_of(query, depth, name => in_graph.has(name))
-  forest = Forest(shapes_of(levels, vocabulary, Vocabulary()))
+  Comparison { query, query_names, graph_names, depth, known, postings, .. } = comparison
+  in_query = nodes_by_name(query_names, depth)
+  in_graph = nodes_by_name(graph_names, depth)
+  prove every name: Name { in_graph.has(name) == graph_names.has(name) }
+  levels = levels_of(query_names, depth, name => in_graph.has(name))
+  forest = Forest(shapes_of(levels, known, Vocabulary()))
   var patterns = List<SharedPattern>()
   patterns.reserve(forest.names.size)
   for name, query_nodes in in_query {
@@ -102,15 +91,15 @@ pub fn shared_patterns(
   }
 
   prove patterns.sum(it => it.contribution) == in_query.keys()
-    .sum(name => contribution(measure, query.count_of(name), graph.count_of(name)))
-  proof keys_are_once_each(in_query, query)
-  proof raw_by_pattern(measure, query, graph, in_query.keys())
+    .sum(name => contribution(measure, query_names.count_of(name), graph_names.count_of(name)))
+  proof keys_are_once_each(in_query, query_names)
+  proof raw_by_pattern(measure, query_names, graph_names, in_query.keys())
 
   // A bare label contributes the most, but what few graphs have says more about these two.
   patterns.sort_by(it => (it.graph_count, -it.depth, -it.contribution, it.tree.sort_key()))
   add_excerpts(
     edit patterns,
-    query_graph,
+    query,
     it => it.tree,
     (edit it, take excerpt) => it.tree.set_excerpt(excerpt),
   )

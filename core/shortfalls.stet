@@ -1,14 +1,13 @@
 // Finds the patterns that a query has more often than a graph does.
 
+import ./comparisons { Comparison }
 import ./expansions { LineLimit }
-import ./graphs { Graph }
-import ./parts { can_be_spelled }
 import ./patterns { nodes_by_name }
 import ./shapes { levels_of, shapes_of }
 import ./sums { common_names, counts_add_up, keys_are_once_each, raw_by_pattern }
 import ./tallies { is_tally }
 import ./trees { Forest, Tree, add_excerpts }
-import ./vocabularies { Name, Vocabulary }
+import ./vocabularies { Name }
 
 // A neighborhood that the query has, and that the graph has less often or not at all.
 pub type MissingPattern {
@@ -44,27 +43,23 @@ pub fn MissingPattern.expand(self, max_lines: LineLimit = 40) -> Text {
   @tree.expand(max_lines)
 }
 
-// Takes the query's names as `relabel` returns them, and those that it had to add in `unseen`. The
-// shallowest patterns come first, and of those the ones that fall shortest.
+// The shallowest patterns come first, and of those the ones that fall shortest.
 pub fn missing_patterns(
-  query_graph: Graph,
-  query: [Name],
-  graph: ProofOnly<List<Name>>,
+  comparison: Comparison,
   graph_counts: Map<Name, Int>,
-  depth: Size,
-  known: Vocabulary,
-  unseen: Vocabulary,
 ) -> List<MissingPattern> {
-  proved require can_be_spelled(query, depth, known.list() + unseen.list())
-  proved require is_tally(graph_counts, graph)
-  proved require query.size / (depth + 1) == query_graph.labels.size
+  proved require comparison.is_valid(), is_tally(graph_counts, comparison.graph_names)
 
   claim never panics
-  claim common_names(query, graph) + result.sum(it => it.shortfall) == query.size
+  claim common_names(comparison.query_names, comparison.graph_names)
+      + result.sum(it => it.shortfall)
+    == comparison.query_names.size
+
+  Comparison { query, query_names, graph_names, depth, known, added, .. } = comparison
 
   // A missing pattern may be made from some that aren't missing, so they all need shapes.
-  forest = Forest(shapes_of(levels_of(query, depth, _ => true), known, unseen))
-  in_query = nodes_by_name(query, depth)
+  forest = Forest(shapes_of(levels_of(query_names, depth, _ => true), known, added))
+  in_query = nodes_by_name(query_names, depth)
   var missing = List<MissingPattern>()
   for name, query_nodes in in_query {
     shortfall = query_nodes.size - (graph_counts.get(name) else 0)
@@ -81,27 +76,27 @@ pub fn missing_patterns(
   }
 
   prove missing.sum(it => it.shortfall)
-    == in_query.keys().sum(name => max(query.count_of(name) - graph.count_of(name), 0))
-  proof keys_are_once_each(in_query, query)
-  proof shortfalls_make_up_the_total(query, graph, in_query.keys())
+    == in_query.keys().sum(name => max(query_names.count_of(name) - graph_names.count_of(name), 0))
+  proof keys_are_once_each(in_query, query_names)
+  proof shortfalls_make_up_the_total(query_names, graph_names, in_query.keys())
   missing.sort_by(it => (it.depth, -it.shortfall, it.tree.sort_key()))
   add_excerpts(
     edit missing,
-    query_graph,
+    query,
     it => it.tree,
     (edit it, take excerpt) => it.tree.set_excerpt(excerpt),
   )
   missing
 }
 
-proof fn shortfalls_make_up_the_total(query: [Name], graph: [Name], distinct: [Name]) {
-  require every name: Name { distinct.count_of(name) == Int(query.has(name)) }
+proof fn shortfalls_make_up_the_total(query_names: [Name], graph_names: [Name], distinct: [Name]) {
+  require every name: Name { distinct.count_of(name) == Int(query_names.has(name)) }
 
-  claim common_names(query, graph)
-      + distinct.sum(name => max(query.count_of(name) - graph.count_of(name), 0))
-    == query.size
+  claim common_names(query_names, graph_names)
+      + distinct.sum(name => max(query_names.count_of(name) - graph_names.count_of(name), 0))
+    == query_names.size
 
-  raw_by_pattern(:coverage, query, graph, distinct)
-  counts_add_up(query, distinct)
-  prove query.count(name => distinct.has(name)) == query.size
+  raw_by_pattern(:coverage, query_names, graph_names, distinct)
+  counts_add_up(query_names, distinct)
+  prove query_names.count(name => distinct.has(name)) == query_names.size
 }
