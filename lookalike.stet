@@ -32,7 +32,7 @@ import ./core/scores { is_score, reported_score, scores_follow_ranks }
 import ./core/shares { names_give_shares, names_show_covering }
 import ./core/shortfalls
 import ./core/sums { common_names, matching_pairs, raw_of_names }
-import ./core/tallies { raw_by_tally, self_score, tally }
+import ./core/tallies { Tally, raw_by_tally }
 import ./core/vocabularies { Name, Vocabulary, has_no_repeats }
 
 pub type Graph = graphs.Graph
@@ -255,13 +255,10 @@ pub fn Index.add(edit self, key: Str, graph: Graph) fails DuplicateKey {
   }
 
   proof names_give_cosine_raw_score(names, graph, names, graph, @depth, @vocabulary.list())
-  counts = tally(names)
-  @postings.add(counts)
-  @entries[key] = Entry {
-    graph: proof_only(graph),
-    names,
-    self_score: self_score(:cosine, counts, names),
-  }
+  tally = Tally(names)
+  @postings.add(tally.counts)
+  self_score = tally.self_score(:cosine)
+  @entries[key] = Entry { graph: proof_only(graph), names, self_score }
 }
 
 // Returns up to `limit` graphs, the best first. That goes by exact scores, which can differ where
@@ -311,16 +308,15 @@ pub fn Index.search(
   }
 
   names = @names_of(query).names
-  counts = tally(names)
-  raw_scores = @postings.raw_scores(measure, counts)
-  query_self_score = self_score(measure, counts, names)
+  tally = Tally(names)
+  raw_scores = @postings.raw_scores(measure, tally.counts)
+  query_self_score = tally.self_score(measure)
   prove every graph, total in raw_scores {
     total == raw_of_names(measure, names, @entries.value_at(graph).names)
   } by {
     raw_by_tally(
       measure,
-      counts,
-      names,
+      tally,
       @entries.value_at(graph).names,
       name => @postings.count(name, graph),
     )

@@ -1,17 +1,17 @@
 // Divides the raw score of two graphs among their nodes, and among their patterns.
 
 import ./arithmetic { plus_product, score_is_too_large }
-import ./bounds { names_can_be_scores, pairs_can_be_cosine_scores }
+import ./bounds { names_can_be_scores }
 import ./comparisons { Comparison }
 import ./decimals { Places }
 import ./measures { Measure }
 import ./patterns { SharedPattern, have_contributions, shared_patterns }
 import ./relabeling { count_nodes }
-import ./scores { cosine, is_score, score }
+import ./scores { is_score }
 import ./shares { names_before, pairs_of_names, share_of_names }
 import ./shortfalls { MissingPattern, missing_patterns }
 import ./sums { matching_pairs, matching_pairs_are_symmetric, raw_of_names, self_of_names }
-import ./tallies { is_tally, self_score, tally }
+import ./tallies { Tally }
 import ./vocabularies { Name }
 
 // Why a query and an indexed graph have the score that they do.
@@ -89,68 +89,17 @@ pub fn explain(comparison: Comparison, places: Places?) -> Explanation {
 
   Comparison { query_names, graph_names, depth, .. } = comparison
   proof matching_pairs_are_symmetric(query_names, graph_names)
-  proof pairs_can_be_cosine_scores(query_names, graph_names)
-  query_counts = tally(query_names)
-  graph_counts = tally(graph_names)
-  var raw_score = 0
-  for at, name in query_names {
-    invariant raw_score == matching_pairs(query_names[..at], graph_names)
-
-    raw_score = plus_product(raw_score, 1, graph_counts.get(name) else 0)
-  }
-
+  in_query = Tally(query_names)
+  in_graph = Tally(graph_names)
+  patterns = shared_patterns(comparison, :cosine)
+  (score, raw_score) = scores_of(:cosine, patterns, in_query, in_graph, places)
   Explanation {
-    score: cosine(
-      raw_score,
-      self_score(:cosine, query_counts, query_names),
-      self_score(:cosine, graph_counts, graph_names),
-      places,
-    ),
+    score,
     raw_score,
-    query_nodes: node_shares(query_names, proof_only(graph_names), graph_counts, depth),
-    graph_nodes: node_shares(graph_names, proof_only(query_names), query_counts, depth),
-    patterns: shared_patterns(comparison, :cosine),
+    query_nodes: shares_of(:cosine, in_query, in_graph, depth).map(it => it.node_share()),
+    graph_nodes: shares_of(:cosine, in_graph, in_query, depth).map(it => it.node_share()),
+    patterns,
   }
-}
-
-pub spec fn are_node_shares(
-  shares: [NodeShare],
-  names: [Name],
-  other: [Name],
-  depth: Size,
-) -> Bool {
-  shares.size == names.size / (depth + 1) and every node, share in shares {
-    share.contribution == pairs_of_names(names, shares.size, node, other, depth + 1)
-  }
-}
-
-fn node_shares(
-  names: [Name],
-  other: ProofOnly<List<Name>>,
-  other_counts: Map<Name, Int>,
-  depth: Size,
-) -> List<NodeShare> {
-  proved require names.size % (depth + 1) == 0, is_tally(other_counts, other)
-
-  claim never panics except [score_is_too_large]
-  claim result.sum(it => it.contribution) == names.sum(name => other_counts.get(name) else 0)
-  claim are_node_shares(result, names, other, depth)
-
-  node_count = count_nodes(names, depth)
-  var shares = List.filled(node_count, NodeShare {})
-  for at, name in names {
-    invariant shares.size == node_count and every node, it in shares {
-      it.contribution
-        == pairs_of_names(names, node_count, node, other, names_before(at, node_count, node))
-    }
-
-    count = other_counts.get(name) else continue
-    edit share = shares[at % node_count]
-    share.shared_depth = at / node_count
-    share.contribution = plus_product(share.contribution, 1, count)
-  }
-
-  shares
 }
 
 pub fn explain_by(
@@ -182,43 +131,135 @@ pub fn explain_by(
     or result.raw_score + result.missing.sum(it => it.shortfall) == comparison.query_names.size
 
   Comparison { query_names, graph_names, depth, .. } = comparison
-  query_counts = tally(query_names)
-  graph_counts = tally(graph_names)
+  in_query = Tally(query_names)
+  in_graph = Tally(graph_names)
   patterns = shared_patterns(comparison, measure)
-  var raw_score = 0
-  for pattern in patterns { raw_score = plus_product(raw_score, 1, pattern.contribution) }
-
-  proof names_can_be_scores(measure, query_names, graph_names)
+  (score, raw_score) = scores_of(measure, patterns, in_query, in_graph, places)
   MeasuredExplanation {
-    score: score(
-      measure,
-      raw_score,
-      self_score(measure, query_counts, query_names),
-      self_score(measure, graph_counts, graph_names),
-      places,
-    ),
+    score,
     raw_score,
-    query_nodes: measured_shares(
-      measure,
-      query_names,
-      query_counts,
-      proof_only(graph_names),
-      graph_counts,
-      depth,
-    ),
-    graph_nodes: measured_shares(
-      measure,
-      graph_names,
-      graph_counts,
-      proof_only(query_names),
-      query_counts,
-      depth,
-    ),
+    query_nodes: shares_of(measure, in_query, in_graph, depth).map(it => it.measured_share()),
+    graph_nodes: shares_of(measure, in_graph, in_query, depth).map(it => it.measured_share()),
     patterns,
     missing: match measure {
       :cosine => []
-      :overlap | :coverage => missing_patterns(comparison, graph_counts)
+      :overlap | :coverage => missing_patterns(comparison, in_graph)
     },
+  }
+}
+
+// Returns the score and the raw score of two graphs that share these patterns.
+fn scores_of(
+  measure: Measure,
+  patterns: [SharedPattern],
+  in_query: Tally,
+  in_graph: Tally,
+  places: Places?,
+) -> (F64, Int) {
+  spec raw = raw_of_names(measure, in_query.names, in_graph.names)
+  proved require patterns.sum(it => it.contribution) == raw
+
+  claim result.1 == raw
+  claim is_score(
+    measure,
+    result.0,
+    raw,
+    self_of_names(measure, in_query.names),
+    self_of_names(measure, in_graph.names),
+    places,
+  )
+
+  var raw_score = 0
+  for pattern in patterns { raw_score = plus_product(raw_score, 1, pattern.contribution) }
+
+  proof names_can_be_scores(measure, in_query.names, in_graph.names)
+  query_self_score = in_query.self_score(measure)
+  graph_self_score = in_graph.self_score(measure)
+  (scores.score(measure, raw_score, query_self_score, graph_self_score, places), raw_score)
+}
+
+// What a NodeShare and a MeasuredShare are both made from. `pairs` is the node's contribution under
+// the cosine, which is added up in integers so that it's exact.
+data Share { shared_depth: Size? = none, pairs: Int = 0, contribution: F64 = 0.0 }
+
+fn Share.node_share(self) -> NodeShare {
+  NodeShare { shared_depth: @shared_depth, contribution: @pairs }
+}
+
+fn Share.measured_share(self) -> MeasuredShare {
+  MeasuredShare { shared_depth: @shared_depth, contribution: @contribution }
+}
+
+// Returns a share for each of one graph's nodes. A node's parts are added up in the order of their
+// depths, so its number can't affect a float's last bit.
+fn shares_of(measure: Measure, mine: Tally, theirs: Tally, depth: Size) -> List<Share> {
+  proved require mine.names.size % (depth + 1) == 0
+
+  claim never panics except [score_is_too_large]
+  claim result.sum(it => it.pairs) == mine.names.sum(name => theirs.counts.get(name) else 0)
+  claim result.size == mine.names.size / (depth + 1) and every node, it in result {
+    it.is_from(measure, mine.names, result.size, node, theirs.names, depth + 1)
+  }
+
+  node_count = count_nodes(mine.names, depth)
+  var shares = List.filled(node_count, Share {})
+  for at, name in mine.names {
+    invariant shares.size == node_count and every node, it in shares {
+      it.is_from(
+        measure,
+        mine.names,
+        node_count,
+        node,
+        theirs.names,
+        names_before(at, node_count, node),
+      )
+    }
+
+    count = theirs.counts.get(name) else continue
+    edit share = shares[at % node_count]
+    share.shared_depth = at / node_count
+    share.pairs = plus_product(share.pairs, 1, count)
+    share.contribution += part_of_each_node(measure, name, mine, count)
+  }
+
+  shares
+}
+
+// A pattern's contribution, divided by its count in this graph.
+fn part_of_each_node(measure: Measure, name: Name, mine: Tally, their_count: Int) -> F64 {
+  proved require mine.counts.has(name)
+
+  match measure {
+    :cosine => F64(their_count)
+    :overlap | :coverage => {
+      my_count = mine.counts[name]
+      F64(min(my_count, their_count)) / F64(my_count)
+    }
+  }
+}
+
+// Whether it's the share that a node gets from its first `count` names.
+spec fn Share.is_from(
+  self,
+  measure: Measure,
+  names: [Name],
+  size: Int,
+  node: Int,
+  other: [Name],
+  count: Int,
+) -> Bool {
+  @pairs == pairs_of_names(names, size, node, other, count)
+    and identical(@contribution, share_of_names(measure, names, size, node, other, count))
+}
+
+pub spec fn are_node_shares(
+  shares: [NodeShare],
+  names: [Name],
+  other: [Name],
+  depth: Size,
+) -> Bool {
+  shares.size == names.size / (depth + 1) and every node, share in shares {
+    share.contribution == pairs_of_names(names, shares.size, node, other, depth + 1)
   }
 }
 
@@ -234,48 +275,5 @@ pub spec fn are_measured_shares(
       share.contribution,
       share_of_names(measure, names, shares.size, node, other, depth + 1),
     )
-  }
-}
-
-// A node's parts are added up in the order of their depths, so its number can't affect the
-// rounding.
-fn measured_shares(
-  measure: Measure,
-  names: [Name],
-  counts: Map<Name, Int>,
-  other: ProofOnly<List<Name>>,
-  other_counts: Map<Name, Int>,
-  depth: Size,
-) -> List<MeasuredShare> {
-  proved require names.size % (depth + 1) == 0, is_tally(counts, names)
-  proved require is_tally(other_counts, other)
-
-  claim never panics
-  claim are_measured_shares(measure, result, names, other, depth)
-
-  node_count = count_nodes(names, depth)
-  var shares = List.filled(node_count, MeasuredShare {})
-  for at, name in names {
-    invariant shares.size == node_count and every node, it in shares {
-      identical(
-        it.contribution,
-        share_of_names(measure, names, node_count, node, other, names_before(at, node_count, node)),
-      )
-    }
-
-    theirs = other_counts.get(name) else continue
-    edit share = shares[at % node_count]
-    share.shared_depth = at / node_count
-    share.contribution += part_of_each_node(measure, counts[name], theirs)
-  }
-
-  shares
-}
-
-// A pattern's contribution, divided by its count in this graph.
-fn part_of_each_node(measure: Measure, mine: Int, theirs: Int) -> F64 {
-  match measure {
-    :cosine => F64(theirs)
-    :overlap | :coverage => F64(min(mine, theirs)) / F64(mine)
   }
 }

@@ -5,7 +5,7 @@ import ./expansions { LineLimit }
 import ./patterns { nodes_by_name }
 import ./shapes { levels_of, shapes_of }
 import ./sums { common_names, counts_add_up, keys_are_once_each, raw_by_pattern }
-import ./tallies { is_tally }
+import ./tallies { Tally }
 import ./trees { Forest, Tree, add_excerpts }
 import ./vocabularies { Name }
 
@@ -44,11 +44,8 @@ pub fn MissingPattern.expand(self, max_lines: LineLimit = 40) -> Text {
 }
 
 // The shallowest patterns come first, and of those the ones that fall shortest.
-pub fn missing_patterns(
-  comparison: Comparison,
-  graph_counts: Map<Name, Int>,
-) -> List<MissingPattern> {
-  proved require comparison.is_valid(), is_tally(graph_counts, comparison.graph_names)
+pub fn missing_patterns(comparison: Comparison, in_graph: Tally) -> List<MissingPattern> {
+  proved require comparison.is_valid(), in_graph.names == comparison.graph_names
 
   claim never panics
   claim common_names(comparison.query_names, comparison.graph_names)
@@ -62,7 +59,7 @@ pub fn missing_patterns(
   in_query = nodes_by_name(query_names, depth)
   var missing = List<MissingPattern>()
   for name, query_nodes in in_query {
-    shortfall = query_nodes.size - (graph_counts.get(name) else 0)
+    shortfall = query_nodes.size - (in_graph.counts.get(name) else 0)
     if shortfall <= 0 { continue }
 
     tree = forest.tree(name, query_nodes[0])

@@ -5,32 +5,29 @@ import ./measures { Measure, contribution }
 import ./sums { keys_are_once_each, raw_by_pattern, raw_of_names, self_of_names }
 import ./vocabularies { Name }
 
-pub spec fn is_tally(counts: Map<Name, Int>, names: [Name]) -> Bool {
-  (every name: Name { (counts.get(name) else 0) == names.count_of(name) })
-    and every name: Name { counts.has(name) == names.has(name) }
-}
+// Some names, and how many times each occurs.
+pub type Tally { pub readonly names: [Name], pub readonly counts: Map<Name, Int> }
+  claim every name: Name { (@counts.get(name) else 0) == @names.count_of(name) }
+  claim every name: Name { @counts.has(name) == @names.has(name) }
 
-// How many times each name occurs.
-pub fn tally(names: [Name]) -> Map<Name, Int> {
-  claim is_tally(result, names)
+pub fn Tally.new(names: [Name]) -> Tally {
+  claim result.names == names
 
   var counts = Map<Name, Int>()
   for name in names { counts.increment(name) }
-  counts
+  Tally { names, counts }
 }
 
-// A graph's raw score against itself, given its tally.
-pub fn self_score(measure: Measure, counts: Map<Name, Int>, names: [Name]) -> Int {
-  proved require is_tally(counts, names)
+// A graph's raw score against itself.
+pub fn Tally.self_score(self, measure: Measure) -> Int {
+  claim result == self_of_names(measure, @names)
 
-  claim result == self_of_names(measure, names)
-
-  if measure != :cosine { return names.size }
+  if measure != :cosine { return @names.size }
 
   var total = 0
-  for _, count in counts { total = plus_product(total, count, count) }
-  prove total == counts.entry_list().sum(it => it.value * it.value)
-  proof raw_by_tally(:cosine, counts, names, names, name => counts.get(name) else 0)
+  for _, count in @counts { total = plus_product(total, count, count) }
+  prove total == @counts.entry_list().sum(it => it.value * it.value)
+  proof raw_by_tally(:cosine, self, @names, name => @counts.get(name) else 0)
   total
 }
 
@@ -38,17 +35,16 @@ pub fn self_score(measure: Measure, counts: Map<Name, Int>, names: [Name]) -> In
 // in the other.
 pub proof fn raw_by_tally(
   measure: Measure,
-  counts: Map<Name, Int>,
-  one: [Name],
+  one: Tally,
   other: [Name],
   other_count: fn(Name) -> Int,
 ) {
-  require is_tally(counts, one), every name: Name { other_count(name) == other.count_of(name) }
+  require every name: Name { other_count(name) == other.count_of(name) }
 
-  claim counts.entry_list().sum(it => contribution(measure, it.value, other_count(it.key)))
-    == raw_of_names(measure, one, other)
+  claim one.counts.entry_list().sum(it => contribution(measure, it.value, other_count(it.key)))
+    == raw_of_names(measure, one.names, other)
 
-  keys_are_once_each(counts, one)
-  raw_by_pattern(measure, one, other, counts.keys())
-  prove every it in counts.entry_list() { it.value == one.count_of(it.key) }
+  keys_are_once_each(one.counts, one.names)
+  raw_by_pattern(measure, one.names, other, one.counts.keys())
+  prove every it in one.counts.entry_list() { it.value == one.names.count_of(it.key) }
 }
