@@ -479,16 +479,14 @@ pub fn Index.explain(self, query: Graph, key: Str, places: Places? = none) -> Ex
       and are_shares(result.graph_nodes, graph, query, @depth)
   }
 
-  comparison = @compare(query, key)
-  proof {
-    entry = @entries[key]
-    names = comparison.query_names
-    all = @vocabulary.list() + comparison.added.list()
-    names_give_shares(:cosine, names, query, entry.names, entry.graph, @depth, all)
-    names_give_shares(:cosine, entry.names, entry.graph, names, query, @depth, all)
-  }
+  entry = @entries.get(key) else fail UnknownKey { key }
+  prove every name in entry.names { @postings.has(name) }
 
-  explanations.explain(comparison, places)
+  QueryNames { names, added } = @names_of(query)
+  spec all = @vocabulary.list() + added.list()
+  proof names_give_shares(:cosine, names, query, entry.names, entry.graph, @depth, all)
+  proof names_give_shares(:cosine, entry.names, entry.graph, names, query, @depth, all)
+  explanations.explain(@comparison(query, names, entry), places)
 }
 
 // Whether each of a graph's nodes has its contribution. Nothing in this depends on an index.
@@ -541,32 +539,25 @@ pub fn Index.explain_by(
     result.raw_score + result.missing.sum(it => it.shortfall) == query.labels.size * (@depth + 1)
   }
 
-  comparison = @compare(query, key)
-  proof {
-    entry = @entries[key]
-    names = comparison.query_names
-    all = @vocabulary.list() + comparison.added.list()
-    names_give_shares(measure, names, query, entry.names, entry.graph, @depth, all)
-    names_give_shares(measure, entry.names, entry.graph, names, query, @depth, all)
-    names_show_covering(names, query, entry.names, entry.graph, @depth, all)
-  }
-
-  explanations.explain_by(comparison, measure, places)
-}
-
-fn Index.compare(self, query: Graph, key: Str) -> Comparison fails UnknownKey {
   entry = @entries.get(key) else fail UnknownKey { key }
   prove every name in entry.names { @postings.has(name) }
 
   QueryNames { names, added } = @names_of(query)
-  proof naming_can_be_spelled(names, query, @depth, @vocabulary.list() + added.list())
+  spec all = @vocabulary.list() + added.list()
+  proof names_give_shares(measure, names, query, entry.names, entry.graph, @depth, all)
+  proof names_give_shares(measure, entry.names, entry.graph, names, query, @depth, all)
+  proof names_show_covering(names, query, entry.names, entry.graph, @depth, all)
+  proof naming_can_be_spelled(names, query, @depth, all)
+  explanations.explain_by(@comparison(query, names, entry), added, measure, places)
+}
+
+fn Index.comparison(self, query: Graph, query_names: [Name], entry: Entry) -> Comparison {
   Comparison {
     query,
-    query_names: names,
+    query_names,
     graph_names: entry.names,
     depth: @depth,
     known: @vocabulary,
-    added,
     postings: @postings,
   }
 }

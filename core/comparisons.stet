@@ -1,7 +1,7 @@
 // What an explanation is made from.
 
 import ./graphs { Graph }
-import ./parts { can_be_explained, can_be_spelled }
+import ./parts { can_be_explained }
 import ./postings { Postings }
 import ./vocabularies { Name, Vocabulary }
 
@@ -9,19 +9,16 @@ import ./vocabularies { Name, Vocabulary }
 pub data Comparison {
   query: read Graph,
   // Each graph's names, as `relabel` returns them.
-  query_names: List<Name>,
+  query_names: [Name],
   graph_names: [Name],
   depth: Size,
-  // The index's patterns, and those that only the query has.
   known: read Vocabulary,
-  added: Vocabulary,
   postings: read Postings,
 }
 
 // Whether its fields belong together.
 pub spec fn Comparison.is_valid(self) -> Bool {
-  can_be_spelled(@query_names, @depth, @known.list() + @added.list())
-    and can_be_explained(@query_names, @graph_names, @depth, @known.list())
+  can_be_explained(@query_names, @graph_names, @depth, @known.list())
     and @query_names.size / (@depth + 1) == @query.labels.size
     and every name in @graph_names { @postings.has(name) }
 }

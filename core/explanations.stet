@@ -5,6 +5,7 @@ import ./bounds { names_can_be_scores }
 import ./comparisons { Comparison }
 import ./decimals { Places }
 import ./measures { Measure }
+import ./parts { can_be_spelled }
 import ./patterns { SharedPattern, have_contributions, shared_patterns }
 import ./relabeling { count_nodes }
 import ./scores { is_score }
@@ -12,7 +13,7 @@ import ./shares { names_before, pairs_of_names, share_of_names }
 import ./shortfalls { MissingPattern, missing_patterns }
 import ./sums { matching_pairs, matching_pairs_are_symmetric, raw_of_names, self_of_names }
 import ./tallies { Tally }
-import ./vocabularies { Name }
+import ./vocabularies { Name, Vocabulary }
 
 // Why a query and an indexed graph have the score that they do.
 pub data Explanation {
@@ -102,12 +103,19 @@ pub fn explain(comparison: Comparison, places: Places?) -> Explanation {
   }
 }
 
+// `added` has the patterns that only the query has, which are needed to show what's missing.
 pub fn explain_by(
   comparison: Comparison,
+  added: Vocabulary,
   measure: Measure,
   places: Places?,
 ) -> MeasuredExplanation {
   proved require comparison.is_valid()
+  proved require can_be_spelled(
+    comparison.query_names,
+    comparison.depth,
+    comparison.known.list() + added.list(),
+  )
 
   claim never panics except [score_is_too_large]
   claim result.raw_score == raw_of_names(measure, comparison.query_names, comparison.graph_names)
@@ -143,7 +151,7 @@ pub fn explain_by(
     patterns,
     missing: match measure {
       :cosine => []
-      :overlap | :coverage => missing_patterns(comparison, in_graph)
+      :overlap | :coverage => missing_patterns(comparison, added, in_graph)
     },
   }
 }

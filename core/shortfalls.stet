@@ -2,12 +2,13 @@
 
 import ./comparisons { Comparison }
 import ./expansions { LineLimit }
+import ./parts { can_be_spelled }
 import ./patterns { nodes_by_name }
 import ./shapes { levels_of, shapes_of }
 import ./sums { common_names, counts_add_up, keys_are_once_each, raw_by_pattern }
 import ./tallies { Tally }
 import ./trees { Forest, Tree, add_excerpts }
-import ./vocabularies { Name }
+import ./vocabularies { Name, Vocabulary }
 
 // A neighborhood that the query has, and that the graph has less often or not at all.
 pub type MissingPattern {
@@ -43,16 +44,26 @@ pub fn MissingPattern.expand(self, max_lines: LineLimit = 40) -> Text {
   @tree.expand(max_lines)
 }
 
-// The shallowest patterns come first, and of those the ones that fall shortest.
-pub fn missing_patterns(comparison: Comparison, in_graph: Tally) -> List<MissingPattern> {
+// `added` has the patterns that only the query has. The shallowest come first in the result, and of
+// those the ones that fall shortest.
+pub fn missing_patterns(
+  comparison: Comparison,
+  added: Vocabulary,
+  in_graph: Tally,
+) -> List<MissingPattern> {
   proved require comparison.is_valid(), in_graph.names == comparison.graph_names
+  proved require can_be_spelled(
+    comparison.query_names,
+    comparison.depth,
+    comparison.known.list() + added.list(),
+  )
 
   claim never panics
   claim common_names(comparison.query_names, comparison.graph_names)
       + result.sum(it => it.shortfall)
     == comparison.query_names.size
 
-  Comparison { query, query_names, graph_names, depth, known, added, .. } = comparison
+  Comparison { query, query_names, graph_names, depth, known, .. } = comparison
 
   // A missing pattern may be made from some that aren't missing, so they all need shapes.
   forest = Forest(shapes_of(levels_of(query_names, depth, _ => true), known, added))
