@@ -1,5 +1,8 @@
 // Ranks labeled graphs by the local structure that they share with a query, using Weisfeiler-Lehman
 // relabeling, and shows which nodes and neighborhoods account for the resemblance.
+//
+// This file has the types and the calls. terms.stet defines the terms that their claims use, and
+// querying.stet has the private steps of a search and an explanation.
 
 pub module
 
@@ -34,6 +37,8 @@ import ./core/shortfalls
 import ./core/sums { common_names, matching_pairs, raw_of_names }
 import ./core/tallies { Tally, raw_by_tally }
 import ./core/vocabularies { Name, Vocabulary, has_no_repeats }
+
+part querying, terms
 
 pub type Graph = graphs.Graph
 pub type Edge = graphs.Edge
@@ -82,127 +87,9 @@ pub type Index {
 
 data Entry { graph: ProofOnly<Graph>, names: List<Name>, self_score: Int }
 
-fn Entry.self_score_by(self, measure: Measure) -> Int {
-  if measure == :cosine { @self_score } else { @names.size }
-}
-
-// The graph that was added under a key. The index keeps only its names, so this is just for claims.
-pub spec fn Index.graph(self, key: Str) -> Graph? {
-  entry = try @entries.get(key)
-  entry.graph
-}
-
-// No two of the indexed graphs use one name for different patterns, or two names for one.
-pub proof fn stored_names_are_exact(index: Index, one_key: Str, other_key: Str) {
-  require index.has(one_key), index.has(other_key)
-
-  spec one = index.entries[one_key]
-  spec other = index.entries[other_key]
-  claim names_are_exact(one.names, one.graph, other.names, other.graph, index.depth)
-
-  namings_are_exact(
-    one.names,
-    one.graph,
-    other.names,
-    other.graph,
-    index.depth,
-    index.vocabulary.list(),
-  )
-}
-
 // `raw_score` is the sum of all the patterns' contributions, and `score` scales it to run from 0,
 // for nothing shared, to 1. Both depend on the measure.
 pub data Match { key: Text, score: F64, raw_score: Int }
-
-// Whether these are two graphs' scores. Nothing in this depends on an index.
-pub spec fn are_scores_to_places(
-  measure: Measure,
-  score: F64,
-  raw: Int,
-  query: Graph,
-  graph: Graph,
-  depth: Int,
-  places: Places?,
-) -> Bool {
-  raw == raw_score_by(measure, query, graph, depth)
-    and is_score(
-      measure,
-      score,
-      raw,
-      self_score_by(measure, query, depth),
-      self_score_by(measure, graph, depth),
-      places,
-    )
-}
-
-// The score that a search or an explanation gives these graphs.
-pub spec fn score_to_places(
-  measure: Measure,
-  query: Graph,
-  graph: Graph,
-  depth: Int,
-  places: Places?,
-) -> F64 {
-  reported_score(
-    measure,
-    raw_score_by(measure, query, graph, depth),
-    self_score_by(measure, query, depth),
-    self_score_by(measure, graph, depth),
-    places,
-  )
-}
-
-// The same two, with no places.
-pub spec fn are_scores_by(
-  measure: Measure,
-  score: F64,
-  raw: Int,
-  query: Graph,
-  graph: Graph,
-  depth: Int,
-) -> Bool {
-  are_scores_to_places(measure, score, raw, query, graph, depth, none)
-}
-
-pub spec fn score_by(measure: Measure, query: Graph, graph: Graph, depth: Int) -> F64 {
-  score_to_places(measure, query, graph, depth, none)
-}
-
-// Whether the graph under `key` has a higher exact score than the one under `other_key`, or else
-// has the same and wins the tie.
-pub spec fn Index.ranks_above_by(
-  self,
-  measure: Measure,
-  query: Graph,
-  key: Str,
-  other_key: Str,
-) -> Bool {
-  total = query.labels.size * (@depth + 1)
-  @rank(measure, query, key).is_above(@rank(measure, query, other_key), measure, total)
-}
-
-// The same three, for the cosine.
-pub spec fn are_scores(score: F64, raw: Int, query: Graph, graph: Graph, depth: Int) -> Bool {
-  are_scores_by(:cosine, score, raw, query, graph, depth)
-}
-
-pub spec fn score_of(query: Graph, graph: Graph, depth: Int) -> F64 {
-  score_by(:cosine, query, graph, depth)
-}
-
-pub spec fn Index.ranks_above(self, query: Graph, key: Str, other_key: Str) -> Bool {
-  @ranks_above_by(:cosine, query, key, other_key)
-}
-
-// A key that isn't in use shares nothing.
-spec fn Index.rank(self, measure: Measure, query: Graph, key: Str) -> Rank {
-  graph = @graph(key) else return Rank { key, raw_score: 0, self_score: 0 }
-  Rank {
-    key,
-    raw_score: raw_score_by(measure, query, graph, @depth),
-    self_score: self_score_by(measure, graph, @depth),
-  }
-}
 
 pub data DuplicateKey { key: Text }
 
@@ -349,116 +236,6 @@ pub fn Index.search(
   matches
 }
 
-pub spec fn never_rise(matches: [Match]) -> Bool {
-  every at, later in matches {
-    every found in matches[..at] { found.score >= later.score }
-  }
-}
-
-proof fn matches_never_rise(
-  matches: [Match],
-  best: [Candidate],
-  order: Order,
-  query_self_score: Int,
-  places: Places?,
-) {
-  require if order.measure == :cosine {
-    places is not none or roots_keep_order()
-  } else {
-    order.query_total == query_self_score
-  }
-
-  require matches.size == best.size
-  require every at, it in best {
-    is_score(
-      order.measure,
-      matches[at].score,
-      it.raw_score,
-      query_self_score,
-      it.self_score,
-      places,
-    )
-  }
-
-  require every at, later in best {
-    every it in best[..at] { it.comes_before(later.rank(), order) }
-  }
-
-  claim never_rise(matches)
-
-  prove every at, later in best {
-    every earlier, it in best[..at] { matches[earlier].score >= matches[at].score }
-  } by {
-    scores_follow_ranks(
-      order.measure,
-      it.rank(),
-      later.rank(),
-      query_self_score,
-      order.query_total,
-      places,
-    )
-  }
-}
-
-fn Index.best_candidates(self, raw_scores: [Int], limit: Size, order: Order) -> List<Candidate> {
-  require raw_scores.size == @entries.size
-  proved require every graph, raw in raw_scores {
-    raw == 0 or (raw > 0 and @entries.value_at(graph).self_score_by(order.measure) > 0)
-  }
-
-  claim result.size == min(limit, range_list(0, @size()).count(graph => raw_scores[graph] != 0))
-  claim every it in result { @is_candidate(it, raw_scores, order.measure) }
-  claim result.all_distinct(it => it.key)
-  claim every at, later in result {
-    every it in result[..at] { it.comes_before(later.rank(), order) }
-  }
-
-  claim every graph, raw in raw_scores {
-    if raw != 0 {
-      (any it in result { it.key == @entries.key_at(graph) })
-        or (result.size == limit and every it in result {
-          it.comes_before(
-            Rank {
-              key: @entries.key_at(graph),
-              raw_score: raw,
-              self_score: @entries.value_at(graph).self_score_by(order.measure),
-            },
-            order,
-          )
-        })
-    }
-  }
-
-  var shortlist = Shortlist(limit, order)
-  for position, raw in raw_scores {
-    invariant shortlist.offered.size
-      == range_list(0, position).count(graph => raw_scores[graph] != 0)
-    invariant every it in shortlist.offered {
-      @is_candidate(it, raw_scores[..position], order.measure)
-    }
-
-    invariant every graph in 0..position {
-      raw_scores[graph] == 0 or any it in shortlist.offered { it.key == @entries.key_at(graph) }
-    }
-
-    if raw == 0 { continue }
-
-    shortlist.offer(Candidate {
-      key: @entries.key_at(position),
-      raw_score: raw,
-      self_score: @entries.value_at(position).self_score_by(order.measure),
-    })
-  }
-
-  shortlist.ranked()
-}
-
-spec fn Index.is_candidate(self, it: Candidate, raw_scores: [Int], measure: Measure) -> Bool {
-  @entries.position(it.key) is some(graph)
-    and raw_scores.get(graph) == it.raw_score
-    and it.self_score == @entries.value_at(graph).self_score_by(measure)
-}
-
 // Shows what the query shares with the graph under `key`. Its scores are those that a search by the
 // cosine gives, to the same `places`.
 pub fn Index.explain(self, query: Graph, key: Str, places: Places? = none) -> Explanation
@@ -489,26 +266,8 @@ pub fn Index.explain(self, query: Graph, key: Str, places: Places? = none) -> Ex
   explanations.explain(@comparison(query, names, entry), places)
 }
 
-// Whether each of a graph's nodes has its contribution. Nothing in this depends on an index.
-pub spec fn are_shares(shares: [NodeShare], graph: Graph, other: Graph, depth: Int) -> Bool {
-  shares.size == graph.labels.size
-    and every node, share in shares { share.contribution == node_pairs(graph, node, other, depth) }
-}
-
-pub spec fn are_shares_by(
-  measure: Measure,
-  shares: [MeasuredShare],
-  graph: Graph,
-  other: Graph,
-  depth: Int,
-) -> Bool {
-  shares.size == graph.labels.size and every node, share in shares {
-    identical(share.contribution, node_contribution(measure, graph, node, other, depth))
-  }
-}
-
-// The same for any measure, whose scores are those that a search by that measure gives. Under
-// overlap and coverage, it also shows what the graph lacks.
+// Shows what the query shares with the graph under `key`, and under overlap and coverage, what the
+// graph lacks. Its scores are those that a search by `measure` gives, to the same `places`.
 pub fn Index.explain_by(
   self,
   query: Graph,
@@ -549,72 +308,4 @@ pub fn Index.explain_by(
   proof names_show_covering(names, query, entry.names, entry.graph, @depth, all)
   proof naming_can_be_spelled(names, query, @depth, all)
   explanations.explain_by(@comparison(query, names, entry), added, measure, places)
-}
-
-fn Index.comparison(self, query: Graph, query_names: [Name], entry: Entry) -> Comparison {
-  Comparison {
-    query,
-    query_names,
-    graph_names: entry.names,
-    depth: @depth,
-    known: @vocabulary,
-    postings: @postings,
-  }
-}
-
-// The patterns that only the query has still need names, since they count toward its self score and
-// can be missing. Those are in `added`, and are forgotten afterward.
-data QueryNames { names: List<Name>, added: Vocabulary }
-
-fn Index.names_of(self, query: Graph) -> QueryNames {
-  claim every _, entry in @entries {
-    names_are_exact(result.names, query, entry.names, entry.graph, @depth)
-      and matching_pairs(result.names, entry.names) == cosine_raw_score(query, entry.graph, @depth)
-      and common_names(result.names, entry.names) == common_total(query, entry.graph, @depth)
-  }
-
-  claim every _, entry in @entries {
-    can_be_explained(result.names, entry.names, @depth, @vocabulary.list())
-  }
-
-  claim is_naming(result.names, query, @depth, @vocabulary.list() + result.added.list())
-  claim has_no_repeats(@vocabulary.list() + result.added.list())
-  claim every _, entry in @entries {
-    is_naming(entry.names, entry.graph, @depth, @vocabulary.list() + result.added.list())
-  }
-
-  claim result.names.size == query.labels.size * (@depth + 1)
-  claim matching_pairs(result.names, result.names) == cosine_raw_score(query, query, @depth)
-
-  var added = Vocabulary()
-  names = relabel(query, @depth, @vocabulary, edit added)
-  spec all = @vocabulary.list() + added.list()
-  prove every _, entry in @entries {
-    is_naming(entry.names, entry.graph, @depth, all)
-      and names_are_exact(names, query, entry.names, entry.graph, @depth)
-      and matching_pairs(names, entry.names) == cosine_raw_score(query, entry.graph, @depth)
-      and common_names(names, entry.names) == common_total(query, entry.graph, @depth)
-  } by {
-    naming_lasts(entry.names, entry.graph, @depth, @vocabulary.list(), all)
-    namings_are_exact(names, query, entry.names, entry.graph, @depth, all)
-    names_give_cosine_raw_score(names, query, entry.names, entry.graph, @depth, all)
-    names_give_common_total(names, query, entry.names, entry.graph, @depth, all)
-  }
-
-  prove every _, entry in @entries {
-    can_be_explained(names, entry.names, @depth, @vocabulary.list())
-  } by {
-    namings_can_be_explained(
-      names,
-      query,
-      entry.names,
-      entry.graph,
-      @depth,
-      @vocabulary.list(),
-      all,
-    )
-  }
-
-  proof names_give_cosine_raw_score(names, query, names, query, @depth, all)
-  QueryNames { names, added }
 }

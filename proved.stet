@@ -23,8 +23,8 @@ pub fn search_then_explain(
   why.score == found.score and why.patterns.sum(it => it.contribution) == found.raw_score
 }
 
-// The same under every measure. Under overlap and coverage, that raw score plus the shortfalls is
-// the query's total.
+// Under every measure, `explain_by` gives a match its score, and patterns that add up to its raw
+// score. Under overlap and coverage, that raw score plus the shortfalls is the query's total.
 pub fn search_then_explain_by(
   measure: Measure,
   index: Index,

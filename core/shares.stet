@@ -25,7 +25,7 @@ pub spec fn pairs_of_names(names: [Name], size: Int, node: Int, other: [Name], c
     + count_at(names, size, node, count - 1, other)
 }
 
-// The same for any measure, as a float.
+// A node's part of any measure's raw score, as a float, from its first `count` names.
 pub spec fn share_of_names(
   measure: Measure,
   names: [Name],
