@@ -68,7 +68,7 @@ pub fn shared_patterns(comparison: Comparison, measure: Measure) -> List<SharedP
     == raw_of_names(measure, comparison.query_names, comparison.graph_names)
   claim have_contributions(measure, result)
 
-  Comparison { query, query_names, graph_names, depth, known, postings, .. } = comparison
+  Comparison { query, query_names, graph_names, depth, known, postings } = comparison
   in_query = nodes_by_name(query_names, depth)
   in_graph = nodes_by_name(graph_names, depth)
   prove every name: Name { in_graph.has(name) == graph_names.has(name) }
