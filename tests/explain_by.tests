@@ -27,14 +27,6 @@ test "the measure's own contributions decide the order" {
     == ["b", "a"]
 }
 
-test "patterns that differ only in their contributions aren't equal" {
-  graph = Graph(["a", "a"], [])
-  index = index_of([graph], 0)
-  by_overlap = index.explain_by(graph, "0", :overlap).patterns
-  expect by_overlap == index.explain_by(graph, "0", :coverage).patterns
-  expect by_overlap != index.explain_by(graph, "0", :cosine).patterns
-}
-
 test "an empty graph scores 0, and an unknown key is refused" {
   var index = workflows()
   index.add("none", Graph([], []))

@@ -1,30 +1,24 @@
 // The patterns that a query has more often than a graph does.
-import lookalike { Graph, Index, Measure, MissingPattern, edge }
+import lookalike { Graph, Measure, MissingPattern, edge }
 import ./examples { molecules, propanol, publishing, sealing, workflows }
 import ./model
+import ./queries { missing_from }
 import ./samples { Depth, Library, Sample, index_of }
 
-fn missing(index: Index, query: Graph, key: Str) -> List<MissingPattern> {
-  found = index.explain_by(query, key, :coverage).missing
-  expect index.explain_by(query, key, :overlap).missing == found
-  expect index.explain_by(query, key, :cosine).missing == []
-  found
-}
-
-fn described(it: MissingPattern) -> Text {
+fn summary(it: MissingPattern) -> Text {
   "{it.label} at {it.depth} on {it.query_nodes}: {it.shortfall}"
 }
 
 test "a pattern can be both shared and missing" {
-  found = missing(molecules(), propanol(), "ethanol")
-  expect found.map(described) == ["C at 0 on [0, 1, 2]: 1", "C at 1 on [1]: 1"]
+  found = missing_from(molecules(), propanol(), "ethanol")
+  expect found.map(summary) == ["C at 0 on [0, 1, 2]: 1", "C at 1 on [1]: 1"]
   expect found[1].expand() == "C\n  2 x -single- C"
   expect found[1].expand(1) == "C ..."
 }
 
 test "a fragment's outer node is missing, since it has other neighbors in the whole" {
-  found = missing(workflows(), publishing(), "long")
-  expect found.map(described) == ["publish at 1 on [2]: 1"]
+  found = missing_from(workflows(), publishing(), "long")
+  expect found.map(summary) == ["publish at 1 on [2]: 1"]
   expect found[0].expand() == "publish\n  <-- review"
 }
 
@@ -36,7 +30,7 @@ test "patterns that no indexed graph has are listed, and then forgotten" {
 
   why = index.explain_by(sealing(), "long", measure)
   expect why.score == 0.0 and why.raw_score == 0 and why.patterns == []
-  expect why.missing.map(described) == [
+  expect why.missing.map(summary) == [
     "seal at 0 on [1, 2]: 2",
     "sign at 0 on [0]: 1",
     "seal at 1 on [1, 2]: 2",
@@ -51,34 +45,15 @@ test "patterns that no indexed graph has are listed, and then forgotten" {
 test "an empty query misses nothing, and an empty graph lacks everything" {
   var index = workflows()
   index.add("none", Graph([], []))
-  expect missing(index, Graph([], []), each("long", "none")) == []
-  expect missing(index, publishing(), "none").map(it => it.shortfall) == [1, 1, 1, 1, 1, 1]
+  expect missing_from(index, Graph([], []), each("long", "none")) == []
+  expect missing_from(index, publishing(), "none").map(it => it.shortfall) == [1, 1, 1, 1, 1, 1]
 }
 
 test "equal shortfalls go by labels and structure, whether or not the index knows them" {
   query = Graph(["c", "b", "a", "b"], [edge(0, 1), edge(3, 2, "new")])
   index = index_of([Graph([], []), Graph(each(["c", "b"], ["b", "a"]), [edge(0, 1)])], 1)
-  expect missing(index, query, "0").map(it => it.expand())
+  expect missing_from(index, query, "0").map(it => it.expand())
     == ["b", "a", "c", "a\n  -new- b", "b\n  -- c", "b\n  -new- a", "c\n  -- b"]
-}
-
-test "missing patterns are equal just when a caller can't tell them apart" {
-  index = index_of([Graph([], []), Graph(["a"], [])], 1)
-  queries = [
-    Graph(["a", "a"], []),
-    Graph(["a", "b"], []),
-    Graph(["b", "a"], []),
-    Graph(["a", "b"], [edge(0, 1)]),
-    Graph(["a", "c"], [edge(0, 1)]),
-  ]
-
-  patterns = queries.flat_map(it => missing(index, it, "0") + missing(index, it, "1"))
-  for one in patterns {
-    for other in patterns {
-      expect (one == other)
-        == (described(one) == described(other) and one.expand() == other.expand())
-    }
-  }
 }
 
 test "the missing patterns agree with the model, and make up the query's total" (
@@ -89,7 +64,7 @@ test "the missing patterns agree with the model, and make up the query's total" 
 ) {
   query = sample.graph()
   index = index_of([stored.graph()] + library.map(it => it.graph()), depth)
-  found = missing(index, query, "0")
+  found = missing_from(index, query, "0")
   expect found.map(it => (it.depth, -it.shortfall, it.label)).is_sorted()
   expect index.explain_by(query, "0", :coverage).raw_score + found.sum(it => it.shortfall)
     == query.labels.size * (depth + 1)

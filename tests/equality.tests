@@ -1,7 +1,19 @@
-// When two explanations are equal. test/comparing.sh times it on large ones.
-import lookalike { Edge, Graph, Measure, MeasuredExplanation, edge }
+// When two patterns or two explanations are equal. test/comparing.sh times it on large ones.
+import lookalike { Edge, Graph, Measure, MeasuredExplanation, MissingPattern, SharedPattern, edge }
 import random
-import ./samples { Depth, index_of }
+import ./queries { missing_from }
+import ./samples { Depth, index_of, random_graph }
+
+// All that a caller can see of a shared pattern.
+fn shared_view(it: SharedPattern) -> Text {
+  fields = (it.depth, it.label, it.query_nodes, it.graph_nodes, it.contribution, it.graph_count)
+  "{fields} {it.expand(Int.max_value())}"
+}
+
+// All that a caller can see of a missing pattern.
+fn missing_view(it: MissingPattern) -> Text {
+  "{(it.depth, it.label, it.query_nodes, it.shortfall)} {it.expand(Int.max_value())}"
+}
 
 fn against_itself(graph: Graph, depth: Size) -> MeasuredExplanation {
   index_of([graph], depth).explain_by(graph, "0", :overlap)
@@ -64,19 +76,9 @@ fn changed(graph: Graph, edit rng: random.Rng, padding: Size) -> Graph {
   Graph(labels, edges)
 }
 
-// Each shared pattern and each missing one, as all that a caller can see of it.
-fn visible(why: MeasuredExplanation) -> (List<Text>, List<Text>) {
-  whole = Int.max_value()
-  shared = why.patterns.map(it => {
-    fields = (it.depth, it.query_nodes, it.graph_nodes, it.contribution, it.graph_count)
-    "{fields} {it.expand(whole)}"
-  })
-
-  (shared, why.missing.map(it => "{(it.depth, it.query_nodes, it.shortfall)} {it.expand(whole)}"))
-}
-
 fn expect_exact(one: MeasuredExplanation, other: MeasuredExplanation) {
-  (mine, theirs) = (visible(one), visible(other))
+  mine = (one.patterns.map(shared_view), one.missing.map(missing_view))
+  theirs = (other.patterns.map(shared_view), other.missing.map(missing_view))
   rest = MeasuredExplanation { ..other, patterns: [], missing: [] }
   expect (one == other)
     == (mine == theirs and MeasuredExplanation { ..one, patterns: [], missing: [] } == rest)
@@ -144,4 +146,84 @@ test "missing patterns differ at their farthest edge, even if no shallower patte
   }
 
   expect one.missing[0] != other.missing[0]
+}
+
+test "missing patterns are equal just when a caller can't tell them apart" {
+  index = index_of([Graph([], []), Graph(["a"], [])], 1)
+  queries = [
+    Graph(["a", "a"], []),
+    Graph(["a", "b"], []),
+    Graph(["b", "a"], []),
+    Graph(["a", "b"], [edge(0, 1)]),
+    Graph(["a", "c"], [edge(0, 1)]),
+  ]
+
+  patterns = queries.flat_map(it => missing_from(index, it, "0") + missing_from(index, it, "1"))
+  for one in patterns {
+    for other in patterns {
+      expect (one == other) == (missing_view(one) == missing_view(other))
+    }
+  }
+}
+
+test "patterns that differ only in their contributions aren't equal" {
+  graph = Graph(["a", "a"], [])
+  index = index_of([graph], 0)
+  by_overlap = index.explain_by(graph, "0", :overlap).patterns
+  expect by_overlap == index.explain_by(graph, "0", :coverage).patterns
+  expect by_overlap != index.explain_by(graph, "0", :cosine).patterns
+}
+
+test "a pattern equals itself, whatever else its explanation lists" {
+  index = index_of([Graph(["a", "b", "c"], [])], 0)
+  with_b = index.explain(Graph(["a", "b"], []), "0").patterns
+  with_c = index.explain(Graph(["a", "c"], []), "0").patterns
+  expect with_b.filter(it => with_c.has(it)).map(it => it.label) == ["a"]
+}
+
+// The graph itself, and those that differ from it in one node or edge.
+fn variants(graph: Graph) -> List<Graph> {
+  var graphs: List<Graph> = [graph, Graph(graph.labels + ["a"], graph.edges)]
+  for node in 0..graph.labels.size {
+    var labels = copy graph.labels
+    labels[node] = "other"
+    graphs.push(Graph(labels, graph.edges))
+  }
+
+  for at, it in graph.edges {
+    others = graph.edges[..at] + graph.edges[at + 1..]
+    graphs.push(Graph(graph.labels, others + [Edge { ..it, label: "other" }]))
+    graphs.push(Graph(graph.labels, others + [Edge { ..it, is_directed: not it.is_directed }]))
+    graphs.push(Graph(graph.labels, others + [it, it]))
+  }
+
+  graphs
+}
+
+fn patterns_of(query: Graph, library: [Graph], depth: Size) -> List<SharedPattern> {
+  index_of(library, depth).explain(query, "0").patterns
+}
+
+test "two patterns are equal just when a caller can't tell them apart" (seed: u16, depth: Depth) {
+  var rng = random.new(seed)
+  graph = random_graph(edit rng)
+  mine = patterns_of(graph, [graph], depth)
+  for other in variants(graph) {
+    theirs = patterns_of(other, [other], depth)
+      + patterns_of(other, [graph], depth)
+      + patterns_of(graph, [other], depth)
+      + patterns_of(graph, [other, graph], depth)
+    for pattern in theirs {
+      seen = shared_view(pattern)
+      expect mine.map(it => it == pattern) == mine.map(it => shared_view(it) == seen)
+    }
+  }
+}
+
+test "comparing explanations doesn't go through all of their patterns for each one" {
+  path =
+    Graph(List.filled_by(50_000, node => "{node}"), List.filled_by(49_999, at => edge(at, at + 1)))
+
+  index = index_of([path], 1)
+  expect index.explain(path, "0") == index.explain(path, "0")
 }
