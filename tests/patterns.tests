@@ -1,4 +1,5 @@
-import lookalike { Graph, edge }
+// Which shared patterns an explanation lists, and in what order.
+import lookalike { Graph, Measure, SharedPattern, edge }
 import ./model
 import ./samples { Depth, Library, Sample, index_of }
 
@@ -43,4 +44,33 @@ test "the listed patterns are just those that are shared, and add up to the raw 
 
   in_query = Set.of(model.neighborhoods(query, depth))
   expect listed == in_query.intersection(Set.of(model.neighborhoods(graphs[0], depth)))
+}
+
+test "the measure's own contributions decide the order" {
+  graph = Graph(["a", "a", "a", "a", "a", "b", "b"], [])
+  query = Graph(["a", "b", "b"], [])
+  index = index_of([graph], 0)
+  expect index.explain_by(query, "0", :cosine).patterns.map(it => it.label) == ["a", "b"]
+  expect index.explain_by(query, "0", each(:overlap, :coverage)).patterns.map(it => it.label)
+    == ["b", "a"]
+}
+
+fn all_but_contribution(it: SharedPattern) -> Text {
+  "{(it.depth, it.label, it.query_nodes, it.graph_nodes, it.graph_count)} {it.expand()}"
+}
+
+test "the shared patterns are the cosine's, and each contributes its smaller count" (
+  stored: Sample,
+  library: Library,
+  query: Sample,
+  depth: Depth,
+) {
+  index = index_of([stored.graph()] + library.map(it => it.graph()), depth)
+  plain = index.explain(query.graph(), "0").patterns
+  for measure in [Measure.overlap, :coverage] {
+    patterns = index.explain_by(query.graph(), "0", measure).patterns
+    expect patterns.map(it => (it.graph_count, -it.depth, -it.contribution)).is_sorted()
+    expect patterns.all(it => it.contribution == min(it.query_nodes.size, it.graph_nodes.size))
+    expect patterns.map(all_but_contribution).sorted() == plain.map(all_but_contribution).sorted()
+  }
 }
