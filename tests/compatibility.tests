@@ -1,4 +1,4 @@
-// What programs could write before there was a choice of measure or of places.
+// Ways of using the package that a new field or parameter could break.
 import lookalike {
   Explanation, Graph, Index, Match, Measure, MeasuredExplanation, NodeShare, UnknownKey,
 }

@@ -1,13 +1,9 @@
-// Searches by overlap and coverage.
-import lookalike { Graph, Index, Match, Measure, edge }
-import random
+// How the three measures differ.
+import lookalike { Graph, Index, edge }
 import ./examples { molecules, propanol, publishing, ring, sealing, workflows }
 import ./model
-import ./samples { Depth, Library, Sample, index_of, random_graph }
-
-fn found(index: Index, query: Graph, measure: Measure) -> List<(Text, F64, Int)> {
-  index.search(query, measure: measure).map(it => (it.key, it.score, it.raw_score))
-}
+import ./queries { found }
+import ./samples { Depth, Sample, index_of }
 
 test "one index serves all three measures, and the cosine is the default" {
   index = molecules()
@@ -17,7 +13,7 @@ test "one index serves all three measures, and the cosine is the default" {
     == ["ethanol 0.94 10", "ethanal 0.76 8"]
 }
 
-test "the new measures tell rings apart, and of equal coverages the smaller graph comes first" {
+test "overlap and coverage tell rings apart, and of equal coverages the smaller graph comes first" {
   var index = Index(depth: 2)
   for (key, size) in [("penta", 5), ("hexa", 6), ("hepta", 7), ("dodeca", 12)] {
     index.add(key, ring(size))
@@ -62,38 +58,6 @@ test "an empty query finds nothing, and nor does one that shares nothing" {
   var index = workflows()
   index.add("none", Graph([], []))
   expect found(index, each(Graph([], []), sealing()), each(:overlap, :coverage)) == []
-}
-
-fn expect_model_ranking(measure: Measure, graphs: [Graph], query: Graph, depth: Size) {
-  var expected = List<(Int, Match)>()
-  for at, graph in graphs {
-    (raw_score, whole) = model.fraction(measure, query, graph, depth)
-    if raw_score == 0 { continue }
-
-    size = if measure == :coverage { graph.labels.size } else { 0 }
-    expected.push((size, Match { key: "{at}", score: F64(raw_score) / F64(whole), raw_score }))
-  }
-
-  // Fractions this small are equal just when their floats are.
-  expected.sort_by(((size, it)) => (-it.score, size, it.key[..]))
-  index = index_of(graphs, depth)
-  for limit in 0..=graphs.size + 1 {
-    expect index.search(query, limit, measure) == expected.first_items(limit).map(it => it.1)
-  }
-}
-
-test "a search agrees with the model" (library: Library, sample: Sample, depth: Depth) {
-  for measure in [Measure.overlap, :coverage] {
-    expect_model_ranking(measure, library.map(it => it.graph()), sample.graph(), depth)
-  }
-}
-
-test "a search of a large library agrees with the model" (seed: u16) {
-  var rng = random.new(seed)
-  graphs = List.filled_by(60, _ => random_graph(edit rng))
-  for measure in [Measure.overlap, :coverage] {
-    expect_model_ranking(measure, graphs, random_graph(edit rng), 1)
-  }
 }
 
 test "an overlap of 1 means equal counts, and a coverage of 1 that none falls short" (

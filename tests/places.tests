@@ -3,11 +3,8 @@ import lookalike { Explanation, Graph, Index, Match, Measure, MeasuredExplanatio
 import random
 import ./examples { molecules, propanol, ring }
 import ./model
+import ./queries { found }
 import ./samples { Depth, Library, Sample, index_of, random_graph }
-
-fn found(index: Index, query: Graph, measure: Measure, places: Places) -> List<(Text, F64, Int)> {
-  index.search(query, measure: measure, places: places).map(it => (it.key, it.score, it.raw_score))
-}
 
 fn all_a(size: Size) -> Graph { Graph(List.filled(size, "a"), []) }
 

@@ -1,3 +1,4 @@
+// Which graphs a search returns, in what order, and with what scores.
 import lookalike { DuplicateKey, Edge, Graph, Index, Match, Measure, arrow, edge }
 import random
 import ./examples { ring }
@@ -60,33 +61,66 @@ test "a key that's in use is refused, and its graph stays" {
   expect index.search(ring(3)) == [Match { key: "0", score: 1.0, raw_score: 27 }]
 }
 
-fn expect_model_ranking(graphs: [Graph], query: Graph, depth: Size) {
-  var expected = List<Match>()
-  for at, graph in graphs {
-    raw_score = model.raw_score(query, graph, depth)
+fn model_match(measure: Measure, key: Str, query: Graph, graph: Graph, depth: Size) -> Match {
+  if measure == :cosine {
+    pairs = model.raw_score(query, graph, depth)
     selves = model.raw_score(query, query, depth) * model.raw_score(graph, graph, depth)
-    score = (F64(raw_score * raw_score) / F64(selves)).sqrt()
-    if raw_score > 0 { expected.push(Match { key: "{at}", score, raw_score }) }
+    return Match { key, score: (F64(pairs * pairs) / F64(selves)).sqrt(), raw_score: pairs }
   }
 
-  expected.sort_by(it => (-it.score, it.key[..]))
-  expect expected.all(it => 0.0 < it.score <= 1.0)
+  (raw_score, whole) = model.fraction(measure, query, graph, depth)
+  Match { key, score: F64(raw_score) / F64(whole), raw_score }
+}
+
+fn expect_model_ranking(measure: Measure, graphs: [Graph], query: Graph, depth: Size) {
+  var expected = List<(Int, Match)>()
+  for at, graph in graphs {
+    found = model_match(measure, "{at}", query, graph, depth)
+    size = if measure == :coverage { graph.labels.size } else { 0 }
+    if found.raw_score > 0 { expected.push((size, found)) }
+  }
+
+  // Scores of graphs this small are equal just when their floats are.
+  expected.sort_by(((size, it)) => (-it.score, size, it.key[..]))
+  expect expected.all(((_, it)) => 0.0 < it.score <= 1.0)
 
   index = index_of(graphs, depth)
   for limit in 0..=graphs.size + 1 {
-    expect index.search(query, limit) == expected.first_items(limit)
+    expect index.search(query, limit, measure) == expected.first_items(limit).map(it => it.1)
   }
 }
 
-test "a search agrees with the model" (library: Library, sample: Sample, depth: Depth) {
-  expect_model_ranking(library.map(it => it.graph()), sample.graph(), depth)
+test "a search by the cosine agrees with the model" (
+  library: Library,
+  sample: Sample,
+  depth: Depth,
+) {
+  expect_model_ranking(:cosine, library.map(it => it.graph()), sample.graph(), depth)
+}
+
+test "a search by overlap or coverage agrees with the model" (
+  library: Library,
+  sample: Sample,
+  depth: Depth,
+) {
+  for measure in [Measure.overlap, :coverage] {
+    expect_model_ranking(measure, library.map(it => it.graph()), sample.graph(), depth)
+  }
 }
 
 // The best matches are kept in a heap, which takes dozens of graphs to get several levels deep.
-test "a search of a large library agrees with the model" (seed: u16) {
+test "a search of a large library by the cosine agrees with the model" (seed: u16) {
   var rng = random.new(seed)
   graphs = List.filled_by(60, _ => random_graph(edit rng))
-  expect_model_ranking(graphs, random_graph(edit rng), 1)
+  expect_model_ranking(:cosine, graphs, random_graph(edit rng), 1)
+}
+
+test "a search of a large library by overlap or coverage agrees with the model" (seed: u16) {
+  var rng = random.new(seed)
+  graphs = List.filled_by(60, _ => random_graph(edit rng))
+  for measure in [Measure.overlap, :coverage] {
+    expect_model_ranking(measure, graphs, random_graph(edit rng), 1)
+  }
 }
 
 test "no order of nodes, edges or graphs changes a score" (
