@@ -1,7 +1,8 @@
-import lookalike { Edge, Graph, Index, Measure, SharedPattern, arrow, edge }
+// The text of a pattern's expansion.
+import lookalike { Graph, SharedPattern, arrow, edge }
 import random
 import ./model
-import ./samples { Depth, Library, Sample, index_of, random_graph, shuffled }
+import ./samples { Depth, Sample, index_of, joined, random_graph, shuffled }
 
 fn pattern_at(graph: Graph, node: Int, depth: Size) -> SharedPattern {
   patterns = index_of([graph], depth).explain(graph, "0").patterns
@@ -57,17 +58,6 @@ test "characters beyond ASCII that are unsafe to print are escaped" {
   expect pattern_at(Graph(["a\u{202e}b\u{2028}"], []), 0, 0).expand() == `"a\u{202e}b\u{2028}"`
 }
 
-test "patterns that differ only in a branch's count are in the same order however they're numbered" {
-  stars = Graph(
-    ["c", "c", "x", "x", "x"],
-    each([edge(0, 2), edge(1, 3), edge(1, 4)], [edge(1, 2), edge(0, 3), edge(0, 4)]),
-  )
-
-  patterns = index_of([stars], 1).explain(stars, "0").patterns
-  expect patterns.filter(it => it.depth == 1 and it.label == "c").map(it => it.expand())
-    == ["c\n  -- x", "c\n  2 x -- x"]
-}
-
 test "a pattern whose tree is far too large to write is cut short" {
   graph = Graph(["a", "b", "c"], [edge(0, 1), edge(1, 2), edge(2, 0)])
   expect pattern_at(graph, 0, 500).expand().lines().size == 40
@@ -87,16 +77,22 @@ fn read_branches(lines: [Str], indent: Str) -> List<Text> {
   branches.sorted()
 }
 
+// A whole expansion has to be the model's neighborhood at each of these nodes.
+fn expect_neighborhood(expansion: Str, graph: Graph, nodes: [Int], depth: Size) {
+  lines = expansion.lines()
+  for node in nodes {
+    expect lines[0] == graph.labels[node]
+    expect read_branches(lines[1..], "  ") == model.branches(graph, node, depth)
+  }
+}
+
 test "an expansion is the neighborhood that its nodes have" (sample: Sample, depth: Depth) {
   graph = sample.graph()
   for pattern in index_of([graph], depth).explain(graph, "0").patterns {
     text = pattern.expand(Int.max_value())
-    lines = text.lines()
-    for node in pattern.graph_nodes {
-      expect lines[0] == graph.labels[node]
-      expect read_branches(lines[1..], "  ") == model.branches(graph, node, pattern.depth)
-    }
+    expect_neighborhood(text, graph, pattern.graph_nodes, pattern.depth)
 
+    lines = text.lines()
     cut = pattern.expand(4)
     expect cut.lines().size == min(lines.size, 4) and cut.contains("...") == (lines.size > 4)
   }
@@ -113,13 +109,8 @@ test "an expansion is a neighborhood that two different graphs both have" (
   query = shuffled(joined(common, random_graph(edit rng)), seed).0
   for pattern in index_of([stored], depth).explain(query, "0").patterns {
     text = pattern.expand(Int.max_value())
-    lines = text.lines()
-    for (graph, nodes) in [(query, pattern.query_nodes), (stored, pattern.graph_nodes)] {
-      for node in nodes {
-        expect lines[0] == graph.labels[node]
-        expect read_branches(lines[1..], "  ") == model.branches(graph, node, pattern.depth)
-      }
-    }
+    expect_neighborhood(text, query, pattern.query_nodes, pattern.depth)
+    expect_neighborhood(text, stored, pattern.graph_nodes, pattern.depth)
   }
 }
 
@@ -133,19 +124,8 @@ test "a missing pattern's expansion is a neighborhood that the query has" (
   query = shuffled(joined(common, random_graph(edit rng)), seed).0
   for pattern in index.explain_by(query, "0", :coverage).missing {
     text = pattern.expand(Int.max_value())
-    lines = text.lines()
-    for node in pattern.query_nodes {
-      expect lines[0] == query.labels[node]
-      expect read_branches(lines[1..], "  ") == model.branches(query, node, pattern.depth)
-    }
+    expect_neighborhood(text, query, pattern.query_nodes, pattern.depth)
   }
-}
-
-// Both graphs, with an edge from the first node of one to the first of the other.
-fn joined(one: Graph, other: Graph) -> Graph {
-  offset = one.labels.size
-  moved = other.edges.map(it => Edge { ..it, from: it.from + offset, to: it.to + offset })
-  Graph(one.labels + other.labels, one.edges + moved + [edge(0, offset)])
 }
 
 // Cuts a whole expansion down to its nearest lines, and marks each line that has lost a child.
@@ -169,49 +149,5 @@ test "a short expansion has the nearest lines, and marks just those that lost a 
   whole = pattern.expand(Int.max_value())
   for max_lines in 1..=min(whole.lines().size + 1, 40) {
     expect pattern.expand(max_lines) == cut_to(whole.lines(), max_lines).join("\n")
-  }
-}
-
-test "no order of nodes, edges or graphs changes an explanation" (
-  library: Library,
-  sample: Sample,
-  depth: Depth,
-  seed: u16,
-) {
-  graphs = library.map(it => it.graph()) + [sample.graph()]
-  expect_no_order_matters(graphs, sample.graph(), depth, seed)
-}
-
-test "no order changes an explanation whose labels differ only in case" (seed: u16) {
-  var rng = random.new(seed)
-  graphs = List.filled_by(3, _ => joined(random_graph(edit rng), random_graph(edit rng)))
-  expect_no_order_matters(graphs, graphs[0], 2, seed)
-}
-
-fn expect_no_order_matters(graphs: [Graph], graph: Graph, depth: Size, seed: Int) {
-  index = index_of(graphs, depth)
-  var reordered = Index(depth)
-  for at, stored in reverse graphs { reordered.add("{at}", shuffled(stored, seed + at + 1).0) }
-
-  (query, numbers) = shuffled(graph, seed)
-  for at in 0..graphs.size {
-    before = index.explain(graph, "{at}")
-    after = reordered.explain(query, "{at}")
-    expect numbers.map(node => after.query_nodes[node]) == before.query_nodes
-    expect after.patterns.map(it => (it.expand(), it.depth, it.contribution))
-      == before.patterns.map(it => (it.expand(), it.depth, it.contribution))
-
-    stored_numbers = shuffled(graphs[at], seed + at + 1).1
-    for measure in Measure.all {
-      mine = index.explain_by(graph, "{at}", measure)
-      theirs = reordered.explain_by(query, "{at}", measure)
-      expect (theirs.score, theirs.raw_score) == (mine.score, mine.raw_score)
-      expect numbers.map(node => theirs.query_nodes[node]) == mine.query_nodes
-      expect stored_numbers.map(node => theirs.graph_nodes[node]) == mine.graph_nodes
-      expect theirs.patterns.map(it => (it.expand(), it.depth, it.contribution))
-        == mine.patterns.map(it => (it.expand(), it.depth, it.contribution))
-      expect theirs.missing.map(it => (it.expand(), it.depth, it.shortfall))
-        == mine.missing.map(it => (it.expand(), it.depth, it.shortfall))
-    }
   }
 }

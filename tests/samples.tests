@@ -1,5 +1,5 @@
 // Small generated graphs. They have few labels, so that two of them often share deep patterns.
-import lookalike { Edge, Graph, Index }
+import lookalike { Edge, Graph, Index, edge }
 import random
 import ../core/reorderings { is_reordering }
 
@@ -39,6 +39,13 @@ pub fn random_graph(edit rng: random.Rng) -> Graph {
       is_directed: rng.below(4) == 0,
     }),
   )
+}
+
+// Both graphs, with an edge from the first node of one to the first of the other.
+pub fn joined(one: Graph, other: Graph) -> Graph {
+  offset = one.labels.size
+  moved = other.edges.map(it => Edge { ..it, from: it.from + offset, to: it.to + offset })
+  Graph(one.labels + other.labels, one.edges + moved + [edge(0, offset)])
 }
 
 // The keys are "0", "1" and so on.

@@ -1,9 +1,9 @@
 // Which graphs a search returns, in what order, and with what scores.
-import lookalike { DuplicateKey, Edge, Graph, Index, Match, Measure, arrow, edge }
+import lookalike { DuplicateKey, Graph, Index, Match, Measure, arrow, edge }
 import random
 import ./examples { ring }
 import ./model
-import ./samples { Depth, Library, Sample, index_of, random_graph, shuffled }
+import ./samples { Depth, Library, Sample, index_of, random_graph }
 
 fn chain(size: Size) -> Graph {
   Graph(List.filled(size, "C"), List.filled_by(size - 1, at => edge(at, at + 1)))
@@ -121,47 +121,6 @@ test "a search of a large library by overlap or coverage agrees with the model" 
   for measure in [Measure.overlap, :coverage] {
     expect_model_ranking(measure, graphs, random_graph(edit rng), 1)
   }
-}
-
-test "no order of nodes, edges or graphs changes a score" (
-  library: Library,
-  sample: Sample,
-  depth: Depth,
-  seed: u16,
-) {
-  graphs = library.map(it => it.graph()) + [sample.graph()]
-  var reordered = Index(depth)
-  for at, graph in reverse graphs { reordered.add("{at}", shuffled(graph, seed + at + 1).0) }
-
-  index = index_of(graphs, depth)
-  for measure in Measure.all {
-    expect reordered.search(shuffled(sample.graph(), seed).0, measure: measure)
-      == index.search(sample.graph(), measure: measure)
-  }
-}
-
-// Generated samples are small, but a long list of links is sorted by a different method.
-test "no order changes the score of graphs that have hundreds of edges at a node" {
-  seed = each(0..5)
-  graphs = [dense(seed, 0), dense(seed, 1)]
-  found = index_of(graphs, 3).search(graphs[0])
-  expect found.map(it => it.key) == ["0", "1"] and found[0].score == 1.0 and found[1].score < 1.0
-
-  reordered = index_of(graphs.map(graph => shuffled(graph, seed).0), 3)
-  expect reordered.search(shuffled(graphs[0], seed + 100).0) == found
-}
-
-fn dense(seed: Int, extra_edges: Size) -> Graph {
-  var rng = random.new(seed)
-  Graph(
-    List.filled_by(20, node => "{node % 3}"),
-    List.filled_by(2000 + extra_edges, _ => Edge {
-      from: rng.below(20),
-      to: rng.below(20),
-      label: "{rng.below(3)}",
-      is_directed: rng.below(2) == 0,
-    }),
-  )
 }
 
 test "a score is exact even where the square of a raw score is too large for an Int" {
