@@ -1,8 +1,7 @@
 // Times `==` on large explanations, and fails if it is wrong or slow. test/comparing.sh runs this.
 import lookalike { Edge, Graph, Index, Measure, arrow, edge }
 import random
-
-fn numbered(size: Size) -> List<Text> { List.filled_by(size, node => "n{node}") }
+import ./stars { numbered, star }
 
 fn mesh(size: Size) -> Graph {
   var edges = List<Edge>()
@@ -16,11 +15,6 @@ fn mesh(size: Size) -> Graph {
 fn scattered(size: Size, edge_count: Size) -> Graph {
   var rng = random.new(1)
   Graph(numbered(size), List.filled_by(edge_count, _ => edge(rng.below(size), rng.below(size))))
-}
-
-fn star(size: Size, last_label: Str = "") -> Graph {
-  edges = List.filled_by(size - 2, at => edge(0, at + 1))
-  Graph(numbered(size), edges + [edge(0, size - 1, last_label)])
 }
 
 // The last graph has the key "it".

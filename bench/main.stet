@@ -1,6 +1,7 @@
 // Times the package on many small graphs and on a few huge ones, and checks that the scores agree.
 import lookalike { Edge, Graph, Index, Measure, edge }
 import random
+import ./stars { star }
 
 const atoms: List<Text> = ["C", "C", "C", "C", "C", "C", "N", "O", "O", "S"]
 
@@ -14,11 +15,6 @@ fn molecule(size: Size, seed: Int) -> Graph {
   }
 
   Graph(List.filled_by(size, _ => atoms[rng.below(atoms.size)]), edges)
-}
-
-// One node with a great many neighbors, no two of them alike.
-fn star(size: Size) -> Graph {
-  Graph(List.filled_by(size, node => "n{node}"), List.filled_by(size - 1, at => edge(0, at + 1)))
 }
 
 fn time<E>(title: Str, graph_count: Size, make: fn(Int) -> Graph fails E) {
