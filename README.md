@@ -1,10 +1,14 @@
 # lookalike
-A Stet package that finds the graphs that are built like a given one, such as workflows, diagrams or
-molecules, and shows which nodes and neighborhoods account for the resemblance. It uses
-Weisfeiler-Lehman relabeling: each round renames every node by its own name and its neighbors'. What
-a node is called after `d` rounds is its *pattern* at depth `d`.
+This Stet package searches a library of labeled graphs, such as workflows, diagrams or molecules, for
+those that are built like a given one. It also shows which nodes and neighborhoods account for the
+resemblance.
 
-Add it to a program with `stet add PATH_TO_THIS_FOLDER graphs/lookalike`.
+It compares graphs by their *patterns*, which it finds by Weisfeiler-Lehman relabeling. A node's
+pattern at depth 0 is its label, and each further depth takes in its edges and its neighbors' patterns.
+
+## Index, search and explain
+Add the package to a program with `stet add PATH_TO_THIS_FOLDER graphs/lookalike`. This program
+indexes two molecules, searches them with a third, and explains the better match.
 
 ```stet
 import graphs/lookalike { Graph, Index, edge }
@@ -36,25 +40,20 @@ C
   -single- C
   -single- O
 ```
-demo/main.stet does the same with directed workflows, and reports on each node.
 
-## Calls
-| Call | What it does |
-|-|-|
-| `Graph(labels, edges)` | Makes a graph whose nodes are numbered from 0. Fails with `UnknownNode` if an edge names a node that isn't there |
-| `edge(a, b, label = "")`, `arrow(from, to, label = "")` | An undirected edge, and a directed one. A graph may mix them, and have loops and parallel edges |
-| `Index(depth = 2)` | An empty index whose patterns reach up to `depth` edges from a node |
-| `index.add(key, graph)` | Adds a graph. Fails with `DuplicateKey` if the key is in use |
-| `index.size()`, `index.has(key)` | The number of graphs, and whether a key is in use |
-| `index.search(query, limit = 10, measure = :cosine, places = none)` | The best matches by `:cosine`, `:overlap` or `:coverage`, each with a `key`, a `score` and a `raw_score`. Graphs that share nothing are left out |
-| `index.explain(query, key, places = none)` | An `Explanation` of one graph's cosine. Fails with `UnknownKey` |
-| `index.explain_by(query, key, measure, places = none)` | A `MeasuredExplanation` of its score by any measure, with what it's missing. Fails with `UnknownKey` |
-| `pattern.expand(max_lines = 40)` | A shared or missing pattern as an indented tree |
+1. **Index.** A `Graph` is a list of node labels and a list of edges, which number the nodes from 0.
+   An `edge` has no direction, and an `arrow` has one. Add each graph to an `Index` under a key of
+   your own. The index lives in memory, and only grows.
+2. **Search.** `search` returns the best matches first, and leaves out graphs that share nothing with
+   the query. A match's `raw_score` is the sum of what each shared pattern contributes, over all
+   depths, and its `score` scales that to run from 0 to 1.
+3. **Explain.** `explain` divides one graph's raw score among the nodes and among the shared patterns.
+   `expand` writes a pattern as a tree. Above, it's a carbon that's bonded to a carbon and an oxygen.
 
-The index lives in memory, and only grows.
+demo/main.stet is a longer example, which uses directed workflows and reports on each node.
 
-## Measures
-One index serves all three.
+## Choosing a measure
+One index serves three measures. Pass one to `search`, and explain its scores with `explain_by`.
 
 | Measure | Use it to find | A score of 1 means |
 |-|-|-|
@@ -62,15 +61,91 @@ One index serves all three.
 | `:overlap` | Graphs that are nearly the same as the query, in size too. A common label only counts once for each node | The same patterns, equally often |
 | `:coverage` | Graphs that have most of a small fragment, whatever else they have | Each of the query's patterns, at least as often |
 
-**Coverage is no test for a subgraph.** A fragment's outer nodes have other neighbors in the larger
-graph, so even a true fragment can score under 1. At depth 1, draft → review → publish gets 5/6
-against draft → review → publish → notify. And a graph that lacks the fragment can score 1: a
-ring of twelve carbons covers a ring of six, since they look alike from every node. For the same
-reason, a score of 1 by any measure doesn't mean the same graph.
+Different graphs can have the same patterns, so **a perfect match needn't be the same graph, and
+coverage is no test for a subgraph.** A ring of twelve carbons fully covers a ring of six, since they
+look alike from every node. A true fragment can also fall short, since its outer nodes have other
+neighbors in the larger graph. At depth 1, draft → review → publish has a coverage of 5/6 against
+draft → review → publish → notify.
 
-The **raw score** is the sum of what each pattern contributes, over all depths, and the **score**
-scales it to run from 0 to 1. It's 0 if the raw score is. A graph's **total** is its number of nodes
-times `depth + 1`.
+## What's proved
+The proofs check the code against core/neighborhoods.stet, which defines a pattern and a raw score
+from the graphs alone. These rules hold under every measure, unless they name one.
+
+- **Renumbering nodes or reordering edges never changes a score or a node's contribution,** in the
+  query or in an indexed graph, and nor does writing an undirected edge from its other end. A search
+  returns the same matches in the same order, in whatever order the graphs were added too.
+- **Different patterns never share an internal name, and one pattern never has two,** among an
+  index's graphs, and between any of them and a query.
+- **Querying can't alter the index,** because the compiler gives `search`, `explain` and `explain_by`
+  read-only access.
+- **The scores are right.** The raw score is exact. The score matches its [formula](#scores) to 14
+  digits, and is 0 only if the raw score is. If you ask for [decimal places](#decimal-places), it's
+  rounded as that section says instead, and a search keeps its graphs, their order and raw scores.
+- **A score is never over 1, and is 1 just when its formula gives exactly 1.** For overlap and
+  coverage, that's also proved to mean what the table above says.
+- **A search and an explanation give the same scores** for the same graphs, measure and places.
+- **A search returns the best matches, in [order](#scores).** Each is an indexed graph whose raw score
+  isn't 0, and none is there twice. Such a graph is only left out if `limit` others rank above it.
+- **Scores never rise down a search's matches.** For a cosine with no places, the proof assumes that
+  the square root of a larger float is never smaller, which IEEE 754 guarantees.
+- **The contributions of the shared patterns add up exactly to the raw score.** Each follows from the
+  sizes of the pattern's two lists of nodes. Under overlap and coverage, the raw score plus the
+  shortfalls of the missing patterns is exactly the query's [total](#scores).
+- **Each node gets its equal part of each of its patterns' contributions.** From `explain`, each
+  graph's nodes add up exactly to the raw score.
+- **After `add`, the key stands for the given graph,** and every other key's graph is as it was. An
+  add is refused just when the key is in use, and then changes nothing. `Graph(labels, edges)` fails
+  just when an edge names a missing node.
+- **Every call ends, and with its arguments in range, it only panics if a raw score doesn't fit in
+  an Int.** That takes a graph whose nodes times `depth + 1` come to over 3 billion, though this
+  figure isn't proved. The rules above are about the calls that return, and nothing is proved about
+  time or running out of memory.
+
+`stet add` reports one `panic`, two guards and one loop. The panic is that overflow, and the last
+rule covers the rest.
+
+## What's only tested
+- An explanation lists the right shared and missing patterns in the right order, each with its label,
+  depth, nodes, `graph_count` or `shortfall`, and neither renumbering nor `places` changes them. The
+  proofs only cover the sums, so they wouldn't notice a wrong list that added up.
+- Each node has the right `shared_depth`, and the fractional contributions from `explain_by` add up to
+  the raw score as nearly as floats allow.
+- An expansion shows a neighborhood that both graphs have, or that the query has if the pattern is
+  missing. It marks what it leaves out, and quotes the labels that need it.
+- `==` on patterns and explanations gives the right answer, and is quick on large ones.
+- A score's last digit is right: an overlap or a coverage is the float that's nearest to its fraction,
+  and equally alike graphs get the same score. The assumption about square roots is tested too.
+- A rounded score equals the `0.58` that a program writes, for every decimal of up to 6 places. What's
+  proved is that it equals `58.0 / 100.0`.
+- Places that are out of range are refused.
+- `edge`, `arrow` and the defaults work as described, and failures have the right details and words.
+
+Generated graphs compare scores, rankings, shares, shared and missing patterns, and expansions with
+a slow model that spells out each neighborhood in full (tests/model.tests). It shares no code with
+the definitions that the proofs use, so it checks those too.
+
+## Reference
+### Calls
+| Call | What it does |
+|-|-|
+| `Graph(labels, edges)` | Makes a graph, which may mix edges and arrows, and have loops and parallel edges. It can fail with `UnknownNode` |
+| `edge(a, b, label = "")`, `arrow(from, to, label = "")` | Makes an `Edge` |
+| `Index(depth = 2)` | Makes an empty index whose patterns reach up to `depth` edges from a node |
+| `index.add(key, graph)` | Adds a graph, or fails with `DuplicateKey` |
+| `index.size()`, `index.has(key)` | Returns the number of graphs, or whether a key is in use |
+| `index.search(query, limit = 10, measure = :cosine, places = none)` | Returns up to `limit` matches, each with a `key`, a `score` and a `raw_score` |
+| `index.explain(query, key, places = none)` | Returns an `Explanation` of one graph's cosine, or fails with `UnknownKey` |
+| `index.explain_by(query, key, measure, places = none)` | Returns a `MeasuredExplanation` of its score by any measure, or fails with `UnknownKey` |
+| `pattern.expand(max_lines = 40)` | Writes a shared or missing pattern as an indented tree |
+
+`places` runs from 1 to 6, `max_lines` from 1 up, and `limit` and `depth` from 0 to 2^56. A literal
+that's out of range doesn't compile, and **any other such number panics in your own code,** before
+the call begins. So check one that comes from outside, as with `Places.of(n) else …`.
+
+Your own claims about these calls can use the terms in terms.stet, as test/user.sh does.
+
+### Scores
+A graph's **total** is its number of nodes times `depth + 1`. If the raw score is 0, so is the score.
 
 | Measure | A pattern contributes | The score is | Equal scores go by |
 |-|-|-|-|
@@ -78,13 +153,14 @@ times `depth + 1`.
 | `:overlap` | The smaller of those counts | `raw / (query's total + graph's total - raw)` | Key |
 | `:coverage` | The smaller of those counts | `raw / query's total` | Fewer nodes, and then key |
 
-With no `places`, an overlap or a coverage is the float that's nearest to its fraction. A search
-ranks by exact scores, so of two graphs whose scores round alike, the better still comes first.
+A search ranks by exact scores, so of two graphs that get the same float or decimal, the better still
+comes first.
 
-## Decimal places
+### Decimal places
 Give `search`, `explain` or `explain_by` a number of `places`, and the score is rounded to the
 nearest number with that many. A half goes up. That goes by the exact score, so 23/40 to 2 places is
-0.58, and equals the `0.58` that a program writes. To go on with the example above:
+0.58. But **nothing is rounded up to 1:** to 2 places, 0.996 is 0.99, and to 1 place it's 0.9. A match
+whose score rounds to 0 is still returned. Add this to the end of the first example's `main`:
 
 ```stet
 for found in index.search(propanol, places: 2) { Console.print("{found.key} {found.score}") }
@@ -97,14 +173,7 @@ ethanal 0.76
 0.8
 ```
 
-- **Nothing is rounded up to 1,** so a score of 1 still means what the table of measures says. To 2
-  places, 0.996 is 0.99, and to 1 place it's 0.9.
-- Only the score is rounded. A search returns the same graphs in the same order, even those whose
-  scores round to 0.
-- `Places` runs from 1 to 6. Any other number is refused as a `max_lines` of 0 is: a literal doesn't
-  compile, and a number that's worked out panics. Test one from outside with `Places.of(n) else …`.
-
-## Explanations
+### Explanations
 An `Explanation` has both scores, and divides the raw one in three ways:
 - `query_nodes` and `graph_nodes` give each node's `contribution`, and its `shared_depth`, which is
   the greatest depth at which the other graph has its pattern, or none if that lacks its label. A
@@ -113,12 +182,11 @@ An `Explanation` has both scores, and divides the raw one in three ways:
   `query_nodes` and `graph_nodes` that it's centered on, and the `graph_count` of indexed graphs that
   have it. The most telling come first: the rarest, then the deepest, then the largest contribution.
 
-A `MeasuredExplanation` has the same fields, but a node's `contribution` is a float, so a graph's
-nodes add up to the raw score within rounding. It also has `missing`, which is empty under the
-cosine. Under overlap and coverage, that lists each pattern that the query has more often than the
-graph, even if it's shared too, or no indexed graph has it. Each has its `depth`, `label`, all of its
-`query_nodes`, and its `shortfall`, which is the query's count less the graph's. The shallowest come
-first, and then the largest shortfall. To go on with the example above:
+A `MeasuredExplanation` has the same fields, but a node's `contribution` is a float. It also has
+`missing`, which is empty under the cosine. Under overlap and coverage, that lists each pattern that
+the query has more often than the graph, even if it's shared too, or no indexed graph has it. Each has
+its `depth`, `label`, all of its `query_nodes`, and its `shortfall`, which is the query's count less
+the graph's. The shallowest come first, and then the largest shortfall. Add this to `main` too:
 
 ```stet
 for found in index.search(propanol, measure: :overlap) { Console.print("{found.key} {found.score}") }
@@ -145,78 +213,7 @@ In an expansion, `-x->` is an arrow out, `<-x-` an arrow in, `-x-` an undirected
 two equal branches. A node is its neighbors' neighbor, so from depth 2 it appears again under them. A
 line that ends in `...` has neighbors that didn't fit in `max_lines`.
 
-## What's proved
-The proofs check the code against core/neighborhoods.stet, which defines a pattern and a raw score
-from the graphs alone. These rules hold under every measure, unless they name one.
-
-- **Renumbering nodes or reordering edges never changes a score or a node's contribution,** in the
-  query or in an indexed graph, and nor does writing an undirected edge from its other end. A search
-  returns the same matches in the same order, however the graphs were numbered and in whatever order
-  they were added (proved.stet).
-- **Different patterns never share an internal name, and one pattern never has two,** among an
-  index's graphs, and between any of them and a query.
-- **The scores are right.** The raw score is exact. With no places, the score matches the measure's
-  formula to 14 digits, and is 0 only if the raw score is. With places, it's the formula's exact
-  value rounded to the nearest decimal. A half goes up, but nothing is rounded up to 1.
-- **A search and an explanation give the same scores** for the same graphs, measure and places.
-- **A score is never over 1, and is 1 just when the formula gives exactly 1.** So a coverage is 1
-  only if the graph has each of the query's patterns at least as often, and an overlap only if every
-  count is equal.
-- **Rounding to places never changes which graphs a search returns,** their order or their raw
-  scores.
-- **A search returns the best matches, in order.** Each is an indexed graph whose raw score isn't 0,
-  and none is there twice. Such a graph is only left out if `limit` others rank above it. The
-  ranking goes by the exact scores, and then as the table above says.
-- **Scores never rise down a search's matches.** For overlap and coverage, and with any places,
-  that's proved outright. For a cosine with no places, it's proved from one fact about rounding that
-  the prover doesn't know: **the square root of a larger float is never smaller.** IEEE 754
-  guarantees that, and the claim names it `roots_keep_order`.
-- **The contributions of the shared patterns add up exactly to the raw score.** Under overlap and
-  coverage, that plus the shortfalls is exactly the query's total. Each contribution follows from
-  the sizes of the pattern's two lists of nodes, as the table of measures says.
-- **Each node gets its equal part of each of its patterns' contributions.** In an `Explanation`,
-  each graph's nodes add up exactly to the raw score. In a `MeasuredExplanation` the parts are
-  floats, so they can be off by rounding.
-- **After `add`, the key stands for the given graph,** and every other key's graph is as it was. An
-  add is refused just when the key is in use, and then changes nothing. `Graph(labels, edges)` fails
-  just when an edge names a missing node.
-- **Every call ends, and with its arguments in range, it only panics if a raw score doesn't fit in
-  an Int.** That takes a graph whose nodes times `depth + 1` come to over 3 billion, though this
-  figure isn't proved. The rules above are about the calls that return, and nothing is proved about
-  time or running out of memory.
-
-**A number that's out of range panics in your own code,** before the call begins, so check any that
-comes from outside. `places` runs from 1 to 6, `max_lines` from 1 up, and `limit` and `depth` from 0
-to 2^56.
-
-`stet add` reports one `panic`, two guards and one loop. The panic is that overflow, and the proof
-that every call ends with no other panic covers the rest.
-
-Querying can't alter the index, because the compiler gives `search`, `explain` and `explain_by`
-read-only access.
-
-## What's only tested
-- That a larger float never has a smaller square root, as above.
-- A score's last digit: that an overlap or a coverage is the nearest float, and that equally alike
-  graphs get the same score.
-- That a rounded score equals the `0.58` that a program writes. What's proved is that it equals
-  `58.0 / 100.0`. Every decimal of up to 6 places is tried.
-- That places outside 1 to 6 are refused.
-- Which shared and missing patterns an explanation lists, and their order, labels, depths, nodes,
-  `graph_count` and each `shortfall`. The proofs only cover the sums, so they wouldn't notice a
-  wrong list that added up. That neither renumbering nor `places` changes these is tested too.
-- Each node's `shared_depth`, and that a graph's fractional contributions add up to the raw score
-  within rounding.
-- The text of an expansion: that both graphs have that neighborhood, or the query if it's missing,
-  what's left out and marked, and how labels are quoted.
-- When two patterns or two explanations are `==`, and how long that takes (test/comparing.sh).
-- `edge`, `arrow`, the default depth, limits and measure, and the wording of failures.
-
-Generated graphs compare scores, rankings, shares, shared and missing patterns, and expansions with
-a slow model that spells out each neighborhood in full (tests/model.tests). It shares no code with
-the definitions that the proofs use, so it checks those too.
-
-## Speed
+### Speed
 Adding a graph takes time and memory in proportion to its nodes and edges, times the depth. A search
 also takes a step for each indexed graph, and one for each pattern that it shares with the query.
 bench/main.stet measured these at depth 3:
