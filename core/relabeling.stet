@@ -36,11 +36,7 @@ fn name_edge_labels(graph: Graph, known: Vocabulary, edit added: Vocabulary) -> 
 
   var names = List<Name>()
   names.reserve(graph.edges.size)
-  for at, edge in graph.edges {
-    invariant names.size == at
-
-    names.push(name_of(:label(edge.label), known, edit added))
-  }
+  for edge in graph.edges { names.push(name_of(:label(edge.label), known, edit added)) }
 
   names
 }

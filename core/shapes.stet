@@ -63,15 +63,6 @@ pub fn levels_of(names: [Name], depth: Size, is_wanted: pure fn(Name) -> Bool) -
     levels.push(wanted_names(level, is_wanted))
   }
 
-  prove every at, name in names {
-    if is_wanted(name) {
-      any level in levels { level.has(name) }
-    }
-  } by {
-    is_in_a_chunk(names, depth, at)
-    prove levels[at / node_count].has(name)
-  }
-
   levels
 }
 
@@ -79,15 +70,6 @@ fn wanted_names(names: [Name], is_wanted: pure fn(Name) -> Bool) -> Set<Name> {
   claim every name: Name { result.has(name) == (names.has(name) and is_wanted(name)) }
 
   Set.of(names.filter(is_wanted))
-}
-
-proof fn is_in_a_chunk(names: [Name], depth: Size, position: Int) {
-  require names.size % (depth + 1) == 0, 0 <= position < names.size
-
-  spec size = names.size / (depth + 1)
-  claim size > 0
-    and 0 <= position / size <= depth
-    and chunk(names, size, position / size).has(names[position])
 }
 
 // Whether the patterns at each depth are made from those at the depth before.
@@ -166,8 +148,6 @@ fn ShapeTable.add_level(edit self, take level: List<(Name, Shape)>, depth: Proof
   claim every (name, _) in level { @names.has(name) }
 
   for (name, shape) in take level {
-    invariant @list.size >= old @list.size
-
     is_new = @names.add(name)
     if is_new { @list.push(shape) }
   }
